@@ -1,0 +1,7 @@
+// Why a request was refused. The caller gets "ERR", the case's name and its explanation.
+pub table Refusal | explanation: Str {
+  unknown         | "there is no such command"
+  usage           | "the command has the wrong arguments"
+  label           | "a tube's label is 1 to 40 printable ASCII characters"
+  solvent         | "there is no such solvent"
+}
