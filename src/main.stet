@@ -1,12 +1,14 @@
-// spectrometer --listen HOST:PORT [--data DIR]
+// TOKENS=group:token,… spectrometer --listen HOST:PORT [--data DIR]
 //
 // The sample queue of a shared magnetic resonance spectrometer. README.md describes the protocol.
 import cli
 import net
 import system
 import tasks
+import server/config
 import server/listener
 import server/saved_state
+import ./groups { Group }
 import ./state { database }
 import ./talk
 
@@ -15,13 +17,22 @@ data Options is cli.Cli {
   data: cli.File?,      // the folder that holds the queue (data by default)
 }
 
-fn run_listener(address: net.Address) {
+fn read_tokens() -> config.Tokens {
+  tokens = config.tokens_from_env("TOKENS")
+  if tokens.names().any(name => Group.of(name) is none) {
+    fail config.exit_error(2, "TOKENS: a group's name is 1 to 32 of a-z, 0-9 and -")
+  }
+
+  tokens
+}
+
+fn run_listener(address: net.Address, tokens: config.Tokens) {
   has_listened = listener.serve(
     address.host,
     address.port,
     talk.options,
     port => Console.line("listening on {address.line_with_port(port)}"),
-    connection => talk.handle_connection(edit connection),
+    connection => talk.handle_connection(edit connection, tokens),
     talk.send_goodbye,
   )
   if not has_listened { tasks.quit(1) }
@@ -32,8 +43,9 @@ fn run_listener(address: net.Address) {
 fn main() {
   system.private_file_modes()  // so that this machine's other users can't read what it saves
   options = cli.read<Options>("spectrometer")
+  tokens = read_tokens()
   data: Path = options.data?.path() else "data"
   with saved_state.Store = database.open_in(data, saved_state.Options {}) {
-    database.upkeep().run(() => run_listener(options.listen))
+    database.upkeep().run(() => run_listener(options.listen, tokens))
   }
 }

@@ -3,8 +3,11 @@ import server/scenarios { checkpoint, power_loss, send_sigterm, start, write_byt
 
 with scenarios
 
+fn token_of(group: Str) -> Text { "{group}-0123456789abcdef" }
+
 fn with_server(scenario: fn()) {
-  scenarios.run(main, settings: ["--listen", "127.0.0.1:8090"], scenario)
+  tokens = ["ames", "bose", "cori"].map(group => "{group}:{token_of(group)}").join(",")
+  scenarios.run(main, settings: ["--listen", "127.0.0.1:8090", "TOKENS={tokens}"], scenario)
 }
 
 // Sends a request on the named connection, which stays open. Returns the reply, which is empty if
@@ -13,21 +16,48 @@ fn send(connection: Str, request: Str) -> Text {
   write_bytes(connection, "{request}\n", 10s).bytes().utf8_lossy().trim_end()
 }
 
+fn sign_in(connection: Str, group: Str) {
+  expect send(connection, "LOGIN {token_of(group)}") == "OK group {group}"
+}
+
 test "a tube is saved" {
   with_server(() => {
+    sign_in("before", "ames")
     expect send("before", "TUBE a-1 cdcl3") == "OK run 1"
     expect send("before", "TUBE a-2 tea") == "ERR solvent there is no such solvent"
     power_loss()
     start([])
+    sign_in("after", "ames")
     expect send("after", "tube a-2 DMSO") == "OK run 2"
   })
 }
 
-test "a line that isn't a command closes the connection, and the lines after it aren't run" {
+test "a stranger's mistake closes the connection, and the lines after it aren't run" {
+  (line, word) = each(("HELLO", "unknown"), ("TUBE a cdcl3", "login"), ("LOGIN guess", "token"))
   with_server(() => {
-    reply = write_bytes("stranger", "HELLO\nTUBE a cdcl3\n", 1s)
-    expect reply.bytes() == "ERR unknown there is no such command\n"
+    reply = write_bytes("stranger", "{line}\nLOGIN {token_of("ames")}\n", 1s)
+    expect reply.bytes().starts_with("ERR {word} ") and not reply.bytes().contains("OK")
     expect reply.is_closed()
+  })
+}
+
+test "a chemist's typing mistake leaves the connection open, until QUIT" {
+  with_server(() => {
+    expect send("chemist", "help\r").contains("\nLOGIN token ")
+    sign_in("chemist", "ames")
+    expect send("chemist", "TUEB a cdcl3") == "ERR unknown there is no such command"
+    expect send("chemist", "TUBE a").starts_with("ERR usage ")
+    reply = write_bytes("chemist", "QUIT\n", 1s)
+    expect reply.bytes() == "OK goodbye\n" and reply.is_closed()
+  })
+}
+
+test "the server doesn't start with a group's name that a reply couldn't show" {
+  with_server(() => {
+    send_sigterm()
+    since = checkpoint()
+    start(["TOKENS=Ames Lab:{token_of("ames")}"])
+    expect since.exit_codes() == [2]
   })
 }
 
@@ -41,7 +71,7 @@ test "a line that's too long closes the connection" {
 
 test "a shutdown doesn't wait for an idle caller" {
   with_server(() => {
-    expect send("idle", "TUBE a cdcl3") == "OK run 1"
+    sign_in("idle", "ames")
     since = checkpoint()
     send_sigterm()
     expect since.exit_codes() == [0]

@@ -3,17 +3,32 @@ import ./catalog { Solvent }
 import ./refusal { Refusal }
 import ./samples { Label }
 
+// A Request needs a caller who has signed in, and the other messages don't.
+pub type Message = help | quit | login(token: Text) | request(Request)
+
 pub type Request = tube(label: Label, solvent: Solvent)
 
 pub table Command | arguments: Str  | purpose: Str {
+  help            | ""              | "list the commands"
+  login           | "token"         | "sign in as a research group"
   tube            | "label solvent" | "begin a draft for this tube"
+  quit            | ""              | "close the connection"
 }
 
-pub fn parse(line: [u8]) -> Request {
+pub fn parse(line: [u8]) -> Message {
   words = (line.utf8() else fail Refusal.unknown).words().list()
   verb = words.first() else fail Refusal.unknown
   command = Command.from_name(verb.lower_ascii()) else fail Refusal.unknown
   match (command, words[1..]) {
+    (:help, []) => :help
+    (:quit, []) => :quit
+    (:login, [token]) => :login(token)
+    (_, arguments) => :request(parse_request(command, arguments))
+  }
+}
+
+fn parse_request(command: Command, arguments: [Str]) -> Request {
+  match (command, arguments) {
     (:tube, [label, solvent]) => :tube(parse_label(label), parse_solvent(solvent))
     else => fail Refusal.usage
   }

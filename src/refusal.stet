@@ -1,7 +1,10 @@
 // Why a request was refused. The caller gets "ERR", the case's name and its explanation.
 pub table Refusal | explanation: Str {
   unknown         | "there is no such command"
-  usage           | "the command has the wrong arguments"
+  usage           | "the command has the wrong arguments, which HELP lists"
   label           | "a tube's label is 1 to 40 printable ASCII characters"
   solvent         | "there is no such solvent"
+  login           | "sign in first, with LOGIN and your group's token"
+  token           | "that isn't a group's token"
+  later           | "there have been too many wrong tokens, so try again later"
 }

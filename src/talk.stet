@@ -2,12 +2,14 @@
 import error
 import net
 import tasks
+import server/auth_throttle
+import server/config
 import server/listener
-import server/rules
+import ./dialogue { Session }
+import ./groups { Group }
 import ./protocol
 import ./refusal { Refusal }
-import ./samples { Sample }
-import ./state { database }
+import ./replies
 
 const max_line_size = 1_024
 
@@ -17,34 +19,54 @@ pub const options: listener.Options = listener.Options {
   shutdown_timeout: 4s,
 }
 
-pub fn handle_connection(edit connection: listener.Connection) {
+type Reply = carry_on(Text) | hang_up(Text)
+
+pub fn handle_connection(edit connection: listener.Connection, tokens: config.Tokens) {
+  var session: Session? = none
   loop {
     connection.mark_idle()  // A shutdown doesn't wait for a connection that is between requests.
     line = connection.read_line(max_line_size)
-    reply = respond(line) catch e {
-      match e {
-        // The caller may be speaking another protocol, so its later lines mustn't run as commands.
-        Refusal(:unknown) => return connection.send("{refusal_line(:unknown)}\n")
-        Refusal(reason) => refusal_line(reason)
-        error.Error(failure) => {
-          Log.line("can't save a change: {failure}")
-          return connection.send("ERR down the change may or may not have been saved\n")
-        }
-      }
+    match respond(edit session, line, connection.socket, tokens) {
+      :carry_on(text) => connection.send("{text}\n")
+      :hang_up(text) => return connection.send("{text}\n")
     }
-
-    connection.send("{reply}\n")
   }
 }
 
-fn refusal_line(reason: Refusal) -> Text { "ERR {reason.name} {reason.explanation}" }
-
-fn respond(line: [u8]) -> Text {
-  match protocol.parse(line) {
-    :tube(label, solvent) => {
-      id = database.change(rules.no_caller(), (state, _) => state.submit(Sample { label, solvent }))
-      "OK run {id}"
+fn respond(edit session: Session?, line: [u8], socket: net.Conn, tokens: config.Tokens) -> Reply {
+  {
+    match protocol.parse(line) {
+      :help => Reply.carry_on(replies.help())
+      :quit => Reply.hang_up("OK goodbye")
+      :login(token) => {
+        session = none
+        group = sign_in(socket, token, tokens)
+        session = Session(group)
+        Reply.carry_on("OK group {group}")
+      }
+      :request(request) => {
+        edit signed_in = session else fail Refusal.login
+        Reply.carry_on(signed_in.respond(request))
+      }
     }
+  } catch e {
+    match e {
+      // A stranger may be guessing tokens, or speaking another protocol.
+      Refusal(reason) if session is none => :hang_up(replies.refused(reason))
+      Refusal(reason) => :carry_on(replies.refused(reason))
+      error.Error(failure) => {
+        Log.line("can't save a change: {failure}")
+        :hang_up("ERR down the change may or may not have been saved")
+      }
+    }
+  }
+}
+
+fn sign_in(socket: net.Conn, token: Str, tokens: config.Tokens) -> Group {
+  match auth_throttle.verify_token_text(socket, token, tokens) {
+    :valid(name) => Group.of(name) else panic("main has checked each group's name")
+    :invalid => fail Refusal.token
+    :try_later => fail Refusal.later
   }
 }
 

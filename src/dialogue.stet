@@ -1,0 +1,19 @@
+// The dialogue with a caller who has signed in.
+import server/rules
+import ./groups { Group }
+import ./protocol { Request }
+import ./samples { Sample }
+import ./state { database }
+
+pub type Session { pub readonly group: Group }
+
+pub fn Session.new(group: Group) -> Session { Session { group } }
+
+pub fn Session.respond(edit self, request: Request) -> Text {
+  match request {
+    :tube(label, solvent) => {
+      id = database.change(rules.no_caller(), (state, _) => state.submit(Sample { label, solvent }))
+      "OK run {id}"
+    }
+  }
+}
