@@ -2,6 +2,7 @@
 import server/rules
 import ./groups { Group }
 import ./protocol { Request }
+import ./replies
 import ./samples { Sample }
 import ./state { database }
 
@@ -11,6 +12,8 @@ pub fn Session.new(group: Group) -> Session { Session { group } }
 
 pub fn Session.respond(edit self, request: Request) -> Text {
   match request {
+    :solvents => replies.solvents()
+    :experiments => replies.experiments()
     :tube(label, solvent) => {
       id = database.change(rules.no_caller(), (state, _) => state.submit(Sample { label, solvent }))
       "OK run {id}"

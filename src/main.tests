@@ -32,6 +32,18 @@ test "a tube is saved" {
   })
 }
 
+test "the catalog lists the solvents, and what each experiment needs and permits" {
+  with_server(() => {
+    sign_in("chemist", "ames")
+    expect send("chemist", "SOLVENTS").starts_with("OK 6 lines\ncdcl3 chloroform-d\n")
+    lines = send("chemist", "EXPERIMENTS").lines().map(line => "{line}")
+    expect lines[0] == "OK 9 lines" and lines.size == 10
+    expect lines[1] == "proton (1H spectrum) scans=1..4096 delay=100..60000"
+    expect lines[7]
+      == "noesy (1H-1H NOESY) after=proton scans=4..128/4 increments=64..1024/16 delay=500..10000 mixing=50..1500"
+  })
+}
+
 test "a stranger's mistake closes the connection, and the lines after it aren't run" {
   (line, word) = each(("HELLO", "unknown"), ("TUBE a cdcl3", "login"), ("LOGIN guess", "token"))
   with_server(() => {

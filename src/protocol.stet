@@ -6,11 +6,13 @@ import ./samples { Label }
 // A Request needs a caller who has signed in, and the other messages don't.
 pub type Message = help | quit | login(token: Text) | request(Request)
 
-pub type Request = tube(label: Label, solvent: Solvent)
+pub type Request = solvents | experiments | tube(label: Label, solvent: Solvent)
 
 pub table Command | arguments: Str  | purpose: Str {
   help            | ""              | "list the commands"
   login           | "token"         | "sign in as a research group"
+  solvents        | ""              | "list the solvents"
+  experiments     | ""              | "list the experiments and the parameters that each permits"
   tube            | "label solvent" | "begin a draft for this tube"
   quit            | ""              | "close the connection"
 }
@@ -29,6 +31,8 @@ pub fn parse(line: [u8]) -> Message {
 
 fn parse_request(command: Command, arguments: [Str]) -> Request {
   match (command, arguments) {
+    (:solvents, []) => :solvents
+    (:experiments, []) => :experiments
     (:tube, [label, solvent]) => :tube(parse_label(label), parse_solvent(solvent))
     else => fail Refusal.usage
   }
