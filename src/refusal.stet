@@ -7,4 +7,6 @@ pub table Refusal | explanation: Str {
   login           | "sign in first, with LOGIN and your group's token"
   token           | "that isn't a group's token"
   later           | "there have been too many wrong tokens, so try again later"
+  parameter       | "the experiment has no such parameter"
+  value           | "the experiment doesn't permit that value, as EXPERIMENTS shows"
 }
