@@ -15,7 +15,7 @@ pub fn Session.respond(edit self, request: Request) -> Text {
     :solvents => replies.solvents()
     :experiments => replies.experiments()
     :tube(label, solvent) => {
-      id = database.change(rules.no_caller(), (state, _) => state.submit(Sample { label, solvent }))
+      id = database.change(rules.no_caller(), (state, _) => state.submit(Sample(label, solvent)))
       "OK run {id}"
     }
   }

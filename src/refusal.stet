@@ -9,4 +9,7 @@ pub table Refusal | explanation: Str {
   later           | "there have been too many wrong tokens, so try again later"
   parameter       | "the experiment has no such parameter"
   value           | "the experiment doesn't permit that value, as EXPERIMENTS shows"
+  number          | "the draft has no experiment with that number"
+  needed          | "a later experiment needs that one as its preliminary scan"
+  many            | "a tube can have 32 experiments at most"
 }
