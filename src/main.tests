@@ -20,15 +20,71 @@ fn sign_in(connection: Str, group: Str) {
   expect send(connection, "LOGIN {token_of(group)}") == "OK group {group}"
 }
 
-test "a tube is saved" {
+// Returns "OK", or the word after "ERR".
+fn outcome(connection: Str, request: Str) -> Text {
+  match send(connection, request).words().list() {
+    ["OK", ..] => "OK"
+    ["ERR", word, ..] => word
+    else => "no reply"
+  }
+}
+
+fn send_all(connection: Str, requests: [Str]) {
+  for request in requests { expect outcome(connection, request) == "OK" }
+}
+
+test "a chemist builds a draft, and sees its length" {
+  with_server(() => {
+    sign_in("chemist", "ames")
+    send_all("chemist", ["TUBE JK-12 CDCl3", "ADD fluorine", "add HSQC", "SET 3 scans 4", "DROP 1"])
+    expect send("chemist", "DRAFT") == """
+      OK 5 lines
+      tube JK-12 cdcl3
+      setup 0:06:00
+      1 proton 0:01:30 scans=16 delay=1000
+      2 hsqc 0:14:05 scans=4 increments=128 delay=1500
+      total 0:22:00
+      """
+  })
+}
+
+test "a refused request is told why, and leaves the draft as it was" {
+  with_server(() => {
+    sign_in("chemist", "ames")
+    expect outcome("chemist", "ADD proton") == "draft"
+    send_all("chemist", ["TUBE a cdcl3", "ADD cosy"])
+    draft = send("chemist", "DRAFT")
+    for (request, word) in [
+      ("", "unknown"),
+      ("TUBE é cdcl3", "label"),
+      ("TUBE a tea", "solvent"),
+      ("ADD infrared", "experiment"),
+      ("SET 3 scans 8", "number"),
+      ("SET 1 colour 8", "parameter"),
+      ("SET 1 mixing 100", "parameter"),
+      ("SET 1 scans 0", "value"),
+      ("SET 1 scans -1", "usage"),
+      ("SET 1 scans 99999999999999999999", "usage"),
+      ("DROP 1", "needed"),
+    ] {
+      expect outcome("chemist", request) == word
+    }
+
+    expect send("chemist", "DRAFT") == draft
+  })
+}
+
+test "a confirmed draft is saved" {
   with_server(() => {
     sign_in("before", "ames")
-    expect send("before", "TUBE a-1 cdcl3") == "OK run 1"
-    expect send("before", "TUBE a-2 tea") == "ERR solvent there is no such solvent"
+    send_all("before", ["TUBE a cdcl3", "ADD proton"])
+    expect send("before", "CONFIRM") == "OK run 1"
+    expect outcome("before", "CONFIRM") == "draft"
     power_loss()
     start([])
     sign_in("after", "ames")
-    expect send("after", "tube a-2 DMSO") == "OK run 2"
+    send_all("after", ["TUBE b cdcl3", "ADD proton"])
+    expect send("after", "CONFIRM") == "OK run 2"
   })
 }
 

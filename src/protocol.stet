@@ -1,20 +1,33 @@
 // Parses a line into a request. README.md lists the commands.
-import ./catalog { Solvent }
+import ./catalog { Kind, Parameter, Solvent }
 import ./refusal { Refusal }
 import ./samples { Label }
 
 // A Request needs a caller who has signed in, and the other messages don't.
 pub type Message = help | quit | login(token: Text) | request(Request)
 
-pub type Request = solvents | experiments | tube(label: Label, solvent: Solvent)
+pub type Request =
+  | solvents
+  | experiments
+  | tube(label: Label, solvent: Solvent)
+  | add(kind: Kind)
+  | set(number: Int, parameter: Parameter, value: Int)
+  | drop(number: Int)
+  | draft
+  | confirm
 
-pub table Command | arguments: Str  | purpose: Str {
-  help            | ""              | "list the commands"
-  login           | "token"         | "sign in as a research group"
-  solvents        | ""              | "list the solvents"
-  experiments     | ""              | "list the experiments and the parameters that each permits"
-  tube            | "label solvent" | "begin a draft for this tube"
-  quit            | ""              | "close the connection"
+pub table Command | arguments: Str           | purpose: Str {
+  help            | ""                       | "list the commands"
+  login           | "token"                  | "sign in as a research group"
+  solvents        | ""                       | "list the solvents"
+  experiments     | ""                       | "list the experiments and the parameters that each permits"
+  tube            | "label solvent"          | "begin a draft for this tube"
+  add             | "experiment"             | "add an experiment, after its preliminary scan"
+  set             | "number parameter value" | "adjust one of the draft's experiments"
+  drop            | "number"                 | "take an experiment out of the draft"
+  draft           | ""                       | "show the draft and its length"
+  confirm         | ""                       | "submit the draft"
+  quit            | ""                       | "close the connection"
 }
 
 pub fn parse(line: [u8]) -> Message {
@@ -34,12 +47,28 @@ fn parse_request(command: Command, arguments: [Str]) -> Request {
     (:solvents, []) => :solvents
     (:experiments, []) => :experiments
     (:tube, [label, solvent]) => :tube(parse_label(label), parse_solvent(solvent))
+    (:add, [kind]) => :add(parse_kind(kind))
+    (:set, [number, parameter, value]) =>
+      :set(parse_number(number), parse_parameter(parameter), parse_number(value))
+    (:drop, [number]) => :drop(parse_number(number))
+    (:draft, []) => :draft
+    (:confirm, []) => :confirm
     else => fail Refusal.usage
   }
 }
+
+fn parse_number(word: Str) -> Int { word.parse_digits(10) else fail Refusal.usage }
 
 fn parse_label(word: Str) -> Label { Label.of(word) else fail Refusal.label }
 
 fn parse_solvent(word: Str) -> Solvent {
   Solvent.from_name(word.lower_ascii()) else fail Refusal.solvent
+}
+
+fn parse_kind(word: Str) -> Kind {
+  Kind.from_name(word.lower_ascii()) else fail Refusal.experiment
+}
+
+fn parse_parameter(word: Str) -> Parameter {
+  Parameter.from_name(word.lower_ascii()) else fail Refusal.parameter
 }

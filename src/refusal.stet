@@ -12,4 +12,7 @@ pub table Refusal | explanation: Str {
   number          | "the draft has no experiment with that number"
   needed          | "a later experiment needs that one as its preliminary scan"
   many            | "a tube can have 32 experiments at most"
+  experiment      | "there is no such experiment"
+  draft           | "there is no draft, so begin one with TUBE"
+  empty           | "the draft has no experiments"
 }

@@ -2,6 +2,7 @@
 import ./catalog { Kind, Parameter, Solvent }
 import ./protocol { Command }
 import ./refusal { Refusal }
+import ./samples { Sample }
 
 pub fn refused(reason: Refusal) -> Text { "ERR {reason.name} {reason.explanation}" }
 
@@ -41,4 +42,30 @@ fn kind_line(kind: Kind) -> Text {
 
 fn adjustable_parameters(kind: Kind) -> List<Parameter> {
   Parameter.all.filter(parameter => not catalog.permitted(kind, parameter).is_fixed())
+}
+
+// ## Samples
+
+pub fn draft(sample: Sample) -> Text { listing(sample_lines(sample)) }
+
+fn sample_lines(sample: Sample) -> List<Text> {
+  var lines: List<Text> = [
+    "tube {sample.label} {sample.solvent.name}",
+    "setup {stopwatch(sample.setup_seconds())}",
+  ]
+  for index, experiment in sample.experiments {
+    var line = "{index + 1} {experiment.kind.name} {stopwatch(experiment.seconds())}"
+    for parameter in adjustable_parameters(experiment.kind) {
+      line.add(" {parameter.name}={experiment.value(parameter)}")
+    }
+
+    lines.push(line)
+  }
+
+  lines.push("total {stopwatch(60 * sample.minutes())}")
+  lines
+}
+
+fn stopwatch(seconds: Int) -> Text {
+  "{seconds / 3_600}:{(seconds / 60 % 60).zero_pad(2)}:{(seconds % 60).zero_pad(2)}"
 }
