@@ -1,0 +1,16 @@
+// Helpers that several modules' tests share.
+import time
+import zone { Zone }
+import ./shifts { Minute }
+
+// Its clocks go forward on 28 March 2027, and back on 31 October.
+pub const berlin_rule: Str = "CET-1CEST,M3.5.0,M10.5.0/3"
+
+pub fn berlin() -> Zone {
+  zone.parse_posix(berlin_rule) else panic("the rule is valid")
+}
+
+// Reads a time in UTC, such as "2027-01-07T09:00".
+pub fn utc(text: Str) -> Minute {
+  shifts.minute_of(time.parse("{text}:00Z") else panic("the time is valid"))
+}

@@ -1,0 +1,43 @@
+// Divides time into days and nights, by the laboratory's clock.
+import time
+import zone { Zone }
+
+const morning_hour = 8
+const evening_hour = 20
+
+// Runs are booked in whole minutes, counted from the start of 1970 in UTC.
+pub type Minute = Int
+
+pub fn minute_of(moment: Moment) -> Minute { moment.seconds().floor_div(60) }
+
+pub fn moment_of(minute: Minute) -> Moment { Moment.from_seconds(60 * minute) }
+
+pub type Period = day | night
+
+// One day or one night. Like every span of time here, it includes its start and not its end.
+pub data Shift { period: Period, start: Minute, end: Minute }
+
+// A night is an hour longer or shorter when the clocks change.
+pub fn shift_at(minute: Minute, lab: Zone) -> Shift {
+  today = lab.to_local(moment_of(minute)).date
+  morning = at_hour(today, morning_hour, lab)
+  evening = at_hour(today, evening_hour, lab)
+  if minute < morning {
+    Shift { period: :night, start: at_hour(days_after(today, -1), evening_hour, lab), end: morning }
+  } else if minute < evening {
+    Shift { period: :day, start: morning, end: evening }
+  } else {
+    Shift { period: :night, start: evening, end: at_hour(days_after(today, 1), morning_hour, lab) }
+  }
+}
+
+fn days_after(date: time.Date, days: Int) -> time.Date {
+  date.plus_days(days) else panic("the clock is within the years 1 to 9998")
+}
+
+fn at_hour(date: time.Date, hour: time.Hour, lab: Zone) -> Minute {
+  wall = zone.LocalTime { date, time: time.TimeOfDay { hour, minute: 0, second: 0, ms: 0 } }
+  match lab.to_moment(wall) {
+    :unique(moment) | :ambiguous(moment, _) | :skipped(_, moment) => minute_of(moment)
+  }
+}
