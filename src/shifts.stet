@@ -6,7 +6,8 @@ const morning_hour = 8
 const evening_hour = 20
 
 // Runs are booked in whole minutes, counted from the start of 1970 in UTC.
-pub type Minute = Int
+// The range is that of a Moment.
+pub type Minute = Int where -10_000_000_000 <= it <= 10_000_000_000
 
 pub fn minute_of(moment: Moment) -> Minute { moment.seconds().floor_div(60) }
 

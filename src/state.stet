@@ -2,8 +2,7 @@
 import server/saved_state
 import server/store
 import ./samples { Sample }
-
-pub type RunId = distinct Int  // These count from 1.
+import ./timetable { RunId }
 
 pub type State { samples: store.Table<RunId, Sample> = store.Table(), runs_confirmed: Int = 0 }
 

@@ -1,0 +1,109 @@
+// Who has the instrument when. Other modules can propose a booking, but can't make one that breaks
+// the claims below.
+import bytes { Bytes }
+import ./groups { Group }
+import ./shifts { Minute, Period, Shift }
+
+// A saved timetable is tested against these as it's read, so lowering one needs a migration.
+pub const longest_day_run = 30
+pub const longest_run = 12 * 60
+pub const daytime_allowance = 120
+
+pub type RunId = distinct Int  // These count from 1.
+pub type RunLength = Int where 1 <= it <= longest_run
+
+// `minutes` includes the setup. The tube is in the sample changer from `ready` on.
+pub data Run { id: RunId, group: Group, minutes: RunLength, ready: Minute }
+
+pub fn Run.period(self) -> Period {
+  if @minutes <= longest_day_run { :day } else { :night }
+}
+
+pub data Booking { run: Run, start: Minute, shift: Shift }
+
+pub fn Booking.end(self) -> Int { @start + @run.minutes }
+
+pub data Maintenance { start: Minute, end: Minute } where start < end
+
+// The bookings are in order of time.
+pub type Timetable {
+  pub readonly bookings: List<Booking> = [],
+  pub readonly maintenance: List<Maintenance> = [],
+}
+  // **No two runs overlap.**
+  // allow(slow-guard): a timetable has a few thousand bookings at most.
+  claim every j in 0..@bookings.size {
+    every i in 0..j { @bookings[i].end() <= @bookings[j].start }
+  }
+
+  // **No run overlaps maintenance.**
+  // allow(slow-guard): as above.
+  claim every booking in @bookings {
+    every period in @maintenance { booking.end() <= period.start or period.end <= booking.start }
+  }
+
+  // **Short runs are by day, and long ones within one night.**
+  claim every booking in @bookings {
+    booking.shift.start <= booking.start
+      and booking.end() <= booking.shift.end
+      and (booking.shift.period is :day) == (booking.run.minutes <= longest_day_run)
+  }
+
+  // **No group goes past its allowance,** however many runs it splits its work into.
+  // allow(slow-guard): as above.
+  claim every booking in @bookings {
+    @bookings.sum(other => daytime_share(other, booking.run.group, booking.shift))
+      <= daytime_allowance
+  }
+
+pub Timetable is Bytes
+
+pub fn Timetable.new() -> Timetable { Timetable {} }
+
+// How much of a group's allowance for this shift the booking takes.
+fn daytime_share(booking: Booking, group: Group, shift: Shift) -> Int {
+  counts = shift.period is :day and booking.shift == shift and booking.run.group == group
+  if counts { booking.run.minutes } else { 0 }
+}
+
+pub fn Timetable.daytime_used(self, group: Group, shift: Shift) -> Int {
+  @bookings.sum(booking => daytime_share(booking, group, shift))
+}
+
+// ## Bookings
+
+// Whether the booking can follow all the others. The quick tests come first.
+pub fn Timetable.has_room_for(self, booking: Booking) -> Bool {
+  Booking { run, start, shift } = booking
+  run.period() == shift.period
+    and max(shift.start, run.ready) <= start
+    and booking.end() <= shift.end
+    and (@bookings.last()?.end() else start) <= start
+    and not @maintenance.any(period => overlaps(booking, period))
+    and (shift.period is :night
+      or @daytime_used(run.group, shift) + run.minutes <= daytime_allowance)
+}
+
+pub fn Timetable.add(edit self, booking: Booking) {
+  proved require @has_room_for(booking)
+
+  @bookings.push(booking)
+}
+
+// Removes every booking but the first `count`, and returns their runs.
+pub fn Timetable.release_after(edit self, count: Size) -> List<Run> {
+  @bookings.split_off(count).map(booking => booking.run)
+}
+
+// ## Maintenance
+
+fn overlaps(booking: Booking, period: Maintenance) -> Bool {
+  booking.start < period.end and period.start < booking.end()
+}
+
+// Returns false if a booking is in the way.
+pub fn Timetable.add_maintenance(edit self, period: Maintenance) -> Bool {
+  if @bookings.any(booking => overlaps(booking, period)) { return false }
+  @maintenance.push(period)
+  true
+}

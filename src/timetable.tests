@@ -1,0 +1,52 @@
+const day = Shift { period: :day, start: 0, end: 720 }
+const night = Shift { period: :night, start: 720, end: 1_440 }
+const next_day = Shift { period: :day, start: 1_440, end: 2_160 }
+
+fn booking(group: Group, minutes: RunLength, start: Minute, shift: Shift) -> Booking {
+  Booking { run: Run { id: RunId(1), group, minutes, ready: 0 }, start, shift }
+}
+
+fn timetable_of(bookings: [Booking]) -> Timetable {
+  var timetable = Timetable.new()
+  for next in bookings {
+    expect timetable.has_room_for(next)
+    timetable.add(next)
+  }
+
+  timetable
+}
+
+test "a run can begin as another ends, and no sooner" {
+  timetable = timetable_of([booking("ames", 10, 0, day)])
+  expect timetable.has_room_for(booking("bose", 10, 10, day))
+  expect not timetable.has_room_for(booking("bose", 10, 9, day))
+}
+
+test "a run has to be within a shift of its own kind" {
+  timetable = Timetable.new()
+  expect timetable.has_room_for(booking("ames", 30, 690, day))
+  expect not timetable.has_room_for(booking("ames", 30, 691, day))
+  expect not timetable.has_room_for(booking("ames", 31, 0, day))
+  expect timetable.has_room_for(booking("ames", 720, 720, night))
+  expect not timetable.has_room_for(booking("ames", 31, 719, night))
+  expect not timetable.has_room_for(booking("ames", 30, 720, night))
+}
+
+test "the allowance is for one group on one day" {
+  timetable = timetable_of(List.filled_by(19, i => booking("ames", 6, 6 * i, day)))
+  expect timetable.has_room_for(booking("ames", 6, 200, day))
+  expect not timetable.has_room_for(booking("ames", 7, 200, day))
+  expect timetable.has_room_for(booking("bose", 7, 200, day))
+  expect timetable.has_room_for(booking("ames", 700, 720, night))
+  expect timetable.has_room_for(booking("ames", 7, 1_440, next_day))
+}
+
+test "maintenance and a run may touch but not overlap, whichever came first" {
+  var timetable = timetable_of([booking("ames", 10, 0, day)])
+  expect not timetable.add_maintenance(Maintenance { start: 9, end: 20 })
+  expect timetable.add_maintenance(Maintenance { start: 10, end: 20 })
+  expect timetable.add_maintenance(Maintenance { start: 40, end: 41 })
+  expect timetable.has_room_for(booking("ames", 20, 20, day))
+  expect not timetable.has_room_for(booking("ames", 10, 19, day))
+  expect not timetable.has_room_for(booking("ames", 30, 20, day))
+}
