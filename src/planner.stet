@@ -1,0 +1,82 @@
+// Decides when the waiting runs go, by playing the queues forward. Whenever the instrument is free,
+// it goes to the group that has waited longest since its last turn and whose next run fits.
+//
+// A decision depends only on what came before it, so planning again moves nothing unless the runs
+// or the maintenance have changed.
+import zone { Zone }
+import ./groups { Group }
+import ./shifts { Minute, Period, Shift }
+import ./timetable { Booking, Run, Timetable }
+
+// When each group last began a run by day, and when by night.
+pub type LastTurns = Map<(Group, Period), Minute>
+
+// One group's waiting runs for one period, oldest first. Only the first can go, or a long run could
+// be passed over forever by its own group's shorter ones.
+type Line { runs: List<Run> } where runs.size > 0
+
+// Books every run, after the timetable's other bookings and no earlier than `from`.
+pub fn plan(
+  edit timetable: Timetable,
+  runs: [Run],
+  last_turns: LastTurns,
+  from: Minute,
+  lab: Zone,
+) {
+  var lines = lines_in_turn(runs, last_turns)
+  var at: Minute = max(from, timetable.bookings.last()?.end() else from)
+  while not lines.is_empty() {
+    shift = shifts.shift_at(at, lab)
+    if next_turn(timetable, lines, at, shift) is some(index) {
+      booking = Booking { run: take_turn(edit lines, index), start: at, shift }
+      timetable.add(booking)
+      at = booking.end()
+    } else {
+      at = next_chance(timetable, lines, at, shift)
+    }
+  }
+}
+
+// The sorts are stable, so groups that have never had a turn go in the order that they asked.
+fn lines_in_turn(runs: [Run], last_turns: LastTurns) -> List<Line> {
+  var lines = List<Line>()
+  for run in runs.sorted_by(run => run.id) {
+    if lines.find_where(line => line_key(line.runs[0]) == line_key(run)) is some(index) {
+      lines[index].runs.push(run)
+    } else {
+      lines.push(Line { runs: [run] })
+    }
+  }
+
+  lines.sort_by(line => last_turns.get(line_key(line.runs[0])) else Int.min_value())
+  lines
+}
+
+fn line_key(run: Run) -> (Group, Period) { (run.group, run.period()) }
+
+// A line whose run doesn't fit keeps its place at the front.
+fn next_turn(timetable: Timetable, lines: [Line], at: Minute, shift: Shift) -> Size? {
+  lines.find_where(line => timetable.has_room_for(Booking { run: line.runs[0], start: at, shift }))
+}
+
+// Takes a line's first run, and sends the rest of the line to the back.
+fn take_turn(edit lines: List<Line>, index: Size) -> Run {
+  runs = lines.remove(index).runs
+  if runs.size > 1 { lines.push(Line { runs: copy runs[1..] }) }
+  runs[0]
+}
+
+// If nothing fits now, nothing will until a shift or some maintenance ends, or a tube is loaded.
+fn next_chance(timetable: Timetable, lines: [Line], at: Minute, shift: Shift) -> Minute {
+  var next = shift.end
+  for period in timetable.maintenance {
+    if period.start <= at < period.end { return period.end }
+    if at < period.end { next = min(next, period.end) }
+  }
+
+  for line in lines {
+    if at < line.runs[0].ready { next = min(next, line.runs[0].ready) }
+  }
+
+  next
+}
