@@ -15,4 +15,8 @@ pub table Refusal | explanation: Str {
   experiment      | "there is no such experiment"
   draft           | "there is no draft, so begin one with TUBE"
   empty           | "the draft has no experiments"
+  quota           | "your group already has 100 runs waiting"
+  full            | "the queue is full"
+  missing         | "there is no such run"
+  begun           | "the run has already begun"
 }

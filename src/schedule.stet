@@ -1,0 +1,67 @@
+// The timetable as time passes. A run that has begun is fixed, and every change plans the waiting
+// runs again.
+//
+// A method that fails may have made part of its change, so discard the Schedule.
+import bytes { Bytes }
+import zone { Zone }
+import ./planner { LastTurns }
+import ./refusal { Refusal }
+import ./shifts { Minute }
+import ./timetable { Booking, Run, RunId, Timetable }
+
+// These bound the time that planning takes.
+const max_waiting = 2_000
+const max_waiting_per_group = 100
+
+// The first `begun` bookings had begun by the latest change. That's saved so that setting the clock
+// back can't make them run again.
+pub type Schedule {
+  pub readonly timetable: Timetable = Timetable.new(),
+  begun: Size = 0,
+  last_turns: LastTurns = Map(),
+}
+  claim @begun <= @timetable.bookings.size
+
+pub Schedule is Bytes
+
+pub fn Schedule.new() -> Schedule { Schedule {} }
+
+pub fn Schedule.booking(self, id: RunId) -> Booking? {
+  @timetable.bookings.first_where(booking => booking.run.id == id)
+}
+
+// Returns the run's booking.
+pub fn Schedule.submit(edit self, run: Run, now: Minute, lab: Zone) -> Booking {
+  var waiting = @release_waiting(now)
+  if waiting.size >= max_waiting { fail Refusal.full }
+  if waiting.count(other => other.group == run.group) >= max_waiting_per_group {
+    fail Refusal.quota
+  }
+
+  waiting.push(run)
+  @plan(waiting, now, lab)
+  @booking(run.id) else panic("the planner books every run")
+}
+
+pub fn Schedule.cancel(edit self, id: RunId, now: Minute, lab: Zone) {
+  if @booking(id) is none { fail Refusal.missing }
+  var waiting = @release_waiting(now)
+  index = waiting.find_where(run => run.id == id) else fail Refusal.begun
+  _ = waiting.remove(index)
+  @plan(waiting, now, lab)
+}
+
+// Takes the runs that haven't begun out of the timetable.
+fn Schedule.release_waiting(edit self, now: Minute) -> List<Run> {
+  while @timetable.bookings.get(@begun) is some(booking) and booking.start <= now {
+    @last_turns[(booking.run.group, booking.run.period())] = booking.start
+    @begun += 1
+  }
+
+  @timetable.release_after(@begun)
+}
+
+// The current minute is already under way, so the next is the first that can be booked.
+fn Schedule.plan(edit self, waiting: [Run], now: Minute, lab: Zone) {
+  planner.plan(edit @timetable, waiting, @last_turns, now + 1, lab)
+}

@@ -1,0 +1,64 @@
+import ./groups { Group }
+import ./helpers { utc }
+import ./timetable { RunLength }
+
+const nine = utc("2027-01-07T09:00")
+const lab = Zone.new_utc()
+
+// Times here are in minutes after nine. Returns when the run starts.
+fn Schedule.ask(edit self, id: Int, group: Group, minutes: RunLength, at: Int) -> Int {
+  run = Run { id: RunId(id), group, minutes, ready: nine + at }
+  @submit(run, nine + at, lab).start - nine
+}
+
+fn Schedule.starts(self) -> Text {
+  @timetable.bookings.map(booking => "{booking.run.id} at {booking.start - nine}").join(", ")
+}
+
+test "a newcomer goes ahead of a busy group's waiting runs, but not of one that has begun" {
+  var schedule = Schedule.new()
+  for id in 1..=3 { _ = schedule.ask(id, "a", 10, at: -1) }
+  expect schedule.ask(4, "b", 10, at: 10) == 20
+  expect schedule.starts() == "1 at 0, 2 at 10, 4 at 20, 3 at 30"
+}
+
+test "a group can't get extra turns by submitting one run at a time" {
+  var schedule = Schedule.new()
+  for (id, group) in [(1, "a"), (2, "b"), (3, "c")] { _ = schedule.ask(id, group, 10, at: -1) }
+  expect schedule.ask(4, "a", 10, at: 5) == 30
+}
+
+test "runs that are over still count toward the day's allowance" {
+  var schedule = Schedule.new()
+  for i in 0..4 {
+    expect schedule.ask(i + 1, "a", 30, at: 60 * i) == 60 * i + 1
+  }
+
+  expect schedule.ask(5, "a", 6, at: 300) == 23 * 60
+}
+
+test "canceling a run frees its time and its share of the allowance, until it begins" {
+  var schedule = Schedule.new()
+  for id in 1..=5 { _ = schedule.ask(id, "a", 30, at: -1) }
+  schedule.cancel(RunId(2), nine + 29, lab)
+  expect schedule.starts() == "1 at 0, 3 at 30, 4 at 60, 5 at 90"
+  expect schedule.cancel(RunId(2), nine + 30, lab) fails :missing
+  expect schedule.cancel(RunId(3), nine + 30, lab) fails :begun
+}
+
+test "setting the clock back doesn't move a run that has begun" {
+  var schedule = Schedule.new()
+  _ = schedule.ask(1, "a", 10, at: -1)
+  _ = schedule.ask(2, "a", 10, at: 5)
+  _ = schedule.ask(3, "b", 10, at: -60)
+  expect schedule.starts() == "1 at 0, 3 at 10, 2 at 20"
+}
+
+test "one group can't fill the queue" {
+  var schedule = Schedule.new()
+  for id in 1..=100 { _ = schedule.ask(id, "a", 6, at: -1) }
+  var crowded = copy schedule
+  expect crowded.ask(101, "a", 6, at: -1) fails :quota
+  expect schedule.ask(101, "b", 6, at: -1) == 6
+  _ = schedule.ask(102, "a", 6, at: 0)
+}
