@@ -1,17 +1,22 @@
 // The dialogue with a caller who has signed in. Its draft lasts only as long as the connection.
+import zone { Zone }
 import server/rules
 import ./groups { Group }
 import ./protocol { Request }
 import ./refusal { Refusal }
 import ./replies
 import ./samples { Sample }
-import ./state { database }
+import ./shifts { Minute }
+import ./state { database, State }
+import ./timetable { Booking }
 
-pub type Session { pub readonly group: Group, draft: Sample? = none }
+// An offer is always for the draft as it stands.
+pub type Session { group: Group, draft: Sample? = none, offer: Booking? = none }
 
 pub fn Session.new(group: Group) -> Session { Session { group } }
 
-pub fn Session.respond(edit self, request: Request) -> Text {
+pub fn Session.respond(edit self, request: Request, lab: Zone) -> Text {
+  now = shifts.minute_of(Clock.now())
   match request {
     :solvents => replies.solvents()
     :experiments => replies.experiments()
@@ -20,14 +25,18 @@ pub fn Session.respond(edit self, request: Request) -> Text {
     :set(number, parameter, value) => @revise(sample => sample.set(number, parameter, value))
     :drop(number) => @revise(sample => sample.drop(number))
     :draft => replies.draft(@sample())
-    :confirm => @confirm()
+    :offer => @make_offer(now, lab)
+    :confirm => @confirm(lab)
   }
 }
+
+// ## The draft
 
 fn Session.sample(self) -> Sample { @draft else fail Refusal.draft }
 
 fn Session.replace_draft(edit self, sample: Sample) -> Text {
   @draft = sample
+  @offer = none
   replies.draft(sample)
 }
 
@@ -37,10 +46,27 @@ fn Session.revise(edit self, make_edit: fn(edit Sample) fails Refusal) -> Text {
   @replace_draft(sample)
 }
 
-fn Session.confirm(edit self) -> Text {
+fn Session.make_offer(edit self, now: Minute, lab: Zone) -> Text {
+  @offer = none
+  offer = database.state().offer(@group, @sample(), now, lab)
+  @offer = offer
+  "OK offer {replies.times(offer, lab)}"
+}
+
+fn Session.confirm(edit self, lab: Zone) -> Text {
   sample = @sample()
-  if sample.experiments.is_empty() { fail Refusal.empty }
-  id = database.change(rules.no_caller(), (state, _) => state.submit(sample))
+  offer = @offer.take() else fail Refusal.offer
+  booking = change((state, now) => state.confirm(offer, sample, now, lab))
   @draft = none
-  "OK run {id}"
+  "OK run {booking.run.id} {replies.times(booking, lab)}"
+}
+
+// ## Saving
+
+// Runs `apply` on a copy of the State, and waits until its edits are on disk. If it fails, they're
+// discarded.
+fn change<T: Copy + Owned>(
+  apply: pure fn(edit State, Minute) -> T fails Refusal uses nothing,
+) -> T {
+  database.change(rules.no_caller(), (state, tx) => apply(edit state, shifts.minute_of(tx.now)))
 }

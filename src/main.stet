@@ -1,10 +1,11 @@
-// TOKENS=group:token,… spectrometer --listen HOST:PORT [--data DIR]
+// TOKENS=group:token,… [TZ=zone] spectrometer --listen HOST:PORT [--data DIR]
 //
 // The sample queue of a shared magnetic resonance spectrometer. README.md describes the protocol.
 import cli
 import net
 import system
 import tasks
+import zone
 import server/config
 import server/listener
 import server/saved_state
@@ -26,13 +27,13 @@ fn read_tokens() -> config.Tokens {
   tokens
 }
 
-fn run_listener(address: net.Address, tokens: config.Tokens) {
+fn run_listener(address: net.Address, settings: talk.Settings) {
   has_listened = listener.serve(
     address.host,
     address.port,
     talk.options,
     port => Console.line("listening on {address.line_with_port(port)}"),
-    connection => talk.handle_connection(edit connection, tokens),
+    connection => talk.handle_connection(edit connection, settings),
     talk.send_goodbye,
   )
   if not has_listened { tasks.quit(1) }
@@ -43,9 +44,10 @@ fn run_listener(address: net.Address, tokens: config.Tokens) {
 fn main() {
   system.private_file_modes()  // so that this machine's other users can't read what it saves
   options = cli.read<Options>("spectrometer")
-  tokens = read_tokens()
+  lab = zone.local(system.time_zone()) catch e { fail config.exit_error(2, "{e}") }
+  settings = talk.Settings { tokens: read_tokens(), lab }
   data: Path = options.data?.path() else "data"
   with saved_state.Store = database.open_in(data, saved_state.Options {}) {
-    database.upkeep().run(() => run_listener(options.listen, tokens))
+    database.upkeep().run(() => run_listener(options.listen, settings))
   }
 }

@@ -1,13 +1,23 @@
 // These tests run the real main on a simulated network, disk and clock.
-import server/scenarios { checkpoint, power_loss, send_sigterm, start, write_bytes }
+import tasks
+import server/scenarios {
+  checkpoint, move_clock, power_loss, send_sigterm, start, wait, write_bytes,
+}
+import ./helpers { berlin_rule, utc }
+import ./shifts
 
 with scenarios
 
 fn token_of(group: Str) -> Text { "{group}-0123456789abcdef" }
 
+// The scenario begins at 09:00 on 7 January 2027, in Berlin.
 fn with_server(scenario: fn()) {
   tokens = ["ames", "bose", "cori"].map(group => "{group}:{token_of(group)}").join(",")
-  scenarios.run(main, settings: ["--listen", "127.0.0.1:8090", "TOKENS={tokens}"], scenario)
+  settings = ["--listen", "127.0.0.1:8090", "TOKENS={tokens}", "TZ={berlin_rule}"]
+  scenarios.run(main, settings: settings, () => {
+    move_clock(shifts.moment_of(utc("2027-01-07T08:00")) - Clock.now())
+    scenario()
+  })
 }
 
 // Sends a request on the named connection, which stays open. Returns the reply, which is empty if
@@ -74,17 +84,73 @@ test "a refused request is told why, and leaves the draft as it was" {
   })
 }
 
-test "a confirmed draft is saved" {
+// Signs in on a connection that's named after the group, and gets an offer for one experiment.
+fn get_offer(group: Str, experiment: Str) -> Text {
+  sign_in(group, group)
+  send_all(group, ["TUBE {group}-tube cdcl3", "ADD {experiment}"])
+  send(group, "OFFER")
+}
+
+fn submit(group: Str, experiment: Str) -> Text {
+  _ = get_offer(group, experiment)
+  send(group, "CONFIRM")
+}
+
+// Both times are on the first day.
+fn today(start: Str, finish: Str) -> Text {
+  "start=2027-01-07T{start}+01:00 finish=2027-01-07T{finish}+01:00"
+}
+
+test "a short run is offered a time by day, and a long one a time at night" {
   with_server(() => {
-    sign_in("before", "ames")
-    send_all("before", ["TUBE a cdcl3", "ADD proton"])
-    expect send("before", "CONFIRM") == "OK run 1"
-    expect outcome("before", "CONFIRM") == "draft"
+    expect get_offer("ames", "proton") == "OK offer day {today("09:03", "09:09")}"
+    wait(2m)
+    expect send("ames", "CONFIRM") == "OK run 1 day {today("09:03", "09:09")}"
+    expect outcome("ames", "CONFIRM") == "draft"
+    expect submit("ames", "noesy") == "OK run 2 night {today("20:00", "21:24")}"
+  })
+}
+
+test "only a draft that can run gets an offer, and changing it withdraws the offer" {
+  with_server(() => {
+    sign_in("ames", "ames")
+    send_all("ames", ["TUBE a cdcl3"])
+    expect outcome("ames", "OFFER") == "empty"
+    send_all("ames", ["ADD carbon"])
+    expect outcome("ames", "CONFIRM") == "offer"
+    send_all("ames", ["OFFER", "SET 1 scans 12600"])
+    expect outcome("ames", "CONFIRM") == "offer"
+    expect outcome("ames", "OFFER") == "long"
+    send_all("ames", ["SET 1 scans 12592"])
+    expect send("ames", "OFFER").ends_with(" finish=2027-01-08T08:00+01:00")
+  })
+}
+
+test "an offer that has gone stale isn't confirmed" {
+  with_server(() => {
+    _ = get_offer("ames", "proton")
+    wait(3m)
+    expect outcome("ames", "CONFIRM") == "changed"
+    send_all("ames", ["OFFER"])
+    expect send("ames", "CONFIRM") == "OK run 1 day {today("09:06", "09:12")}"
+  })
+}
+
+test "when three groups confirm the same time at once, only one gets it" {
+  with_server(() => {
+    groups = ["ames", "bose", "cori"]
+    for group in groups { _ = get_offer(group, "proton") }
+    outcomes = simulate(only: [], () => tasks.map(groups, group => outcome(group, "CONFIRM")))
+    expect outcomes.sorted() == ["OK", "changed", "changed"]
+  })
+}
+
+test "a confirmed run survives a power failure" {
+  with_server(() => {
+    expect submit("ames", "proton") == "OK run 1 day {today("09:03", "09:09")}"
     power_loss()
     start([])
-    sign_in("after", "ames")
-    send_all("after", ["TUBE b cdcl3", "ADD proton"])
-    expect send("after", "CONFIRM") == "OK run 2"
+    expect submit("bose", "proton") == "OK run 2 day {today("09:09", "09:15")}"
   })
 }
 

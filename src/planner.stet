@@ -66,7 +66,7 @@ fn take_turn(edit lines: List<Line>, index: Size) -> Run {
   runs[0]
 }
 
-// If nothing fits now, nothing will until a shift or some maintenance ends, or a tube is loaded.
+// If nothing fits now, nothing will until a shift or some maintenance ends, or a run is ready.
 fn next_chance(timetable: Timetable, lines: [Line], at: Minute, shift: Shift) -> Minute {
   var next = shift.end
   for period in timetable.maintenance {

@@ -71,7 +71,7 @@ test "the longest run skips the night that loses an hour" {
   expect planned(runs_of([("a", 720)]), "2027-03-27T08:00") == "1 28/20:00"
 }
 
-test "nobody waits for a tube that hasn't been loaded" {
+test "nobody waits for a run that isn't ready" {
   var runs = runs_of([("a", 10), ("b", 10), ("c", 10)])
   runs[0].ready = utc("2027-01-07T08:03")
   runs[2].ready = utc("2027-01-07T08:25")

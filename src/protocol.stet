@@ -14,6 +14,7 @@ pub type Request =
   | set(number: Int, parameter: Parameter, value: Int)
   | drop(number: Int)
   | draft
+  | offer
   | confirm
 
 pub table Command | arguments: Str           | purpose: Str {
@@ -26,7 +27,8 @@ pub table Command | arguments: Str           | purpose: Str {
   set             | "number parameter value" | "adjust one of the draft's experiments"
   drop            | "number"                 | "take an experiment out of the draft"
   draft           | ""                       | "show the draft and its length"
-  confirm         | ""                       | "submit the draft"
+  offer           | ""                       | "say when the draft is expected to finish"
+  confirm         | ""                       | "accept the offer"
   quit            | ""                       | "close the connection"
 }
 
@@ -52,6 +54,7 @@ fn parse_request(command: Command, arguments: [Str]) -> Request {
       :set(parse_number(number), parse_parameter(parameter), parse_number(value))
     (:drop, [number]) => :drop(parse_number(number))
     (:draft, []) => :draft
+    (:offer, []) => :offer
     (:confirm, []) => :confirm
     else => fail Refusal.usage
   }

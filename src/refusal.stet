@@ -19,4 +19,7 @@ pub table Refusal | explanation: Str {
   full            | "the queue is full"
   missing         | "there is no such run"
   begun           | "the run has already begun"
+  long            | "the run is over 12 hours, so no night could hold it"
+  offer           | "ask for an OFFER first"
+  changed         | "the run would now finish later, so ask for a new OFFER"
 }

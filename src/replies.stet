@@ -1,8 +1,11 @@
 // The wording of replies. None of them ends with a newline.
+import zone { Zone }
 import ./catalog { Kind, Parameter, Solvent }
 import ./protocol { Command }
 import ./refusal { Refusal }
 import ./samples { Sample }
+import ./shifts { Minute }
+import ./timetable { Booking }
 
 pub fn refused(reason: Refusal) -> Text { "ERR {reason.name} {reason.explanation}" }
 
@@ -68,4 +71,16 @@ fn sample_lines(sample: Sample) -> List<Text> {
 
 fn stopwatch(seconds: Int) -> Text {
   "{seconds / 3_600}:{(seconds / 60 % 60).zero_pad(2)}:{(seconds % 60).zero_pad(2)}"
+}
+
+// ## The schedule
+
+// The offset tells apart the two times that look alike on the night that the clocks go back.
+fn local_time(minute: Minute, lab: Zone) -> Text {
+  lab.format("%Y-%m-%dT%H:%M%:z", shifts.moment_of(minute))
+}
+
+pub fn times(booking: Booking, lab: Zone) -> Text {
+  start = local_time(booking.start, lab)
+  "{booking.shift.period.name} start={start} finish={local_time(booking.end(), lab)}"
 }

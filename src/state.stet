@@ -1,22 +1,61 @@
-// The saved data.
+// The saved data: the schedule, and the sample for each of its runs.
+import zone { Zone }
 import server/saved_state
 import server/store
+import ./groups { Group }
+import ./refusal { Refusal }
 import ./samples { Sample }
-import ./timetable { RunId }
+import ./schedule { Schedule }
+import ./shifts { Minute }
+import ./timetable { Booking, Run, RunId, RunLength }
 
-pub type State { samples: store.Table<RunId, Sample> = store.Table(), runs_confirmed: Int = 0 }
+// An offer starts at least this far ahead, so that it's still good once the chemist has read it.
+const minutes_to_confirm = 3
+
+pub type State {
+  pub readonly schedule: Schedule = Schedule.new(),
+  samples: store.Table<RunId, Sample> = store.Table(),
+  runs_confirmed: Int = 0,
+}
 
 pub State is store.Tables
 
 pub const database = saved_state.Database<State>.new()
 
 pub State is saved_state.Stored {
-  fn rules(_before: State, _after: State, edit _tx: saved_state.Tx) {}
+  // This runs after every change, and nothing is saved if a rule is broken.
+  fn rules(_before: State, after: State, edit tx: saved_state.Tx) {
+    bookings = after.schedule.timetable.bookings
+    is_paired = bookings.size == after.samples.size()
+      and bookings.all(booking => after.samples.has(booking.run.id))
+    tx.guard_rule("each booking has a sample, and each sample a booking", is_paired)
+  }
 }
 
-pub fn State.submit(edit self, sample: Sample) -> RunId {
+// ## Submitting
+
+// Returns the booking that the sample would get. Nothing is reserved.
+pub fn State.offer(self, group: Group, sample: Sample, now: Minute, lab: Zone) -> Booking {
+  var trial = copy @schedule
+  trial.submit(@next_run(group, sample, now + minutes_to_confirm), now, lab)
+}
+
+pub fn State.confirm(edit self, offer: Booking, sample: Sample, now: Minute, lab: Zone) -> Booking {
+  // **Offers.** Confirming never books a later finish than the one that was offered.
+  claim if succeeds { result.end() <= offer.end() }
+
+  run = @next_run(offer.run.group, sample, offer.run.ready)
+  booking = @schedule.submit(run, now, lab)
+  if booking.end() > offer.end() { fail Refusal.changed }
   @runs_confirmed += 1
-  id = RunId(@runs_confirmed)
-  @samples.insert(id, sample)
-  id
+  @samples.insert(run.id, sample)
+  booking
+}
+
+fn State.next_run(self, group: Group, sample: Sample, ready: Minute) -> Run {
+  claim if succeeds { result.group == group and result.minutes == sample.minutes() }
+
+  if sample.experiments.is_empty() { fail Refusal.empty }
+  minutes = RunLength.of(sample.minutes()) else fail Refusal.long
+  Run { id: RunId(@runs_confirmed + 1), group, minutes, ready }
 }

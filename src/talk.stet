@@ -1,7 +1,7 @@
 // Handles one connection. A change gets its reply only once it's safely on disk.
 import error
 import net
-import tasks
+import zone { Zone }
 import server/auth_throttle
 import server/config
 import server/listener
@@ -19,34 +19,36 @@ pub const options: listener.Options = listener.Options {
   shutdown_timeout: 4s,
 }
 
+pub data Settings { tokens: config.Tokens, lab: Zone }
+
 type Reply = carry_on(Text) | hang_up(Text)
 
-pub fn handle_connection(edit connection: listener.Connection, tokens: config.Tokens) {
+pub fn handle_connection(edit connection: listener.Connection, settings: Settings) {
   var session: Session? = none
   loop {
     connection.mark_idle()  // A shutdown doesn't wait for a connection that is between requests.
     line = connection.read_line(max_line_size)
-    match respond(edit session, line, connection.socket, tokens) {
+    match respond(edit session, line, connection.socket, settings) {
       :carry_on(text) => connection.send("{text}\n")
       :hang_up(text) => return connection.send("{text}\n")
     }
   }
 }
 
-fn respond(edit session: Session?, line: [u8], socket: net.Conn, tokens: config.Tokens) -> Reply {
+fn respond(edit session: Session?, line: [u8], socket: net.Conn, settings: Settings) -> Reply {
   {
     match protocol.parse(line) {
       :help => Reply.carry_on(replies.help())
       :quit => Reply.hang_up("OK goodbye")
       :login(token) => {
         session = none
-        group = sign_in(socket, token, tokens)
+        group = sign_in(socket, token, settings.tokens)
         session = Session(group)
         Reply.carry_on("OK group {group}")
       }
       :request(request) => {
         edit signed_in = session else fail Refusal.login
-        Reply.carry_on(signed_in.respond(request))
+        Reply.carry_on(signed_in.respond(request, settings.lab))
       }
     }
   } catch e {

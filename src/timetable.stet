@@ -12,7 +12,7 @@ pub const daytime_allowance = 120
 pub type RunId = distinct Int  // These count from 1.
 pub type RunLength = Int where 1 <= it <= longest_run
 
-// `minutes` includes the setup. The tube is in the sample changer from `ready` on.
+// `minutes` includes the setup. The run can't start before `ready`.
 pub data Run { id: RunId, group: Group, minutes: RunLength, ready: Minute }
 
 pub fn Run.period(self) -> Period {
