@@ -27,6 +27,13 @@ pub fn Session.respond(edit self, request: Request, lab: Zone) -> Text {
     :draft => replies.draft(@sample())
     :offer => @make_offer(now, lab)
     :confirm => @confirm(lab)
+    :queue => replies.queue(database.state(), @group, now, lab)
+    :status(id) => replies.status(database.state(), @group, id, now, lab)
+    :cancel(id) => {
+      change((state, at) => state.cancel(@group, id, at, lab))
+      "OK canceled"
+    }
+    :allowance => replies.allowance(database.state().schedule.timetable, @group, now, lab)
   }
 }
 

@@ -1,7 +1,7 @@
 // These tests run the real main on a simulated network, disk and clock.
 import tasks
 import server/scenarios {
-  checkpoint, move_clock, power_loss, send_sigterm, start, wait, write_bytes,
+  checkpoint, close, move_clock, power_loss, send_sigterm, start, wait, write_bytes,
 }
 import ./helpers { berlin_rule, utc }
 import ./shifts
@@ -12,7 +12,7 @@ fn token_of(group: Str) -> Text { "{group}-0123456789abcdef" }
 
 // The scenario begins at 09:00 on 7 January 2027, in Berlin.
 fn with_server(scenario: fn()) {
-  tokens = ["ames", "bose", "cori"].map(group => "{group}:{token_of(group)}").join(",")
+  tokens = ["ames", "bose", "cori", "facility"].map(group => "{group}:{token_of(group)}").join(",")
   settings = ["--listen", "127.0.0.1:8090", "TOKENS={tokens}", "TZ={berlin_rule}"]
   scenarios.run(main, settings: settings, () => {
     move_clock(shifts.moment_of(utc("2027-01-07T08:00")) - Clock.now())
@@ -151,6 +151,60 @@ test "a confirmed run survives a power failure" {
     power_loss()
     start([])
     expect submit("bose", "proton") == "OK run 2 day {today("09:09", "09:15")}"
+  })
+}
+
+test "the queue shows groups taking turns, and only the caller's own tubes" {
+  with_server(() => {
+    for group in ["ames", "ames", "ames"] { _ = submit(group, "proton") }
+    wait(4m)
+    _ = submit("bose", "proton")
+    expect send("bose", "QUEUE") == """
+      OK 4 lines
+      run 1 ames running day {today("09:03", "09:09")}
+      run 4 bose waiting day {today("09:09", "09:15")} tube=bose-tube
+      run 2 ames waiting day {today("09:15", "09:21")}
+      run 3 ames waiting day {today("09:21", "09:27")}
+      """
+
+    wait(5m)
+    expect send("bose", "QUEUE").starts_with("OK 3 lines\nrun 4 bose running ")
+    expect send("bose", "STATUS 1") == "OK 1 line\nrun 1 ames done day {today("09:03", "09:09")}"
+    expect send("ames", "STATUS 1").contains("\ntube ames-tube cdcl3\nsetup 0:04:30\n1 proton ")
+    expect outcome("ames", "STATUS 5") == "missing"
+  })
+}
+
+test "a waiting run can be canceled by its own group or the facility, and the rest move up" {
+  with_server(() => {
+    for group in ["ames", "ames", "ames", "ames"] { _ = submit(group, "proton") }
+    for group in ["bose", "facility"] { sign_in(group, group) }
+    wait(4m)
+    expect outcome("bose", "CANCEL 2") == "foreign"
+    expect outcome("ames", "CANCEL 1") == "begun"
+    expect send("ames", "CANCEL 2") == "OK canceled"
+    expect send("facility", "CANCEL 3") == "OK canceled"
+    expect outcome("ames", "CANCEL 2") == "missing"
+    expect send("facility", "QUEUE")
+      .ends_with("\nrun 4 ames waiting day {today("09:09", "09:15")} tube=ames-tube")
+  })
+}
+
+test "many small submissions don't get a group past its allowance, even across a restart" {
+  with_server(() => {
+    for _ in 0..20 {
+      expect submit("ames", "proton").contains(" start=2027-01-07T")
+    }
+
+    move_clock(4h)
+    close("ames")
+    power_loss()
+    start([])
+    expect submit("ames", "proton").contains(" start=2027-01-08T08:00+01:00 ")
+    expect send("ames", "ALLOWANCE") == "OK allowance 2027-01-07 booked=120 limit=120"
+    expect submit("bose", "proton") == "OK run 22 day {today("13:03", "13:09")}"
+    move_clock(8h)
+    expect send("ames", "ALLOWANCE") == "OK allowance 2027-01-08 booked=6 limit=120"
   })
 }
 

@@ -2,6 +2,7 @@
 import ./catalog { Kind, Parameter, Solvent }
 import ./refusal { Refusal }
 import ./samples { Label }
+import ./timetable { RunId }
 
 // A Request needs a caller who has signed in, and the other messages don't.
 pub type Message = help | quit | login(token: Text) | request(Request)
@@ -16,6 +17,10 @@ pub type Request =
   | draft
   | offer
   | confirm
+  | queue
+  | status(id: RunId)
+  | cancel(id: RunId)
+  | allowance
 
 pub table Command | arguments: Str           | purpose: Str {
   help            | ""                       | "list the commands"
@@ -29,6 +34,10 @@ pub table Command | arguments: Str           | purpose: Str {
   draft           | ""                       | "show the draft and its length"
   offer           | ""                       | "say when the draft is expected to finish"
   confirm         | ""                       | "accept the offer"
+  queue           | ""                       | "list the runs that haven't finished"
+  status          | "run"                    | "show one run"
+  cancel          | "run"                    | "withdraw a run that hasn't begun"
+  allowance       | ""                       | "show your group's daytime minutes, today or next morning"
   quit            | ""                       | "close the connection"
 }
 
@@ -56,6 +65,10 @@ fn parse_request(command: Command, arguments: [Str]) -> Request {
     (:draft, []) => :draft
     (:offer, []) => :offer
     (:confirm, []) => :confirm
+    (:queue, []) => :queue
+    (:status, [id]) => :status(RunId(parse_number(id)))
+    (:cancel, [id]) => :cancel(RunId(parse_number(id)))
+    (:allowance, []) => :allowance
     else => fail Refusal.usage
   }
 }

@@ -22,4 +22,5 @@ pub table Refusal | explanation: Str {
   long            | "the run is over 12 hours, so no night could hold it"
   offer           | "ask for an OFFER first"
   changed         | "the run would now finish later, so ask for a new OFFER"
+  foreign         | "the run is another group's"
 }

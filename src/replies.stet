@@ -1,11 +1,13 @@
 // The wording of replies. None of them ends with a newline.
 import zone { Zone }
 import ./catalog { Kind, Parameter, Solvent }
+import ./groups { Group }
 import ./protocol { Command }
 import ./refusal { Refusal }
 import ./samples { Sample }
 import ./shifts { Minute }
-import ./timetable { Booking }
+import ./state { State }
+import ./timetable { Booking, RunId, Timetable }
 
 pub fn refused(reason: Refusal) -> Text { "ERR {reason.name} {reason.explanation}" }
 
@@ -83,4 +85,40 @@ fn local_time(minute: Minute, lab: Zone) -> Text {
 pub fn times(booking: Booking, lab: Zone) -> Text {
   start = local_time(booking.start, lab)
   "{booking.shift.period.name} start={start} finish={local_time(booking.end(), lab)}"
+}
+
+fn booking_line(booking: Booking, now: Minute, lab: Zone) -> Text {
+  progress = if now < booking.start {
+    "waiting"
+  } else if now < booking.end() {
+    "running"
+  } else {
+    "done"
+  }
+
+  "run {booking.run.id} {booking.run.group} {progress} {times(booking, lab)}"
+}
+
+pub fn queue(state: State, caller: Group, now: Minute, lab: Zone) -> Text {
+  unfinished = state.schedule.timetable.bookings.filter(booking => now < booking.end())
+  listing(unfinished.map(booking => {
+    var line = booking_line(booking, now, lab)
+    if state.sample_for(caller, booking.run) is some(sample) { line.add(" tube={sample.label}") }
+    line
+  }))
+}
+
+pub fn status(state: State, caller: Group, id: RunId, now: Minute, lab: Zone) -> Text {
+  booking = state.booking(id)
+  var lines: List<Text> = [booking_line(booking, now, lab)]
+  if state.sample_for(caller, booking.run) is some(sample) { lines.append(sample_lines(sample)) }
+  listing(lines)
+}
+
+// At night, this is about the coming day.
+pub fn allowance(table: Timetable, group: Group, now: Minute, lab: Zone) -> Text {
+  shift = shifts.shift_at(now, lab)
+  day = if shift.period is :day { shift } else { shifts.shift_at(shift.end, lab) }
+  date = lab.to_local(shifts.moment_of(day.start)).date
+  "OK allowance {date} booked={table.daytime_used(group, day)} limit={timetable.daytime_allowance}"
 }

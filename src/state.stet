@@ -59,3 +59,19 @@ fn State.next_run(self, group: Group, sample: Sample, ready: Minute) -> Run {
   minutes = RunLength.of(sample.minutes()) else fail Refusal.long
   Run { id: RunId(@runs_confirmed + 1), group, minutes, ready }
 }
+
+// ## Confirmed runs
+
+pub fn State.booking(self, id: RunId) -> Booking { @schedule.booking(id) else fail Refusal.missing }
+
+// Returns none if the sample isn't the caller's to see.
+pub fn State.sample_for(self, caller: Group, run: Run) -> Sample? {
+  if not groups.may_handle(caller, run.group) { return none }
+  @samples.get(run.id) else panic("each booking has a sample")
+}
+
+pub fn State.cancel(edit self, caller: Group, id: RunId, now: Minute, lab: Zone) {
+  if not groups.may_handle(caller, @booking(id).run.group) { fail Refusal.foreign }
+  @schedule.cancel(id, now, lab)
+  @samples.remove(id)
+}

@@ -17,6 +17,7 @@ pub const options: listener.Options = listener.Options {
   idle_timeout: 15m,  // A chemist may be typing by hand.
   request_read_timeout: 60s,
   shutdown_timeout: 4s,
+  memory_per_connection: 1 << 20,  // This holds a listing of the longest queue.
 }
 
 pub data Settings { tokens: config.Tokens, lab: Zone }
