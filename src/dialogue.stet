@@ -34,6 +34,15 @@ pub fn Session.respond(edit self, request: Request, lab: Zone) -> Text {
       "OK canceled"
     }
     :allowance => replies.allowance(database.state().schedule.timetable, @group, now, lab)
+    :maintenance => replies.maintenance(database.state().schedule.timetable, now, lab)
+    :close(start, end, reason) => {
+      id = change((state, at) => state.close(@group, start, end, reason, at, lab))
+      "OK period {id}"
+    }
+    :reopen(id) => {
+      change((state, at) => state.reopen(@group, id, at, lab))
+      "OK reopened"
+    }
   }
 }
 

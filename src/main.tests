@@ -208,6 +208,67 @@ test "many small submissions don't get a group past its allowance, even across a
   })
 }
 
+test "waiting runs make way for maintenance, and come back if it ends early" {
+  with_server(() => {
+    for group in ["ames", "bose"] { _ = submit(group, "proton") }
+    sign_in("facility", "facility")
+    wait(4m)
+    expect outcome("facility", "CLOSE 2027-01-07T09:08 2027-01-07T11:00 too soon") == "running"
+    expect send("facility", "CLOSE 2027-01-07T09:14 2027-01-07T11:00 helium fill") == "OK period 1"
+    expect send("bose", "MAINTENANCE")
+      == "OK 1 line\nperiod 1 start=2027-01-07T09:14+01:00 end=2027-01-07T11:00+01:00 helium fill"
+    expect send("bose", "STATUS 2").contains(today("11:00", "11:06"))
+
+    move_clock(1h)
+    expect outcome("bose", "REOPEN 1") == "facility"
+    expect send("facility", "REOPEN 1") == "OK reopened"
+    expect outcome("facility", "REOPEN 1") == "missing"
+    expect send("bose", "STATUS 2").contains(today("10:05", "10:11"))
+  })
+}
+
+test "maintenance has to come from the facility, and be in the next five years" {
+  with_server(() => {
+    for group in ["ames", "facility"] { sign_in(group, group) }
+    expect outcome("ames", "CLOSE 2027-01-08T09:00 2027-01-08T10:00 mine") == "facility"
+    for (arguments, word) in [
+      ("2027-01-08T09:00 2027-01-08T10:00", "usage"),
+      ("2027-01-08T09:00 2027-01-08T10:00 \u{1b}[2J", "reason"),
+      ("tomorrow 2027-01-08T10:00 fill", "time"),
+      ("2027-01-07T08:59 2027-01-08T10:00 fill", "period"),
+      ("2027-01-08T10:00 2027-01-08T10:00 fill", "period"),
+      ("2027-01-08T10:00 9999-12-31T23:59 fill", "period"),
+      ("0000-01-01T00:00 2027-01-08T10:00 fill", "period"),
+    ] {
+      expect outcome("facility", "CLOSE {arguments}") == word
+    }
+
+    expect send("ames", "MAINTENANCE") == "OK 0 lines"
+  })
+}
+
+test "a run that's confirmed as maintenance is added never overlaps it" {
+  with_server(() => {
+    _ = get_offer("ames", "proton")
+    sign_in("facility", "facility")
+    (confirmed, closed) = simulate(
+      only: [],
+      () => tasks.all(
+        () => outcome("ames", "CONFIRM"),
+        () => outcome("facility", "CLOSE 2027-01-07T09:05 2027-01-07T10:00 fill"),
+      ),
+    )
+
+    expect closed == "OK"
+    queue = send("ames", "QUEUE")
+    if confirmed == "OK" {
+      expect queue.contains(today("10:00", "10:06"))
+    } else {
+      expect confirmed == "changed" and queue == "OK 0 lines"
+    }
+  })
+}
+
 test "the catalog lists the solvents, and what each experiment needs and permits" {
   with_server(() => {
     sign_in("chemist", "ames")

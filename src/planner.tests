@@ -1,5 +1,5 @@
-import ./helpers { berlin, utc }
-import ./timetable { Maintenance, RunId, RunLength }
+import ./helpers { berlin, service, utc }
+import ./timetable { RunId, RunLength }
 
 // The runs are numbered from 1, and are all ready.
 fn runs_of(requests: [(Group, RunLength)]) -> List<Run> {
@@ -17,7 +17,7 @@ fn planned(
 ) -> Text {
   var timetable = Timetable.new()
   for (start, end) in maintenance {
-    expect timetable.add_maintenance(Maintenance { start: utc(start), end: utc(end) })
+    expect timetable.add_maintenance(service(utc(start), utc(end)))
   }
 
   lab = berlin()

@@ -1,8 +1,10 @@
 // Parses a line into a request. README.md lists the commands.
+import zone { Zone }
 import ./catalog { Kind, Parameter, Solvent }
 import ./refusal { Refusal }
 import ./samples { Label }
-import ./timetable { RunId }
+import ./shifts { Minute }
+import ./timetable { MaintenanceId, Reason, RunId }
 
 // A Request needs a caller who has signed in, and the other messages don't.
 pub type Message = help | quit | login(token: Text) | request(Request)
@@ -21,6 +23,9 @@ pub type Request =
   | status(id: RunId)
   | cancel(id: RunId)
   | allowance
+  | maintenance
+  | close(start: Minute, end: Minute, reason: Reason)
+  | reopen(id: MaintenanceId)
 
 pub table Command | arguments: Str           | purpose: Str {
   help            | ""                       | "list the commands"
@@ -38,10 +43,13 @@ pub table Command | arguments: Str           | purpose: Str {
   status          | "run"                    | "show one run"
   cancel          | "run"                    | "withdraw a run that hasn't begun"
   allowance       | ""                       | "show your group's daytime minutes, today or next morning"
+  maintenance     | ""                       | "list the maintenance periods to come"
+  close           | "start end reason"       | "add a maintenance period (facility only)"
+  reopen          | "period"                 | "remove a maintenance period (facility only)"
   quit            | ""                       | "close the connection"
 }
 
-pub fn parse(line: [u8]) -> Message {
+pub fn parse(line: [u8], lab: Zone) -> Message {
   words = (line.utf8() else fail Refusal.unknown).words().list()
   verb = words.first() else fail Refusal.unknown
   command = Command.from_name(verb.lower_ascii()) else fail Refusal.unknown
@@ -49,11 +57,11 @@ pub fn parse(line: [u8]) -> Message {
     (:help, []) => :help
     (:quit, []) => :quit
     (:login, [token]) => :login(token)
-    (_, arguments) => :request(parse_request(command, arguments))
+    (_, arguments) => :request(parse_request(command, arguments, lab))
   }
 }
 
-fn parse_request(command: Command, arguments: [Str]) -> Request {
+fn parse_request(command: Command, arguments: [Str], lab: Zone) -> Request {
   match (command, arguments) {
     (:solvents, []) => :solvents
     (:experiments, []) => :experiments
@@ -69,6 +77,10 @@ fn parse_request(command: Command, arguments: [Str]) -> Request {
     (:status, [id]) => :status(RunId(parse_number(id)))
     (:cancel, [id]) => :cancel(RunId(parse_number(id)))
     (:allowance, []) => :allowance
+    (:maintenance, []) => :maintenance
+    (:close, [start, end, _, ..]) =>
+      :close(parse_time(start, lab), parse_time(end, lab), parse_reason(arguments[2..]))
+    (:reopen, [id]) => :reopen(MaintenanceId(parse_number(id)))
     else => fail Refusal.usage
   }
 }
@@ -88,3 +100,18 @@ fn parse_kind(word: Str) -> Kind {
 fn parse_parameter(word: Str) -> Parameter {
   Parameter.from_name(word.lower_ascii()) else fail Refusal.parameter
 }
+
+// Without an offset, a time that the clocks skip or show twice is refused rather than guessed at.
+fn parse_time(word: Str, lab: Zone) -> Minute {
+  parsed = zone.parse("%Y-%m-%dT%H:%M", word)
+    else zone.parse("%Y-%m-%dT%H:%M%z", word)
+    else fail Refusal.time
+  if parsed.offset is not none {
+    return shifts.minute_of(parsed.moment() else fail Refusal.time)
+  }
+
+  :unique(moment) = parsed.moment_in(lab) else fail Refusal.time
+  shifts.minute_of(moment)
+}
+
+fn parse_reason(words: [Str]) -> Reason { Reason.of(words.join(" ")) else fail Refusal.reason }

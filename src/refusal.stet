@@ -17,10 +17,16 @@ pub table Refusal | explanation: Str {
   empty           | "the draft has no experiments"
   quota           | "your group already has 100 runs waiting"
   full            | "the queue is full"
-  missing         | "there is no such run"
+  missing         | "there is no such run or maintenance period"
   begun           | "the run has already begun"
   long            | "the run is over 12 hours, so no night could hold it"
   offer           | "ask for an OFFER first"
   changed         | "the run would now finish later, so ask for a new OFFER"
   foreign         | "the run is another group's"
+  facility        | "only the facility can change maintenance"
+  time            | "a time is written like 2027-01-07T14:00, with an offset if the clocks change then"
+  period          | "maintenance has to start now or later, end after that, and be over within five years"
+  reason          | "a reason is 1 to 80 printable ASCII characters"
+  running         | "that would overlap a run that has begun"
+  closures        | "there are already 200 maintenance periods to come"
 }

@@ -9,7 +9,7 @@ import ./shifts { Minute }
 import ./state { State }
 import ./timetable { Booking, RunId, Timetable }
 
-pub fn refused(reason: Refusal) -> Text { "ERR {reason.name} {reason.explanation}" }
+pub fn refused(why: Refusal) -> Text { "ERR {why.name} {why.explanation}" }
 
 // The first line says how many follow it.
 fn listing(lines: [Text]) -> Text {
@@ -121,4 +121,11 @@ pub fn allowance(table: Timetable, group: Group, now: Minute, lab: Zone) -> Text
   day = if shift.period is :day { shift } else { shifts.shift_at(shift.end, lab) }
   date = lab.to_local(shifts.moment_of(day.start)).date
   "OK allowance {date} booked={table.daytime_used(group, day)} limit={timetable.daytime_allowance}"
+}
+
+pub fn maintenance(table: Timetable, now: Minute, lab: Zone) -> Text {
+  listing(table.coming_maintenance(now).map(period => {
+    span = "start={local_time(period.start, lab)} end={local_time(period.end, lab)}"
+    "period {period.id} {span} {period.reason}"
+  }))
 }

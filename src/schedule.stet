@@ -7,11 +7,12 @@ import zone { Zone }
 import ./planner { LastTurns }
 import ./refusal { Refusal }
 import ./shifts { Minute }
-import ./timetable { Booking, Run, RunId, Timetable }
+import ./timetable { Booking, Maintenance, MaintenanceId, Run, RunId, Timetable }
 
 // These bound the time that planning takes.
 const max_waiting = 2_000
 const max_waiting_per_group = 100
+const max_coming_maintenance = 200
 
 // The first `begun` bookings had begun by the latest change. That's saved so that setting the clock
 // back can't make them run again.
@@ -29,6 +30,8 @@ pub fn Schedule.new() -> Schedule { Schedule {} }
 pub fn Schedule.booking(self, id: RunId) -> Booking? {
   @timetable.bookings.first_where(booking => booking.run.id == id)
 }
+
+// ## Runs
 
 // Returns the run's booking.
 pub fn Schedule.submit(edit self, run: Run, now: Minute, lab: Zone) -> Booking {
@@ -50,6 +53,28 @@ pub fn Schedule.cancel(edit self, id: RunId, now: Minute, lab: Zone) {
   _ = waiting.remove(index)
   @plan(waiting, now, lab)
 }
+
+// ## Maintenance
+
+// Waiting runs make way, but one that has begun doesn't.
+pub fn Schedule.close(edit self, period: Maintenance, now: Minute, lab: Zone) {
+  claim if succeeds { @timetable.maintenance.has(period) }
+
+  if @timetable.coming_maintenance(now).size >= max_coming_maintenance { fail Refusal.closures }
+  waiting = @release_waiting(now)
+  if not @timetable.add_maintenance(period) { fail Refusal.running }
+  @plan(waiting, now, lab)
+}
+
+// Calls off a period, or ends it early.
+pub fn Schedule.reopen(edit self, id: MaintenanceId, now: Minute, lab: Zone) {
+  if not @timetable.coming_maintenance(now).any(period => period.id == id) { fail Refusal.missing }
+  waiting = @release_waiting(now)
+  @timetable.remove_maintenance(id)
+  @plan(waiting, now, lab)
+}
+
+// ## Planning again
 
 // Takes the runs that haven't begun out of the timetable.
 fn Schedule.release_waiting(edit self, now: Minute) -> List<Run> {

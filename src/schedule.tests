@@ -1,5 +1,5 @@
 import ./groups { Group }
-import ./helpers { utc }
+import ./helpers { service, utc }
 import ./timetable { RunLength }
 
 const nine = utc("2027-01-07T09:00")
@@ -61,4 +61,11 @@ test "one group can't fill the queue" {
   expect crowded.ask(101, "a", 6, at: -1) fails :quota
   expect schedule.ask(101, "b", 6, at: -1) == 6
   _ = schedule.ask(102, "a", 6, at: 0)
+}
+
+test "only maintenance that isn't over counts toward its limit" {
+  var schedule = Schedule.new()
+  for id in 1..=200 { schedule.close(service(nine, nine + id, id), nine, lab) }
+  expect schedule.close(service(nine + 1, nine + 2, 201), nine, lab) fails :closures
+  schedule.close(service(nine + 1, nine + 2, 201), nine + 1, lab)
 }

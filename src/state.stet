@@ -7,15 +7,19 @@ import ./refusal { Refusal }
 import ./samples { Sample }
 import ./schedule { Schedule }
 import ./shifts { Minute }
-import ./timetable { Booking, Run, RunId, RunLength }
+import ./timetable { Booking, Maintenance, MaintenanceId, Reason, Run, RunId, RunLength }
 
 // An offer starts at least this far ahead, so that it's still good once the chemist has read it.
 const minutes_to_confirm = 3
+
+// A mistyped year mustn't put off every run for centuries.
+const furthest_maintenance = 5 * 366 * 24 * 60
 
 pub type State {
   pub readonly schedule: Schedule = Schedule.new(),
   samples: store.Table<RunId, Sample> = store.Table(),
   runs_confirmed: Int = 0,
+  closures_made: Int = 0,
 }
 
 pub State is store.Tables
@@ -74,4 +78,28 @@ pub fn State.cancel(edit self, caller: Group, id: RunId, now: Minute, lab: Zone)
   if not groups.may_handle(caller, @booking(id).run.group) { fail Refusal.foreign }
   @schedule.cancel(id, now, lab)
   @samples.remove(id)
+}
+
+// ## Maintenance
+
+pub fn State.close(
+  edit self,
+  caller: Group,
+  start: Minute,
+  end: Minute,
+  reason: Reason,
+  now: Minute,
+  lab: Zone,
+) -> MaintenanceId {
+  if not groups.is_facility(caller) { fail Refusal.facility }
+  if not now <= start < end <= now + furthest_maintenance { fail Refusal.period }
+  @closures_made += 1
+  id = MaintenanceId(@closures_made)
+  @schedule.close(Maintenance { id, start, end, reason }, now, lab)
+  id
+}
+
+pub fn State.reopen(edit self, caller: Group, id: MaintenanceId, now: Minute, lab: Zone) {
+  if not groups.is_facility(caller) { fail Refusal.facility }
+  @schedule.reopen(id, now, lab)
 }

@@ -38,7 +38,7 @@ pub fn handle_connection(edit connection: listener.Connection, settings: Setting
 
 fn respond(edit session: Session?, line: [u8], socket: net.Conn, settings: Settings) -> Reply {
   {
-    match protocol.parse(line) {
+    match protocol.parse(line, settings.lab) {
       :help => Reply.carry_on(replies.help())
       :quit => Reply.hang_up("OK goodbye")
       :login(token) => {
@@ -55,8 +55,8 @@ fn respond(edit session: Session?, line: [u8], socket: net.Conn, settings: Setti
   } catch e {
     match e {
       // A stranger may be guessing tokens, or speaking another protocol.
-      Refusal(reason) if session is none => :hang_up(replies.refused(reason))
-      Refusal(reason) => :carry_on(replies.refused(reason))
+      Refusal(why) if session is none => :hang_up(replies.refused(why))
+      Refusal(why) => :carry_on(replies.refused(why))
       error.Error(failure) => {
         Log.line("can't save a change: {failure}")
         :hang_up("ERR down the change may or may not have been saved")

@@ -23,7 +23,11 @@ pub data Booking { run: Run, start: Minute, shift: Shift }
 
 pub fn Booking.end(self) -> Int { @start + @run.minutes }
 
-pub data Maintenance { start: Minute, end: Minute } where start < end
+pub type MaintenanceId = distinct Int  // These count from 1.
+pub type Reason = Text where 1 <= it.size <= 80 and it.bytes.all(c => c is ' '..='~')
+
+pub data Maintenance { id: MaintenanceId, start: Minute, end: Minute, reason: Reason }
+  where start < end
 
 // The bookings are in order of time.
 pub type Timetable {
@@ -106,4 +110,13 @@ pub fn Timetable.add_maintenance(edit self, period: Maintenance) -> Bool {
   if @bookings.any(booking => overlaps(booking, period)) { return false }
   @maintenance.push(period)
   true
+}
+
+pub fn Timetable.remove_maintenance(edit self, id: MaintenanceId) {
+  @maintenance.retain(period => period.id != id)
+}
+
+// The periods that aren't over, in order of their starts.
+pub fn Timetable.coming_maintenance(self, now: Minute) -> List<Maintenance> {
+  @maintenance.filter(period => now < period.end).sorted_by(period => period.start)
 }

@@ -1,3 +1,5 @@
+import ./helpers { service }
+
 const day = Shift { period: :day, start: 0, end: 720 }
 const night = Shift { period: :night, start: 720, end: 1_440 }
 const next_day = Shift { period: :day, start: 1_440, end: 2_160 }
@@ -43,9 +45,9 @@ test "the allowance is for one group on one day" {
 
 test "maintenance and a run may touch but not overlap, whichever came first" {
   var timetable = timetable_of([booking("ames", 10, 0, day)])
-  expect not timetable.add_maintenance(Maintenance { start: 9, end: 20 })
-  expect timetable.add_maintenance(Maintenance { start: 10, end: 20 })
-  expect timetable.add_maintenance(Maintenance { start: 40, end: 41 })
+  expect not timetable.add_maintenance(service(9, 20))
+  expect timetable.add_maintenance(service(10, 20))
+  expect timetable.add_maintenance(service(40, 41))
   expect timetable.has_room_for(booking("ames", 20, 20, day))
   expect not timetable.has_room_for(booking("ames", 10, 19, day))
   expect not timetable.has_room_for(booking("ames", 30, 20, day))
