@@ -208,6 +208,20 @@ test "many small submissions don't get a group past its allowance, even across a
   })
 }
 
+test "a run is remembered for a week, and its number isn't used again" {
+  with_server(() => {
+    _ = submit("ames", "proton")
+    move_clock(7 * 24h)
+    _ = submit("ames", "proton")
+    move_clock(24h)
+    _ = submit("ames", "proton")
+    expect outcome("ames", "STATUS 1") == "OK"
+    move_clock(1h)
+    expect submit("ames", "proton").starts_with("OK run 4 ")
+    expect outcome("ames", "STATUS 1") == "missing" and outcome("ames", "STATUS 2") == "OK"
+  })
+}
+
 test "waiting runs make way for maintenance, and come back if it ends early" {
   with_server(() => {
     for group in ["ames", "bose"] { _ = submit(group, "proton") }

@@ -14,6 +14,8 @@ const max_waiting = 2_000
 const max_waiting_per_group = 100
 const max_coming_maintenance = 200
 
+const minutes_remembered = 7 * 24 * 60
+
 // The first `begun` bookings had begun by the latest change. That's saved so that setting the clock
 // back can't make them run again.
 pub type Schedule {
@@ -52,6 +54,15 @@ pub fn Schedule.cancel(edit self, id: RunId, now: Minute, lab: Zone) {
   index = waiting.find_where(run => run.id == id) else fail Refusal.begun
   _ = waiting.remove(index)
   @plan(waiting, now, lab)
+}
+
+// Forgets what's a week older than the latest run to begin, and returns the runs' numbers. That's
+// not measured from now, so that a clock that jumps ahead and back can't renew an allowance.
+pub fn Schedule.forget_old_runs(edit self) -> List<RunId> {
+  latest = @timetable.bookings[..@begun].last() else return []
+  forgotten = @timetable.forget_before(latest.start - minutes_remembered)
+  @begun -= forgotten.size
+  forgotten.map(booking => booking.run.id)
 }
 
 // ## Maintenance

@@ -69,3 +69,22 @@ test "only maintenance that isn't over counts toward its limit" {
   expect schedule.close(service(nine + 1, nine + 2, 201), nine, lab) fails :closures
   schedule.close(service(nine + 1, nine + 2, 201), nine + 1, lab)
 }
+
+test "a group's place in turn outlasts the memory of its runs" {
+  var schedule = Schedule.new()
+  month = 30 * 24 * 60
+  _ = schedule.ask(1, "a", 10, at: -1)
+  _ = schedule.ask(2, "b", 10, at: -1)
+  _ = schedule.ask(3, "c", 10, at: month - 61)
+  _ = schedule.ask(4, "b", 10, at: month - 1)
+  expect schedule.forget_old_runs() == [RunId(1), RunId(2)]
+  expect schedule.ask(5, "a", 10, at: month - 1) == month
+}
+
+test "a clock that jumps ahead and back doesn't renew an allowance" {
+  var schedule = Schedule.new()
+  for id in 1..=4 { _ = schedule.ask(id, "a", 30, at: -1) }
+  _ = schedule.ask(5, "b", 10, at: 30 * 24 * 60)
+  expect schedule.forget_old_runs() == []
+  expect schedule.ask(6, "a", 6, at: 200) == 23 * 60
+}

@@ -53,6 +53,7 @@ pub fn State.confirm(edit self, offer: Booking, sample: Sample, now: Minute, lab
   if booking.end() > offer.end() { fail Refusal.changed }
   @runs_confirmed += 1
   @samples.insert(run.id, sample)
+  for id in @schedule.forget_old_runs() { @samples.remove(id) }
   booking
 }
 

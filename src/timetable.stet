@@ -120,3 +120,20 @@ pub fn Timetable.remove_maintenance(edit self, id: MaintenanceId) {
 pub fn Timetable.coming_maintenance(self, now: Minute) -> List<Maintenance> {
   @maintenance.filter(period => now < period.end).sorted_by(period => period.start)
 }
+
+// ## The past
+
+// Removes the oldest bookings, and the maintenance, that were over by the cutoff. Returns those
+// bookings.
+pub fn Timetable.forget_before(edit self, cutoff: Int) -> List<Booking> {
+  claim result + @bookings == old @bookings
+
+  // Nothing is forgotten from a shift that's still open, since that would hand back allowance.
+  claim every booking in result { booking.shift.end <= cutoff }
+
+  count = @bookings.find_where(booking => booking.shift.end > cutoff) else @bookings.size
+  forgotten = copy @bookings[..count]
+  @bookings.remove_range(0, count)
+  @maintenance.retain(period => period.end > cutoff)
+  forgotten
+}
