@@ -15,6 +15,8 @@ pub type LastTurns = Map<(Group, Period), Minute>
 // be passed over forever by its own group's shorter ones.
 type Line { runs: List<Run> } where runs.size > 0
 
+spec fn times_waiting(lines: [Line], run: Run) -> Int { lines.sum(line => line.runs.count_of(run)) }
+
 // Books every run, after the timetable's other bookings and no earlier than `from`.
 pub fn plan(
   edit timetable: Timetable,
@@ -23,9 +25,22 @@ pub fn plan(
   from: Minute,
   lab: Zone,
 ) {
+  // Each run is booked once, and the other bookings and the maintenance stay as they were.
+  claim every run: Run {
+    timetable.times_booked(run) == (old timetable).times_booked(run) + runs.count_of(run)
+  }
+
+  claim timetable.bookings.starts_with(old timetable.bookings)
+  claim timetable.maintenance == old timetable.maintenance
+
   var lines = lines_in_turn(runs, last_turns)
   var at: Minute = max(from, timetable.bookings.last()?.end() else from)
   while not lines.is_empty() {
+    invariant every run: Run {
+      timetable.times_booked(run) + times_waiting(lines, run)
+        == (old timetable).times_booked(run) + runs.count_of(run)
+    }
+
     shift = shifts.shift_at(at, lab)
     if next_turn(timetable, lines, at, shift) is some(index) {
       booking = Booking { run: take_turn(edit lines, index), start: at, shift }
@@ -39,8 +54,15 @@ pub fn plan(
 
 // The sorts are stable, so groups that have never had a turn go in the order that they asked.
 fn lines_in_turn(runs: [Run], last_turns: LastTurns) -> List<Line> {
+  claim every run: Run { times_waiting(result, run) == runs.count_of(run) }
+
   var lines = List<Line>()
-  for run in runs.sorted_by(run => run.id) {
+  oldest_first = runs.sorted_by(run => run.id)
+  for done, run in oldest_first {
+    invariant every other: Run {
+      times_waiting(lines, other) == oldest_first[..done].count_of(other)
+    }
+
     if lines.find_where(line => line_key(line.runs[0]) == line_key(run)) is some(index) {
       lines[index].runs.push(run)
     } else {
@@ -61,6 +83,11 @@ fn next_turn(timetable: Timetable, lines: [Line], at: Minute, shift: Shift) -> S
 
 // Takes a line's first run, and sends the rest of the line to the back.
 fn take_turn(edit lines: List<Line>, index: Size) -> Run {
+  claim result == (old lines)[index].runs[0]
+  claim every run: Run {
+    times_waiting(lines, run) + [result].count_of(run) == times_waiting(old lines, run)
+  }
+
   runs = lines.remove(index).runs
   if runs.size > 1 { lines.push(Line { runs: copy runs[1..] }) }
   runs[0]

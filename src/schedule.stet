@@ -33,10 +33,31 @@ pub fn Schedule.booking(self, id: RunId) -> Booking? {
   @timetable.bookings.first_where(booking => booking.run.id == id)
 }
 
+// Whether each booking that had begun by now is still exactly as it was.
+spec fn keeps_begun(before: Schedule, after: Schedule, now: Minute) -> Bool {
+  every i, booking in before.timetable.bookings {
+    if i < before.begun or booking.start <= now { after.timetable.bookings.get(i) == booking }
+  }
+}
+
+// How many bookings the run has gained.
+spec fn gained(before: Schedule, after: Schedule, run: Run) -> Int {
+  after.timetable.times_booked(run) - before.timetable.times_booked(run)
+}
+
 // ## Runs
 
 // Returns the run's booking.
 pub fn Schedule.submit(edit self, run: Run, now: Minute, lab: Zone) -> Booking {
+  claim keeps_begun(old self, self, now)
+  claim if succeeds {
+    every other: Run {
+      gained(old self, self, other) == if other == run { 1 } else { 0 }
+    }
+  }
+
+  claim if succeeds { result.run.id == run.id and @timetable.bookings.has(result) }
+
   var waiting = @release_waiting(now)
   if waiting.size >= max_waiting { fail Refusal.full }
   if waiting.count(other => other.group == run.group) >= max_waiting_per_group {
@@ -49,6 +70,13 @@ pub fn Schedule.submit(edit self, run: Run, now: Minute, lab: Zone) -> Booking {
 }
 
 pub fn Schedule.cancel(edit self, id: RunId, now: Minute, lab: Zone) {
+  claim keeps_begun(old self, self, now)
+  claim if succeeds {
+    every run: Run {
+      if run.id != id { gained(old self, self, run) == 0 }
+    }
+  }
+
   if @booking(id) is none { fail Refusal.missing }
   var waiting = @release_waiting(now)
   index = waiting.find_where(run => run.id == id) else fail Refusal.begun
@@ -69,6 +97,11 @@ pub fn Schedule.forget_old_runs(edit self) -> List<RunId> {
 
 // Waiting runs make way, but one that has begun doesn't.
 pub fn Schedule.close(edit self, period: Maintenance, now: Minute, lab: Zone) {
+  claim keeps_begun(old self, self, now)
+  claim if succeeds {
+    every run: Run { gained(old self, self, run) == 0 }
+  }
+
   claim if succeeds { @timetable.maintenance.has(period) }
 
   if @timetable.coming_maintenance(now).size >= max_coming_maintenance { fail Refusal.closures }
@@ -79,6 +112,11 @@ pub fn Schedule.close(edit self, period: Maintenance, now: Minute, lab: Zone) {
 
 // Calls off a period, or ends it early.
 pub fn Schedule.reopen(edit self, id: MaintenanceId, now: Minute, lab: Zone) {
+  claim keeps_begun(old self, self, now)
+  claim if succeeds {
+    every run: Run { gained(old self, self, run) == 0 }
+  }
+
   if not @timetable.coming_maintenance(now).any(period => period.id == id) { fail Refusal.missing }
   waiting = @release_waiting(now)
   @timetable.remove_maintenance(id)

@@ -76,6 +76,10 @@ pub fn Timetable.daytime_used(self, group: Group, shift: Shift) -> Int {
 
 // ## Bookings
 
+pub spec fn Timetable.times_booked(self, run: Run) -> Int {
+  @bookings.count(booking => booking.run == run)
+}
+
 // Whether the booking can follow all the others. The quick tests come first.
 pub fn Timetable.has_room_for(self, booking: Booking) -> Bool {
   Booking { run, start, shift } = booking
@@ -96,6 +100,10 @@ pub fn Timetable.add(edit self, booking: Booking) {
 
 // Removes every booking but the first `count`, and returns their runs.
 pub fn Timetable.release_after(edit self, count: Size) -> List<Run> {
+  claim every run: Run {
+    @times_booked(run) + result.count_of(run) == (old self).times_booked(run)
+  }
+
   @bookings.split_off(count).map(booking => booking.run)
 }
 
