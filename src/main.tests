@@ -1,7 +1,7 @@
 // These tests run the real main on a simulated network, disk and clock.
 import tasks
 import server/scenarios {
-  checkpoint, close, move_clock, power_loss, send_sigterm, start, wait, write_bytes,
+  checkpoint, close, move_clock, power_loss, send_sigterm, set_disk_fault, start, wait, write_bytes,
 }
 import ./helpers { berlin_rule, utc }
 import ./shifts
@@ -151,6 +151,52 @@ test "a confirmed run survives a power failure" {
     power_loss()
     start([])
     expect submit("bose", "proton") == "OK run 2 day {today("09:09", "09:15")}"
+  })
+}
+
+// This runs many times, each with a different fault inside `simulate`: a crash, a power loss, a
+// full disk or a failed sync, at each write and sync in turn.
+test "whatever fails, a run is booked once or not at all, and a confirmed one is kept" {
+  with_server(() => {
+    _ = submit("ames", "noesy")
+    _ = get_offer("bose", "noesy")
+    confirmed = simulate(() => outcome("bose", "CONFIRM"))
+
+    sign_in("reader", "facility")
+    queue = send("reader", "QUEUE")
+    first = "run 1 ames waiting night {today("20:00", "21:24")} tube=ames-tube"
+    second = "run 2 bose waiting night {today("21:24", "22:48")} tube=bose-tube"
+    was_saved = queue == "OK 2 lines\n{first}\n{second}"
+    was_dropped = queue == "OK 1 line\n{first}"
+    expect was_saved or (was_dropped and confirmed != "OK")
+  })
+}
+
+test "a run that can't be saved doesn't appear in the queue" {
+  with_server(() => {
+    _ = get_offer("ames", "proton")
+    sign_in("bose", "bose")
+    set_disk_fault(:full)
+    expect outcome("ames", "CONFIRM") == "down"
+    expect send("bose", "QUEUE") == "OK 0 lines"
+
+    set_disk_fault(:ok)
+    expect submit("bose", "proton") == "OK run 1 day {today("09:03", "09:09")}"
+  })
+}
+
+test "a group's members can't share out the last of its allowance by confirming at once" {
+  with_server(() => {
+    for _ in 0..19 { _ = submit("ames", "proton") }
+    members = ["one", "two", "three"]
+    for member in members {
+      sign_in(member, "ames")
+      send_all(member, ["TUBE {member} cdcl3", "ADD proton", "OFFER"])
+    }
+
+    outcomes = simulate(only: [], () => tasks.map(members, member => outcome(member, "CONFIRM")))
+    expect outcomes.sorted() == ["OK", "changed", "changed"]
+    expect send("ames", "ALLOWANCE") == "OK allowance 2027-01-07 booked=120 limit=120"
   })
 }
 
