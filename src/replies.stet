@@ -13,7 +13,7 @@ pub fn refused(why: Refusal) -> Text { "ERR {why.name} {why.explanation}" }
 
 // The first line says how many follow it.
 fn listing(lines: [Text]) -> Text {
-  var reply = "OK {lines.size.with_noun("line", "lines")}"
+  var reply = "OK {lines.size} {if lines.size == 1 { "line" } else { "lines" }}"
   for line in lines { reply.add("\n{line}") }
   reply
 }
