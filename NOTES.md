@@ -6,13 +6,31 @@ SPEC.md is a brief, so these were decided here. The owner may want other answers
 - **What are the hours and the allowance?** Day is 08:00 to 20:00 on every day of the week. A run of up to 30 minutes is short, and a group has 120 daytime minutes a day.
 - **May a short run use an empty night?** No. Once a group has used its allowance, its short runs wait for the next day.
 - **Is a confirmed finish a promise?** No, it's an expectation. Taking turns means that another group's later submission can go first, and new maintenance moves runs too.
-- **May maintenance interrupt a run?** No. It's refused if it would overlap a run that has begun. The server isn't connected to the instrument, so it takes a run to have begun once its time comes.
+- **May maintenance interrupt a run?** No. It's refused if it would overlap a run that has begun. The server isn't connected to the instrument, so it takes a run to have begun once its time comes, even if the server was down then.
+- **Are the catalog's numbers right for this instrument?** The experiments, their limits and the setup times in src/catalog.stet are typical ones.
 
 ## Rules that must always hold
 1. My run never overlaps another run or maintenance, and that includes its tube change and tuning.
 2. An experiment that needs a preliminary scan always comes after that scan, on the same tube.
 3. No group gets more than its daytime allowance in a day, however it splits up its work.
 4. Short runs happen by day, and long ones within one night.
-5. Groups take turns: no group goes twice while mine is waiting with a run that could have gone.
+5. Groups take turns: no group goes twice while my group's next run is waiting and could have gone.
 6. A run that I confirmed is never lost or booked twice, and never moves once it has begun.
 7. Confirming never books me a later finish than the one that I was offered.
+
+## Other rules
+- A tube's experiments are one run, and are never split between day and night. Its length is rounded up to a whole minute.
+- Every run pays for its own setup: 2 minutes to change the tube, 1 to 3 to lock on the solvent, and 1.5 to tune each nucleus. Setup counts toward the 30 minutes, the 12 hours and the allowance.
+- When the instrument is free, it goes to the group whose last turn was longest ago and whose next run fits. Groups that have never had a turn go first, oldest run first. A group that's passed over keeps its place.
+- Day and night have separate turns. In each, a group's runs go in the order that they were confirmed, even if a later one would fit sooner.
+- Unused allowance doesn't carry over, and the facility has the same allowance as any group.
+- An offer starts at least 3 minutes ahead. If nothing else changes, it can be confirmed until its start. Changing the draft withdraws it.
+- A preliminary scan can't be dropped while a later experiment depends on it.
+- A draft is lost when its connection ends or signs in again. A connection is closed after 15 silent minutes, a line of over 1,024 bytes, `ERR down`, or any error before it has signed in.
+- Commands and the catalog's names can be in either case. The same label may be submitted more than once.
+- A canceled run is forgotten at once. A finished one is kept for at least a week. Numbers are never used again.
+- Maintenance can't start in the past, and has to end within five years. Periods may overlap each other. REOPEN also ends one that's under way.
+- A time that the clocks skip or show twice needs an offset, as in `2027-10-31T02:30+01:00`.
+- The limits are 32 experiments on a tube, 100 waiting runs for a group, 2,000 in all, and 200 maintenance periods to come.
+- Once a change has been made after a run began, setting the clock back doesn't move that run, and nothing is booked before its end.
+- After a restart with another time zone, waiting runs keep their times until the next change, and that day's allowance is counted afresh.
