@@ -56,7 +56,7 @@ pub fn Schedule.submit(edit self, run: Run, now: Minute, lab: Zone) -> Booking {
     }
   }
 
-  claim if succeeds { result.run.id == run.id and @timetable.bookings.has(result) }
+  claim if succeeds { result.run == run and @timetable.bookings.has(result) }
 
   var waiting = @release_waiting(now)
   if waiting.size >= max_waiting { fail Refusal.full }
@@ -66,7 +66,8 @@ pub fn Schedule.submit(edit self, run: Run, now: Minute, lab: Zone) -> Booking {
 
   waiting.push(run)
   @plan(waiting, now, lab)
-  @booking(run.id) else panic("the planner books every run")
+  @timetable.bookings.first_where(booking => booking.run == run)
+    else panic("the planner books every run")
 }
 
 pub fn Schedule.cancel(edit self, id: RunId, now: Minute, lab: Zone) {

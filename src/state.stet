@@ -48,6 +48,11 @@ pub fn State.confirm(edit self, offer: Booking, sample: Sample, now: Minute, lab
   // **Offers.** Confirming never books a later finish than the one that was offered.
   claim if succeeds { result.end() <= offer.end() }
 
+  // The booking has time for the whole sample, and is charged to the group that asked.
+  claim if succeeds {
+    result.run.minutes == sample.minutes() and result.run.group == offer.run.group
+  }
+
   run = @next_run(offer.run.group, sample, offer.run.ready)
   booking = @schedule.submit(run, now, lab)
   if booking.end() > offer.end() { fail Refusal.changed }
