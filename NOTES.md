@@ -33,4 +33,4 @@ SPEC.md is a brief, so these were decided here. The owner may want other answers
 - A time that the clocks skip or show twice needs an offset, as in `2027-10-31T02:30+01:00`.
 - The limits are 32 experiments on a tube, 100 waiting runs for a group, 2,000 in all, and 200 maintenance periods to come.
 - Once a change has been made after a run began, setting the clock back doesn't move that run, and nothing is booked before its end.
-- After a restart with another time zone, waiting runs keep their times until the next change, and that day's allowance is counted afresh.
+- After a restart with another time zone, waiting runs keep their times until the next change. A short run counts toward the allowance of each new day whose hours overlap those of the day that it was booked in.

@@ -254,6 +254,21 @@ test "many small submissions don't get a group past its allowance, even across a
   })
 }
 
+test "a restart in another time zone doesn't renew the day's allowance" {
+  // The day now starts an hour later, two hours later (after the first runs) or an hour earlier.
+  lab = each("UTC0", "CVT1", "EET-2")
+  with_server(() => {
+    for _ in 0..20 { _ = submit("ames", "proton") }
+    move_clock(4h)
+    close("ames")
+    send_sigterm()
+    start(["TZ={lab}"])
+    expect submit("ames", "proton").contains(" start=2027-01-08T08:00")
+    expect send("ames", "ALLOWANCE") == "OK allowance 2027-01-07 booked=120 limit=120"
+    expect submit("bose", "proton").contains(" start=2027-01-07T")
+  })
+}
+
 test "a run is remembered for a week, and its number isn't used again" {
   with_server(() => {
     _ = submit("ames", "proton")

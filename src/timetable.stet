@@ -64,14 +64,24 @@ pub Timetable is Bytes
 
 pub fn Timetable.new() -> Timetable { Timetable {} }
 
-// How much of a group's allowance for this shift the booking takes.
+// The booking's minutes, if it's the group's and was made for this very day shift.
 fn daytime_share(booking: Booking, group: Group, shift: Shift) -> Int {
   counts = shift.period is :day and booking.shift == shift and booking.run.group == group
   if counts { booking.run.minutes } else { 0 }
 }
 
-pub fn Timetable.daytime_used(self, group: Group, shift: Shift) -> Int {
-  @bookings.sum(booking => daytime_share(booking, group, shift))
+// How much of a group's allowance for this day the booking takes. One that was made in another time
+// zone has other hours for the same day, so any day shift that overlaps this one counts.
+fn charge(booking: Booking, group: Group, day: Shift) -> Int {
+  counts = booking.shift.period is :day
+    and booking.shift.start < day.end
+    and day.start < booking.shift.end
+    and booking.run.group == group
+  if counts { booking.run.minutes } else { 0 }
+}
+
+pub fn Timetable.daytime_used(self, group: Group, day: Shift) -> Int {
+  @bookings.sum(booking => charge(booking, group, day))
 }
 
 // ## Bookings
@@ -94,7 +104,13 @@ pub fn Timetable.has_room_for(self, booking: Booking) -> Bool {
 
 pub fn Timetable.add(edit self, booking: Booking) {
   proved require @has_room_for(booking)
+  claim @bookings == old @bookings + [booking] and @maintenance == old @maintenance
 
+  proof sum_le(
+    @bookings,
+    other => daytime_share(other, booking.run.group, booking.shift),
+    other => charge(other, booking.run.group, booking.shift),
+  )
   @bookings.push(booking)
 }
 

@@ -43,6 +43,15 @@ test "the allowance is for one group on one day" {
   expect timetable.has_room_for(booking("ames", 7, 1_440, next_day))
 }
 
+test "day shifts that overlap share one allowance" {
+  timetable = timetable_of(List.filled_by(4, i => booking("ames", 30, 30 * i, day)))
+  overlapping = Shift { period: :day, start: 719, end: 1_439 }
+  touching = Shift { period: :day, start: 720, end: 1_440 }
+  expect not timetable.has_room_for(booking("ames", 6, 800, overlapping))
+  expect timetable.has_room_for(booking("bose", 6, 800, overlapping))
+  expect timetable.has_room_for(booking("ames", 6, 800, touching))
+}
+
 test "maintenance and a run may touch but not overlap, whichever came first" {
   var timetable = timetable_of([booking("ames", 10, 0, day)])
   expect not timetable.add_maintenance(service(9, 20))
