@@ -4,6 +4,7 @@
 // A decision depends only on what came before it, so planning again moves nothing unless the runs
 // or the maintenance have changed.
 import zone { Zone }
+import ./daytime
 import ./groups { Group }
 import ./shifts { Minute, Period, Shift }
 import ./timetable { Booking, Run, Timetable }
@@ -33,6 +34,13 @@ pub fn plan(
   claim timetable.bookings.starts_with(old timetable.bookings)
   claim timetable.maintenance == old timetable.maintenance
 
+  // The new bookings follow the laboratory's clock, from `from` on.
+  claim every i in (old timetable.bookings.size)..timetable.bookings.size {
+    from <= timetable.bookings[i].start
+  }
+
+  claim daytime.follows_the_clock(timetable.bookings, old timetable.bookings.size, lab)
+
   var lines = lines_in_turn(runs, last_turns)
   var at: Minute = max(from, timetable.bookings.last()?.end() else from)
   while not lines.is_empty() {
@@ -41,9 +49,22 @@ pub fn plan(
         == (old timetable).times_booked(run) + runs.count_of(run)
     }
 
+    invariant timetable.bookings.starts_with(old timetable.bookings)
+    invariant from <= at and every i in (old timetable.bookings.size)..timetable.bookings.size {
+      from <= timetable.bookings[i].start
+    }
+
+    invariant daytime.follows_the_clock(timetable.bookings, old timetable.bookings.size, lab)
+
     shift = shifts.shift_at(at, lab)
     if next_turn(timetable, lines, at, shift) is some(index) {
       booking = Booking { run: take_turn(edit lines, index), start: at, shift }
+      prove daytime.is_in_its_hours(booking, lab)
+      prove daytime.is_within_allowance(booking, timetable.bookings, lab) by {
+        daytime.room_is_within_allowance(timetable, booking)
+      }
+
+      proof daytime.one_more(timetable.bookings, booking, old timetable.bookings.size, lab)
       timetable.add(booking)
       at = booking.end()
     } else {
@@ -95,6 +116,10 @@ fn take_turn(edit lines: List<Line>, index: Size) -> Run {
 
 // If nothing fits now, nothing will until a shift or some maintenance ends, or a run is ready.
 fn next_chance(timetable: Timetable, lines: [Line], at: Minute, shift: Shift) -> Minute {
+  // Only a zone whose clocks go back by half a day or more could break this.
+  require at < shift.end
+  claim at < result
+
   var next = shift.end
   for period in timetable.maintenance {
     if period.start <= at < period.end { return period.end }

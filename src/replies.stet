@@ -119,7 +119,7 @@ pub fn status(state: State, caller: Group, id: RunId, now: Minute, lab: Zone) ->
 pub fn allowance(table: Timetable, group: Group, now: Minute, lab: Zone) -> Text {
   shift = shifts.shift_at(now, lab)
   day = if shift.period is :day { shift } else { shifts.shift_at(shift.end, lab) }
-  date = lab.to_local(shifts.moment_of(day.start)).date
+  date = shifts.date_at(day.start, lab)
   "OK allowance {date} booked={table.daytime_used(group, day)} limit={timetable.daytime_allowance}"
 }
 

@@ -4,6 +4,7 @@
 // A method that fails may have made part of its change, so discard the Schedule.
 import bytes { Bytes }
 import zone { Zone }
+import ./daytime
 import ./planner { LastTurns }
 import ./refusal { Refusal }
 import ./shifts { Minute }
@@ -40,6 +41,25 @@ spec fn keeps_begun(before: Schedule, after: Schedule, now: Minute) -> Bool {
   }
 }
 
+// Whether the bookings that count as begun are just those that had begun by now.
+spec fn marks_begun(before: Schedule, after: Schedule, now: Minute) -> Bool {
+  after.begun <= before.timetable.bookings.size and every i, booking in before.timetable.bookings {
+    (i < after.begun) == (i < before.begun or booking.start <= now)
+  }
+}
+
+// Whether all the other bookings are still to come, and follow the laboratory's clock.
+spec fn Schedule.is_well_planned(self, now: Minute, lab: Zone) -> Bool {
+  bookings = @timetable.bookings
+  daytime.follows_the_clock(bookings, @begun, lab)
+    and every i in @begun..bookings.size { now < bookings[i].start }
+}
+
+// What every change that succeeds has to do.
+spec fn is_planned_again(before: Schedule, after: Schedule, now: Minute, lab: Zone) -> Bool {
+  marks_begun(before, after, now) and after.is_well_planned(now, lab)
+}
+
 // How many bookings the run has gained.
 spec fn gained(before: Schedule, after: Schedule, run: Run) -> Int {
   after.timetable.times_booked(run) - before.timetable.times_booked(run)
@@ -50,6 +70,7 @@ spec fn gained(before: Schedule, after: Schedule, run: Run) -> Int {
 // Returns the run's booking.
 pub fn Schedule.submit(edit self, run: Run, now: Minute, lab: Zone) -> Booking {
   claim keeps_begun(old self, self, now)
+  claim if succeeds { is_planned_again(old self, self, now, lab) }
   claim if succeeds {
     every other: Run {
       gained(old self, self, other) == if other == run { 1 } else { 0 }
@@ -72,6 +93,7 @@ pub fn Schedule.submit(edit self, run: Run, now: Minute, lab: Zone) -> Booking {
 
 pub fn Schedule.cancel(edit self, id: RunId, now: Minute, lab: Zone) {
   claim keeps_begun(old self, self, now)
+  claim if succeeds { is_planned_again(old self, self, now, lab) }
   claim if succeeds {
     every run: Run {
       if run.id != id { gained(old self, self, run) == 0 }
@@ -99,6 +121,7 @@ pub fn Schedule.forget_old_runs(edit self) -> List<RunId> {
 // Waiting runs make way, but one that has begun doesn't.
 pub fn Schedule.close(edit self, period: Maintenance, now: Minute, lab: Zone) {
   claim keeps_begun(old self, self, now)
+  claim if succeeds { is_planned_again(old self, self, now, lab) }
   claim if succeeds {
     every run: Run { gained(old self, self, run) == 0 }
   }
@@ -114,6 +137,7 @@ pub fn Schedule.close(edit self, period: Maintenance, now: Minute, lab: Zone) {
 // Calls off a period, or ends it early.
 pub fn Schedule.reopen(edit self, id: MaintenanceId, now: Minute, lab: Zone) {
   claim keeps_begun(old self, self, now)
+  claim if succeeds { is_planned_again(old self, self, now, lab) }
   claim if succeeds {
     every run: Run { gained(old self, self, run) == 0 }
   }
@@ -128,6 +152,9 @@ pub fn Schedule.reopen(edit self, id: MaintenanceId, now: Minute, lab: Zone) {
 
 // Takes the runs that haven't begun out of the timetable.
 fn Schedule.release_waiting(edit self, now: Minute) -> List<Run> {
+  claim marks_begun(old self, self, now)
+  claim @timetable.bookings == (old @timetable.bookings)[..@begun]
+
   while @timetable.bookings.get(@begun) is some(booking) and booking.start <= now {
     @last_turns[(booking.run.group, booking.run.period())] = booking.start
     @begun += 1
@@ -138,5 +165,8 @@ fn Schedule.release_waiting(edit self, now: Minute) -> List<Run> {
 
 // The current minute is already under way, so the next is the first that can be booked.
 fn Schedule.plan(edit self, waiting: [Run], now: Minute, lab: Zone) {
+  proved require @begun == @timetable.bookings.size
+  claim @begun == old @begun and @is_well_planned(now, lab)
+
   planner.plan(edit @timetable, waiting, @last_turns, now + 1, lab)
 }

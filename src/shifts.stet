@@ -20,19 +20,24 @@ pub data Shift { period: Period, start: Minute, end: Minute }
 
 // A night is an hour longer or shorter when the clocks change.
 pub fn shift_at(minute: Minute, lab: Zone) -> Shift {
-  today = lab.to_local(moment_of(minute)).date
-  morning = at_hour(today, morning_hour, lab)
-  evening = at_hour(today, evening_hour, lab)
-  if minute < morning {
-    Shift { period: :night, start: at_hour(days_after(today, -1), evening_hour, lab), end: morning }
-  } else if minute < evening {
-    Shift { period: :day, start: morning, end: evening }
+  today = date_at(minute, lab)
+  (opens, closes) = (morning(today, lab), evening(today, lab))
+  if minute < opens {
+    Shift { period: :night, start: evening(days_after(today, -1), lab), end: opens }
+  } else if minute < closes {
+    Shift { period: :day, start: opens, end: closes }
   } else {
-    Shift { period: :night, start: evening, end: at_hour(days_after(today, 1), morning_hour, lab) }
+    Shift { period: :night, start: closes, end: morning(days_after(today, 1), lab) }
   }
 }
 
-fn days_after(date: time.Date, days: Int) -> time.Date {
+pub fn date_at(minute: Minute, lab: Zone) -> time.Date { lab.to_local(moment_of(minute)).date }
+
+pub fn morning(date: time.Date, lab: Zone) -> Minute { at_hour(date, morning_hour, lab) }
+
+pub fn evening(date: time.Date, lab: Zone) -> Minute { at_hour(date, evening_hour, lab) }
+
+pub fn days_after(date: time.Date, days: Int) -> time.Date {
   date.plus_days(days) else panic("the clock is within the years 1 to 9998")
 }
 

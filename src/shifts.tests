@@ -1,3 +1,4 @@
+import tzdata
 import ./helpers { berlin, berlin_rule, utc }
 
 test "the day is from 08:00 to 20:00 by the laboratory's clock" {
@@ -27,5 +28,25 @@ test "days and nights alternate all year, with no gap and no overlap" {
     expect next.start == shift.end and next.period != shift.period
     expect shift_at(next.end - 1, lab) == next
     shift = next
+  }
+}
+
+test "in every real time zone, the day is 08:00 to 20:00 around each change of the clocks" {
+  for name in tzdata.names() {
+    lab = tzdata.load(name) else panic("the name is listed")
+    var moment = moment_of(utc("2027-01-01T00:00"))
+    for _ in 0..3 {
+      var shift = shift_at(minute_of(moment - 24h), lab)
+      for _ in 0..4 {
+        hours = [shift.start, shift.end].map(minute => lab.format("%H:%M", moment_of(minute)))
+        expect hours.join("-") == if shift.period is :day { "08:00-20:00" } else { "20:00-08:00" }
+        expect 10 * 60 <= shift.end - shift.start <= 14 * 60
+        next = shift_at(shift.end, lab)
+        expect next.start == shift.end and shift_at(shift.end - 1, lab) == shift
+        shift = next
+      }
+
+      moment = lab.next_change(moment) else break
+    }
   }
 }
