@@ -78,6 +78,7 @@ pub fn Schedule.submit(edit self, run: Run, now: Minute, lab: Zone) -> Booking {
   }
 
   claim if succeeds { result.run == run and @timetable.bookings.has(result) }
+  claim @timetable.maintenance == old @timetable.maintenance
 
   var waiting = @release_waiting(now)
   if waiting.size >= max_waiting { fail Refusal.full }
@@ -100,6 +101,8 @@ pub fn Schedule.cancel(edit self, id: RunId, now: Minute, lab: Zone) {
     }
   }
 
+  claim @timetable.maintenance == old @timetable.maintenance
+
   if @booking(id) is none { fail Refusal.missing }
   var waiting = @release_waiting(now)
   index = waiting.find_where(run => run.id == id) else fail Refusal.begun
@@ -107,9 +110,25 @@ pub fn Schedule.cancel(edit self, id: RunId, now: Minute, lab: Zone) {
   @plan(waiting, now, lab)
 }
 
+// Whether something that ended then was over a week before the latest run to begin.
+pub spec fn Schedule.is_long_over(self, end: Int) -> Bool {
+  @begun > 0 and end + minutes_remembered <= @timetable.bookings[@begun - 1].start
+}
+
 // Forgets what's a week older than the latest run to begin, and returns the runs' numbers. That's
 // not measured from now, so that a clock that jumps ahead and back can't renew an allowance.
 pub fn Schedule.forget_old_runs(edit self) -> List<RunId> {
+  // It takes bookings from the front, says which, and leaves the rest as they were.
+  spec before = old @timetable.bookings
+  claim result.size <= old @begun and @begun == old @begun - result.size
+  claim result == before[..result.size].map(booking => booking.run.id)
+  claim @timetable.bookings == before[result.size..]
+
+  // Whatever goes is long over.
+  claim every booking in before[..result.size] { (old self).is_long_over(booking.end()) }
+  claim @timetable.maintenance
+    == (old @timetable.maintenance).filter(period => not (old self).is_long_over(period.end))
+
   latest = @timetable.bookings[..@begun].last() else return []
   forgotten = @timetable.forget_before(latest.start - minutes_remembered)
   @begun -= forgotten.size
@@ -126,7 +145,9 @@ pub fn Schedule.close(edit self, period: Maintenance, now: Minute, lab: Zone) {
     every run: Run { gained(old self, self, run) == 0 }
   }
 
-  claim if succeeds { @timetable.maintenance.has(period) }
+  claim if succeeds {
+    @timetable.maintenance == old @timetable.maintenance + [period]
+  }
 
   if @timetable.coming_maintenance(now).size >= max_coming_maintenance { fail Refusal.closures }
   waiting = @release_waiting(now)
@@ -142,6 +163,10 @@ pub fn Schedule.reopen(edit self, id: MaintenanceId, now: Minute, lab: Zone) {
     every run: Run { gained(old self, self, run) == 0 }
   }
 
+  claim if succeeds {
+    @timetable.maintenance == (old @timetable.maintenance).filter(period => period.id != id)
+  }
+
   if not @timetable.coming_maintenance(now).any(period => period.id == id) { fail Refusal.missing }
   waiting = @release_waiting(now)
   @timetable.remove_maintenance(id)
@@ -154,6 +179,7 @@ pub fn Schedule.reopen(edit self, id: MaintenanceId, now: Minute, lab: Zone) {
 fn Schedule.release_waiting(edit self, now: Minute) -> List<Run> {
   claim marks_begun(old self, self, now)
   claim @timetable.bookings == (old @timetable.bookings)[..@begun]
+  claim @timetable.maintenance == old @timetable.maintenance
 
   while @timetable.bookings.get(@begun) is some(booking) and booking.start <= now {
     @last_turns[(booking.run.group, booking.run.period())] = booking.start
@@ -167,6 +193,7 @@ fn Schedule.release_waiting(edit self, now: Minute) -> List<Run> {
 fn Schedule.plan(edit self, waiting: [Run], now: Minute, lab: Zone) {
   proved require @begun == @timetable.bookings.size
   claim @begun == old @begun and @is_well_planned(now, lab)
+  claim @timetable.maintenance == old @timetable.maintenance
 
   planner.plan(edit @timetable, waiting, @last_turns, now + 1, lab)
 }

@@ -154,6 +154,7 @@ pub fn Timetable.forget_before(edit self, cutoff: Int) -> List<Booking> {
 
   // Nothing is forgotten from a shift that's still open, since that would hand back allowance.
   claim every booking in result { booking.shift.end <= cutoff }
+  claim @maintenance == (old @maintenance).filter(period => period.end > cutoff)
 
   count = @bookings.find_where(booking => booking.shift.end > cutoff) else @bookings.size
   forgotten = copy @bookings[..count]
