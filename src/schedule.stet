@@ -34,6 +34,11 @@ pub fn Schedule.booking(self, id: RunId) -> Booking? {
   @timetable.bookings.first_where(booking => booking.run.id == id)
 }
 
+// The bookings that haven't begun by now.
+pub spec fn Schedule.waiting(self, now: Minute) -> [Booking] {
+  @timetable.bookings[@begun..].filter(booking => now < booking.start)
+}
+
 // Whether each booking that had begun by now is still exactly as it was.
 spec fn keeps_begun(before: Schedule, after: Schedule, now: Minute) -> Bool {
   every i, booking in before.timetable.bookings {
@@ -80,6 +85,12 @@ pub fn Schedule.submit(edit self, run: Run, now: Minute, lab: Zone) -> Booking {
   claim if succeeds { result.run == run and @timetable.bookings.has(result) }
   claim @timetable.maintenance == old @timetable.maintenance
 
+  // A run is only refused if there are too many waiting.
+  spec queue = (old self).waiting(now)
+  claim succeeds
+    == (queue.size < max_waiting
+      and queue.count(booking => booking.run.group == run.group) < max_waiting_per_group)
+
   var waiting = @release_waiting(now)
   if waiting.size >= max_waiting { fail Refusal.full }
   if waiting.count(other => other.group == run.group) >= max_waiting_per_group {
@@ -101,6 +112,15 @@ pub fn Schedule.cancel(edit self, id: RunId, now: Minute, lab: Zone) {
     }
   }
 
+  // The canceled run is gone.
+  claim if succeeds and (old @timetable).has_distinct_runs() {
+    every run: Run {
+      if run.id == id { not @timetable.is_booked(run) }
+    }
+  }
+
+  // Any run that's still waiting can be canceled, and no other.
+  claim succeeds == (old self).waiting(now).any(booking => booking.run.id == id)
   claim @timetable.maintenance == old @timetable.maintenance
 
   if @booking(id) is none { fail Refusal.missing }
@@ -149,6 +169,16 @@ pub fn Schedule.close(edit self, period: Maintenance, now: Minute, lab: Zone) {
     @timetable.maintenance == old @timetable.maintenance + [period]
   }
 
+  // It's only refused if there are too many periods, or a run that has begun is in the way.
+  claim if fails {
+    (old @timetable.maintenance).count(other => now < other.end) >= max_coming_maintenance
+      or any i, booking in old @timetable.bookings {
+        (i < old @begun or booking.start <= now)
+          and booking.start < period.end
+          and period.start < booking.end()
+      }
+  }
+
   if @timetable.coming_maintenance(now).size >= max_coming_maintenance { fail Refusal.closures }
   waiting = @release_waiting(now)
   if not @timetable.add_maintenance(period) { fail Refusal.running }
@@ -167,6 +197,9 @@ pub fn Schedule.reopen(edit self, id: MaintenanceId, now: Minute, lab: Zone) {
     @timetable.maintenance == (old @timetable.maintenance).filter(period => period.id != id)
   }
 
+  // Any period that isn't over can be removed, and no other.
+  claim succeeds == (old @timetable.maintenance).any(period => period.id == id and now < period.end)
+
   if not @timetable.coming_maintenance(now).any(period => period.id == id) { fail Refusal.missing }
   waiting = @release_waiting(now)
   @timetable.remove_maintenance(id)
@@ -179,6 +212,7 @@ pub fn Schedule.reopen(edit self, id: MaintenanceId, now: Minute, lab: Zone) {
 fn Schedule.release_waiting(edit self, now: Minute) -> List<Run> {
   claim marks_begun(old self, self, now)
   claim @timetable.bookings == (old @timetable.bookings)[..@begun]
+  claim result == (old self).waiting(now).map(booking => booking.run)
   claim @timetable.maintenance == old @timetable.maintenance
 
   while @timetable.bookings.get(@begun) is some(booking) and booking.start <= now {

@@ -90,6 +90,17 @@ pub spec fn Timetable.times_booked(self, run: Run) -> Int {
   @bookings.count(booking => booking.run == run)
 }
 
+pub spec fn Timetable.is_booked(self, run: Run) -> Bool { @times_booked(run) > 0 }
+
+// Whether no run is booked twice, and no two runs have the same number.
+pub spec fn Timetable.has_distinct_runs(self) -> Bool {
+  every run: Run {
+    @times_booked(run) <= 1 and every other: Run {
+      if @is_booked(run) and @is_booked(other) and run.id == other.id { run == other }
+    }
+  }
+}
+
 // Whether the booking can follow all the others. The quick tests come first.
 pub fn Timetable.has_room_for(self, booking: Booking) -> Bool {
   Booking { run, start, shift } = booking
