@@ -81,7 +81,7 @@ fn Session.confirm(edit self, lab: Zone) -> Text {
 
 // Runs `apply` on a copy of the State, and waits until its edits are on disk. If it fails, they're
 // discarded.
-fn change<T: Copy + Owned>(
+inline fn change<T: Copy + Owned>(
   apply: pure fn(edit State, Minute) -> T fails Refusal uses nothing,
 ) -> T {
   database.change(rules.no_caller(), (state, tx) => apply(edit state, shifts.minute_of(tx.now)))

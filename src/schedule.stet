@@ -39,10 +39,25 @@ pub spec fn Schedule.waiting(self, now: Minute) -> [Booking] {
   @timetable.bookings[@begun..].filter(booking => now < booking.start)
 }
 
+// Whether the booking is still there, or its run is waiting for another time.
+pub spec fn Schedule.keeps(self, booking: Booking) -> Bool {
+  @timetable.bookings.has(booking)
+    or @timetable.bookings[@begun..].any(other => other.run == booking.run)
+}
+
 // Whether each booking that had begun by now is still exactly as it was.
 spec fn keeps_begun(before: Schedule, after: Schedule, now: Minute) -> Bool {
   every i, booking in before.timetable.bookings {
     if i < before.begun or booking.start <= now { after.timetable.bookings.get(i) == booking }
+  }
+}
+
+// The same, except that a booking that's long over may have been forgotten.
+pub spec fn keeps_the_past(before: Schedule, after: Schedule, now: Minute) -> Bool {
+  every i, booking in before.timetable.bookings {
+    if i < before.begun or booking.start <= now {
+      after.timetable.bookings.has(booking) or after.is_long_over(booking.end())
+    }
   }
 }
 
@@ -82,7 +97,15 @@ pub fn Schedule.submit(edit self, run: Run, now: Minute, lab: Zone) -> Booking {
     }
   }
 
+  claim if succeeds {
+    every booking in old @timetable.bookings { @keeps(booking) }
+  }
+
   claim if succeeds { result.run == run and @timetable.bookings.has(result) }
+  claim if succeeds and not (old @timetable).is_booked(run) {
+    @timetable.bookings[@begun..].has(result)
+  }
+
   claim @timetable.maintenance == old @timetable.maintenance
 
   // A run is only refused if there are too many waiting.
@@ -135,23 +158,46 @@ pub spec fn Schedule.is_long_over(self, end: Int) -> Bool {
   @begun > 0 and end + minutes_remembered <= @timetable.bookings[@begun - 1].start
 }
 
+// Whether the bookings and the periods that aren't long over are kept, and nothing is added.
+pub spec fn only_forgets_old(before: Schedule, after: Schedule) -> Bool {
+  (whole, left) = (before.timetable, after.timetable)
+  (every end: Int { after.is_long_over(end) == before.is_long_over(end) })
+    and (every booking: Booking {
+      if before.keeps(booking) { after.keeps(booking) or after.is_long_over(booking.end()) }
+    })
+    and (every booking in whole.bookings {
+      left.bookings.has(booking) or after.is_long_over(booking.end())
+    })
+    and (every booking in whole.bookings[before.begun..] { left.bookings.has(booking) })
+    and (every run: Run { left.times_booked(run) <= whole.times_booked(run) })
+    and left.maintenance == whole.maintenance.filter(period => not after.is_long_over(period.end))
+}
+
 // Forgets what's a week older than the latest run to begin, and returns the runs' numbers. That's
 // not measured from now, so that a clock that jumps ahead and back can't renew an allowance.
 pub fn Schedule.forget_old_runs(edit self) -> List<RunId> {
-  // It takes bookings from the front, says which, and leaves the rest as they were.
-  spec before = old @timetable.bookings
-  claim result.size <= old @begun and @begun == old @begun - result.size
-  claim result == before[..result.size].map(booking => booking.run.id)
-  claim @timetable.bookings == before[result.size..]
+  claim only_forgets_old(old self, self)
 
-  // Whatever goes is long over.
-  claim every booking in before[..result.size] { (old self).is_long_over(booking.end()) }
-  claim @timetable.maintenance
-    == (old @timetable.maintenance).filter(period => not (old self).is_long_over(period.end))
+  // It returns the number of each run that it forgets, and of no other.
+  spec before = old @timetable
+  claim result == before.bookings[..result.size].map(booking => booking.run.id)
+  claim @timetable.bookings == before.bookings[result.size..]
+  claim every run: Run {
+    if before.has_distinct_runs() and @timetable.is_booked(run) { not result.has(run.id) }
+  }
 
   latest = @timetable.bookings[..@begun].last() else return []
   forgotten = @timetable.forget_before(latest.start - minutes_remembered)
   @begun -= forgotten.size
+  prove every run: Run {
+    forgotten.count(booking => booking.run == run) + @timetable.times_booked(run)
+      == before.times_booked(run)
+  }
+
+  prove every booking in forgotten {
+    forgotten.count(other => other.run == booking.run) > 0 and before.is_booked(booking.run)
+  }
+
   forgotten.map(booking => booking.run.id)
 }
 
@@ -227,6 +273,10 @@ fn Schedule.release_waiting(edit self, now: Minute) -> List<Run> {
 fn Schedule.plan(edit self, waiting: [Run], now: Minute, lab: Zone) {
   proved require @begun == @timetable.bookings.size
   claim @begun == old @begun and @is_well_planned(now, lab)
+  claim every run in waiting {
+    @timetable.bookings[@begun..].any(booking => booking.run == run)
+  }
+
   claim @timetable.maintenance == old @timetable.maintenance
 
   planner.plan(edit @timetable, waiting, @last_turns, now + 1, lab)

@@ -28,11 +28,51 @@ pub const database = saved_state.Database<State>.new()
 
 pub State is saved_state.Stored {
   // This runs after every change, and nothing is saved if a rule is broken.
-  fn rules(_before: State, after: State, edit tx: saved_state.Tx) {
+  fn rules(before: State, after: State, edit tx: saved_state.Tx) {
     bookings = after.schedule.timetable.bookings
     is_paired = bookings.size == after.samples.size()
       and bookings.all(booking => after.samples.has(booking.run.id))
     tx.guard_rule("each booking has a sample, and each sample a booking", is_paired)
+
+    // This never runs. It's proved of every change, including any that's added later.
+    if not tx.skips_proof {
+      proved require keeps_rules(before, after, shifts.minute_of(tx.now))
+    }
+  }
+}
+
+// A run that has begun stays where it is, and the counters that give out numbers never go back.
+spec fn keeps_rules(before: State, after: State, now: Minute) -> Bool {
+  schedule.keeps_the_past(before.schedule, after.schedule, now)
+    and before.runs_confirmed <= after.runs_confirmed
+    and before.closures_made <= after.closures_made
+    and if before.is_valid() { after.is_valid() and keeps_samples(before, after) }
+}
+
+// **No run is booked twice.** Each has a sample and a number of its own, and so does each period.
+pub spec fn State.is_valid(self) -> Bool {
+  table = @schedule.timetable
+  table.has_distinct_runs()
+    and (every run: Run {
+      if table.is_booked(run) {
+        Int(run.id) <= @runs_confirmed and @samples.row(run.id) is not none
+      }
+    })
+    and (every j, period in table.maintenance {
+      Int(period.id) <= @closures_made and every i in 0..j { table.maintenance[i].id != period.id }
+    })
+}
+
+pub proof fn new_state_is_valid() { claim State {}.is_valid() }
+
+// **A run keeps the sample that was confirmed,** and its group and its length. Any other run has a
+// number that was never used.
+spec fn keeps_samples(before: State, after: State) -> Bool {
+  every run: Run {
+    if after.schedule.timetable.is_booked(run) and Int(run.id) <= before.runs_confirmed {
+      before.schedule.timetable.is_booked(run)
+        and after.samples.row(run.id) == before.samples.row(run.id)
+    }
   }
 }
 
@@ -53,13 +93,62 @@ pub fn State.confirm(edit self, offer: Booking, sample: Sample, now: Minute, lab
     result.run.minutes == sample.minutes() and result.run.group == offer.run.group
   }
 
+  // The run is booked under a new number, with the sample that was confirmed.
+  spec was_valid = (old self).is_valid()
+  claim if succeeds and was_valid {
+    @schedule.timetable.bookings.has(result) and @samples.row(result.run.id) == sample
+  }
+
+  claim if succeeds {
+    Int(result.run.id) == @runs_confirmed == old @runs_confirmed + 1
+  }
+
+  claim if succeeds { keeps_rules(old self, self, now) }
+
+  // No other run or period is added, and none is lost unless it's long over.
+  spec before = old @schedule.timetable
+  claim if succeeds {
+    every booking in before.bookings {
+      @schedule.keeps(booking) or @schedule.is_long_over(booking.end())
+    }
+  }
+
+  claim if succeeds {
+    every other: Run {
+      if other != result.run {
+        @schedule.timetable.times_booked(other) <= before.times_booked(other)
+      }
+    }
+  }
+
+  claim if succeeds {
+    @schedule.timetable.maintenance
+      == before.maintenance.filter(period => not @schedule.is_long_over(period.end))
+  }
+
   run = @next_run(offer.run.group, sample, offer.run.ready)
   booking = @schedule.submit(run, now, lab)
   if booking.end() > offer.end() { fail Refusal.changed }
   @runs_confirmed += 1
   @samples.insert(run.id, sample)
-  for id in @schedule.forget_old_runs() { @samples.remove(id) }
+  prove if was_valid { @is_valid() and keeps_samples(old self, self) }
+  @forget_old_runs()
   booking
+}
+
+fn State.forget_old_runs(edit self) {
+  claim schedule.only_forgets_old(old @schedule, @schedule)
+  claim @runs_confirmed == old @runs_confirmed
+  claim if (old self).is_valid() { @is_valid() and keeps_samples(old self, self) }
+
+  forgotten = @schedule.forget_old_runs()
+  for done, id in forgotten {
+    invariant every other: RunId {
+      forgotten[..done].has(other) or @samples.row(other) == (old @samples).row(other)
+    }
+
+    @samples.remove(id)
+  }
 }
 
 fn State.next_run(self, group: Group, sample: Sample, ready: Minute) -> Run {
@@ -81,12 +170,30 @@ pub fn State.sample_for(self, caller: Group, run: Run) -> Sample? {
 }
 
 pub fn State.cancel(edit self, caller: Group, id: RunId, now: Minute, lab: Zone) {
+  claim if succeeds { keeps_rules(old self, self, now) }
+
+  // The run and its sample are gone, and every other run and period stays.
+  claim if succeeds and (old self).is_valid() {
+    @samples.row(id) is none and every run: Run {
+      @schedule.timetable.is_booked(run)
+        == (run.id != id and (old @schedule.timetable).is_booked(run))
+    }
+  }
+
+  claim @schedule.timetable.maintenance == old @schedule.timetable.maintenance
+
   if not groups.may_handle(caller, @booking(id).run.group) { fail Refusal.foreign }
   @schedule.cancel(id, now, lab)
   @samples.remove(id)
 }
 
 // ## Maintenance
+
+spec fn has_same_runs(before: State, after: State) -> Bool {
+  every run: Run {
+    after.schedule.timetable.times_booked(run) == before.schedule.timetable.times_booked(run)
+  }
+}
 
 pub fn State.close(
   edit self,
@@ -97,6 +204,14 @@ pub fn State.close(
   now: Minute,
   lab: Zone,
 ) -> MaintenanceId {
+  claim if succeeds { keeps_rules(old self, self, now) }
+
+  claim if succeeds { has_same_runs(old self, self) }
+  claim if succeeds {
+    @schedule.timetable.maintenance
+      == old @schedule.timetable.maintenance + [Maintenance { id: result, start, end, reason }]
+  }
+
   if not groups.is_facility(caller) { fail Refusal.facility }
   if not now <= start < end <= now + furthest_maintenance { fail Refusal.period }
   @closures_made += 1
@@ -106,6 +221,14 @@ pub fn State.close(
 }
 
 pub fn State.reopen(edit self, caller: Group, id: MaintenanceId, now: Minute, lab: Zone) {
+  claim if succeeds { keeps_rules(old self, self, now) }
+
+  claim if succeeds { has_same_runs(old self, self) }
+  claim if succeeds {
+    @schedule.timetable.maintenance
+      == (old @schedule.timetable.maintenance).filter(period => period.id != id)
+  }
+
   if not groups.is_facility(caller) { fail Refusal.facility }
   @schedule.reopen(id, now, lab)
 }
