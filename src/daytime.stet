@@ -38,12 +38,17 @@ pub spec fn is_within_allowance(booking: Booking, earlier: [Booking], lab: Zone)
     or used + booking.run.minutes <= timetable.daytime_allowance
 }
 
-// Whether both rules hold for each booking after the first `count`.
+// Whether the booking carries the laboratory's shift, and follows both of those rules.
+pub spec fn fits_the_clock(booking: Booking, earlier: [Booking], lab: Zone) -> Bool {
+  booking.shift == shifts.shift_at(booking.start, lab)
+    and is_in_its_hours(booking, lab)
+    and is_within_allowance(booking, earlier, lab)
+}
+
+// The same, of each booking after the first `count`.
 pub spec fn follows_the_clock(bookings: [Booking], count: Size, lab: Zone) -> Bool {
   opaque
-  every i in count..bookings.size {
-    is_in_its_hours(bookings[i], lab) and is_within_allowance(bookings[i], bookings[..i], lab)
-  }
+  every i in count..bookings.size { fits_the_clock(bookings[i], bookings[..i], lab) }
 }
 
 // ## Lemmas
@@ -61,6 +66,6 @@ pub proof fn room_is_within_allowance(table: Timetable, booking: Booking) {
 
 pub proof fn one_more(bookings: [Booking], next: Booking, count: Size, lab: Zone) {
   require follows_the_clock(bookings, count, lab)
-  require is_in_its_hours(next, lab), is_within_allowance(next, bookings, lab)
+  require fits_the_clock(next, bookings, lab)
   claim follows_the_clock(bookings + [next], count, lab)
 }

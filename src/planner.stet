@@ -3,11 +3,14 @@
 //
 // A decision depends only on what came before it, so planning again moves nothing unless the runs
 // or the maintenance have changed.
+part proofs/planner
+
 import zone { Zone }
 import ./daytime
 import ./groups { Group }
 import ./shifts { Minute, Period, Shift }
 import ./timetable { Booking, Run, Timetable }
+import ./turns
 
 // When each group last began a run by day, and when by night.
 pub type LastTurns = Map<(Group, Period), Minute>
@@ -15,8 +18,26 @@ pub type LastTurns = Map<(Group, Period), Minute>
 // One group's waiting runs for one period, oldest first. Only the first can go, or a long run could
 // be passed over forever by its own group's shorter ones.
 type Line { runs: List<Run> } where runs.size > 0
+  claim every j in 0..@runs.size {
+    every i in 0..j {
+      turns.same_line(@runs[i], @runs[j]) and @runs[i].id <= @runs[j].id
+    }
+  }
 
-spec fn times_waiting(lines: [Line], run: Run) -> Int { lines.sum(line => line.runs.count_of(run)) }
+pub spec fn turn_time(last_turns: LastTurns, run: Run) -> Int {
+  last_turns.get(line_key(run)) else Int.min_value()
+}
+
+// Whether `last_turns` puts the lines in the order in which these bookings last served them.
+pub spec fn agrees_with(last_turns: LastTurns, bookings: [Booking]) -> Bool {
+  every a: Run {
+    every b: Run {
+      if turns.last_turn(bookings, a) < turns.last_turn(bookings, b) {
+        turn_time(last_turns, a) < turn_time(last_turns, b)
+      }
+    }
+  }
+}
 
 // Books every run, after the timetable's other bookings and no earlier than `from`.
 pub fn plan(
@@ -26,6 +47,8 @@ pub fn plan(
   from: Minute,
   lab: Zone,
 ) {
+  proved require agrees_with(last_turns, timetable.bookings)
+
   // Each run is booked once, and the other bookings and the maintenance stay as they were.
   claim every run: Run {
     timetable.times_booked(run) == (old timetable).times_booked(run) + runs.count_of(run)
@@ -34,14 +57,14 @@ pub fn plan(
   claim timetable.bookings.starts_with(old timetable.bookings)
   claim timetable.maintenance == old timetable.maintenance
 
-  // The new bookings follow the laboratory's clock, from `from` on.
-  claim every i in (old timetable.bookings.size)..timetable.bookings.size {
-    from <= timetable.bookings[i].start
-  }
-
-  claim daytime.follows_the_clock(timetable.bookings, old timetable.bookings.size, lab)
+  // The new bookings take turns, and follow the laboratory's clock from `from` on.
+  spec fixed = old timetable.bookings.size
+  claim turns.takes_turns(timetable.bookings, fixed, timetable.maintenance)
+  claim every i in fixed..timetable.bookings.size { from <= timetable.bookings[i].start }
+  claim daytime.follows_the_clock(timetable.bookings, fixed, lab)
 
   var lines = lines_in_turn(runs, last_turns)
+  proof turns.starts_fair(heads(lines), timetable.bookings, fixed, timetable.maintenance)
   var at: Minute = max(from, timetable.bookings.last()?.end() else from)
   while not lines.is_empty() {
     invariant every run: Run {
@@ -50,21 +73,16 @@ pub fn plan(
     }
 
     invariant timetable.bookings.starts_with(old timetable.bookings)
-    invariant from <= at and every i in (old timetable.bookings.size)..timetable.bookings.size {
-      from <= timetable.bookings[i].start
-    }
+    invariant from <= at
+      and every i in fixed..timetable.bookings.size { from <= timetable.bookings[i].start }
 
-    invariant daytime.follows_the_clock(timetable.bookings, old timetable.bookings.size, lab)
+    invariant is_on_course(timetable.bookings, timetable.maintenance, heads(lines), fixed, lab)
 
     shift = shifts.shift_at(at, lab)
     if next_turn(timetable, lines, at, shift) is some(index) {
+      spec waiting = lines
       booking = Booking { run: take_turn(edit lines, index), start: at, shift }
-      prove daytime.is_in_its_hours(booking, lab)
-      prove daytime.is_within_allowance(booking, timetable.bookings, lab) by {
-        daytime.room_is_within_allowance(timetable, booking)
-      }
-
-      proof daytime.one_more(timetable.bookings, booking, old timetable.bookings.size, lab)
+      proof stays_on_course(timetable, waiting, index, booking, fixed, lab)
       timetable.add(booking)
       at = booking.end()
     } else {
@@ -76,12 +94,28 @@ pub fn plan(
 // The sorts are stable, so groups that have never had a turn go in the order that they asked.
 fn lines_in_turn(runs: [Run], last_turns: LastTurns) -> List<Line> {
   claim every run: Run { times_waiting(result, run) == runs.count_of(run) }
+  claim every j in 0..result.size {
+    every i in 0..j {
+      not turns.same_line(result[i].runs[0], result[j].runs[0])
+        and turn_time(last_turns, result[i].runs[0]) <= turn_time(last_turns, result[j].runs[0])
+    }
+  }
 
   var lines = List<Line>()
   oldest_first = runs.sorted_by(run => run.id)
   for done, run in oldest_first {
     invariant every other: Run {
       times_waiting(lines, other) == oldest_first[..done].count_of(other)
+    }
+
+    invariant every j in 0..lines.size {
+      every i in 0..j { not turns.same_line(lines[i].runs[0], lines[j].runs[0]) }
+    }
+
+    invariant every line in lines {
+      every earlier in line.runs {
+        every i in done..oldest_first.size { earlier.id <= oldest_first[i].id }
+      }
     }
 
     if lines.find_where(line => line_key(line.runs[0]) == line_key(run)) is some(index) {
@@ -95,7 +129,7 @@ fn lines_in_turn(runs: [Run], last_turns: LastTurns) -> List<Line> {
   lines
 }
 
-fn line_key(run: Run) -> (Group, Period) { (run.group, run.period()) }
+pub fn line_key(run: Run) -> (Group, Period) { (run.group, run.period()) }
 
 // A line whose run doesn't fit keeps its place at the front.
 fn next_turn(timetable: Timetable, lines: [Line], at: Minute, shift: Shift) -> Size? {
@@ -105,6 +139,7 @@ fn next_turn(timetable: Timetable, lines: [Line], at: Minute, shift: Shift) -> S
 // Takes a line's first run, and sends the rest of the line to the back.
 fn take_turn(edit lines: List<Line>, index: Size) -> Run {
   claim result == (old lines)[index].runs[0]
+  claim heads(lines) == heads(old lines).without(index) + successor((old lines)[index])
   claim every run: Run {
     times_waiting(lines, run) + [result].count_of(run) == times_waiting(old lines, run)
   }

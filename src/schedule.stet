@@ -9,6 +9,7 @@ import ./planner { LastTurns }
 import ./refusal { Refusal }
 import ./shifts { Minute }
 import ./timetable { Booking, Maintenance, MaintenanceId, Run, RunId, Timetable }
+import ./turns
 
 // These bound the time that planning takes.
 const max_waiting = 2_000
@@ -25,6 +26,19 @@ pub type Schedule {
   last_turns: LastTurns = Map(),
 }
   claim @begun <= @timetable.bookings.size
+
+  // Each line's last turn is the start of its latest run to begin, which may have been forgotten.
+  claim every booking in @timetable.bookings[..@begun] {
+    @last_turns.get(planner.line_key(booking.run)) is some(turn) and booking.start <= turn
+  }
+
+  // allow(slow-guard): there are two lines for each group.
+  claim every line, turn in @last_turns {
+    @begun > 0
+      and (turn < @timetable.bookings[0].start or any booking in @timetable.bookings[..@begun] {
+        planner.line_key(booking.run) == line and booking.start == turn
+      })
+  }
 
 pub Schedule is Bytes
 
@@ -68,10 +82,11 @@ spec fn marks_begun(before: Schedule, after: Schedule, now: Minute) -> Bool {
   }
 }
 
-// Whether all the other bookings are still to come, and follow the laboratory's clock.
+// Whether all the other bookings are still to come, take turns and follow the laboratory's clock.
 spec fn Schedule.is_well_planned(self, now: Minute, lab: Zone) -> Bool {
   bookings = @timetable.bookings
   daytime.follows_the_clock(bookings, @begun, lab)
+    and turns.takes_turns(bookings, @begun, @timetable.maintenance)
     and every i in @begun..bookings.size { now < bookings[i].start }
 }
 
@@ -149,8 +164,13 @@ pub fn Schedule.cancel(edit self, id: RunId, now: Minute, lab: Zone) {
   if @booking(id) is none { fail Refusal.missing }
   var waiting = @release_waiting(now)
   index = waiting.find_where(run => run.id == id) else fail Refusal.begun
+  spec canceled = waiting[index]
+  prove waiting.count_of(canceled) > 0 and (old @timetable).is_booked(canceled)
   _ = waiting.remove(index)
   @plan(waiting, now, lab)
+  prove every run: Run {
+    gained(old self, self, run) == if run == canceled { -1 } else { 0 }
+  }
 }
 
 // Whether something that ended then was over a week before the latest run to begin.
@@ -258,14 +278,23 @@ pub fn Schedule.reopen(edit self, id: MaintenanceId, now: Minute, lab: Zone) {
 fn Schedule.release_waiting(edit self, now: Minute) -> List<Run> {
   claim marks_begun(old self, self, now)
   claim @timetable.bookings == (old @timetable.bookings)[..@begun]
-  claim result == (old self).waiting(now).map(booking => booking.run)
   claim @timetable.maintenance == old @timetable.maintenance
+  claim result == (old self).waiting(now).map(booking => booking.run)
+  claim every run: Run { gained(old self, self, run) + result.count_of(run) == 0 }
 
   while @timetable.bookings.get(@begun) is some(booking) and booking.start <= now {
-    @last_turns[(booking.run.group, booking.run.period())] = booking.start
+    invariant old @begun <= @begun
+      and every i in (old @begun)..@begun { @timetable.bookings[i].start <= now }
+
+    @last_turns[planner.line_key(booking.run)] = booking.start
     @begun += 1
   }
 
+  spec (first, bookings) = (old @begun, @timetable.bookings)
+  prove bookings[first..] == bookings[first..@begun] + bookings[@begun..]
+  prove bookings[first..@begun].filter(booking => now < booking.start).is_empty()
+  prove bookings[@begun..].filter(booking => now < booking.start) == bookings[@begun..]
+  prove (old self).waiting(now) == bookings[@begun..]
   @timetable.release_after(@begun)
 }
 
@@ -273,11 +302,12 @@ fn Schedule.release_waiting(edit self, now: Minute) -> List<Run> {
 fn Schedule.plan(edit self, waiting: [Run], now: Minute, lab: Zone) {
   proved require @begun == @timetable.bookings.size
   claim @begun == old @begun and @is_well_planned(now, lab)
+  claim @timetable.bookings.starts_with(old @timetable.bookings)
+  claim @timetable.maintenance == old @timetable.maintenance
+  claim every run: Run { gained(old self, self, run) == waiting.count_of(run) }
   claim every run in waiting {
     @timetable.bookings[@begun..].any(booking => booking.run == run)
   }
-
-  claim @timetable.maintenance == old @timetable.maintenance
 
   planner.plan(edit @timetable, waiting, @last_turns, now + 1, lab)
 }

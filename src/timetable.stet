@@ -127,6 +127,7 @@ pub fn Timetable.add(edit self, booking: Booking) {
 
 // Removes every booking but the first `count`, and returns their runs.
 pub fn Timetable.release_after(edit self, count: Size) -> List<Run> {
+  claim result == (old @bookings)[count..].map(booking => booking.run)
   claim every run: Run {
     @times_booked(run) + result.count_of(run) == (old self).times_booked(run)
   }
