@@ -1,35 +1,56 @@
 // Compares the schedule with an instrument that has no plan, and just decides what to do each
-// minute. The model follows the written rules, and calls none of the program's code. Its clock is
-// UTC.
+// minute. The model follows the written rules, and calls none of the program's code. It works out
+// the laboratory's time for itself, through a change of the clocks.
 import sim
-import zone { Zone }
-import ./helpers { service }
+import zone { Offset, Zone }
+import ./helpers { service, utc }
 import ./schedule { Schedule }
 import ./timetable { MaintenanceId, Run, RunId }
+
+const week = 7 * 24 * 60
+const first_midnight = utc("2027-03-01T00:00")
 
 data Job { id: Int, group: Text, minutes: Int, ready: Int }
 data Started { job: Job, at: Int }
 data Closure { id: Int, start: Int, end: Int }
 
+// It's `ahead` minutes ahead of UTC until the minute `change`, and then it jumps.
+data WallClock { ahead: Int, change: Int, jump: Int }
+
+// Counts the shifts since 1970. The days get even numbers.
+fn WallClock.shift_number(self, at: Int) -> Int {
+  shown = at + @ahead + if at < @change { 0 } else { @jump }
+  (shown - 8 * 60) / 720
+}
+
+fn WallClock.zone(self) -> Zone {
+  Zone.from_changes(offset(@ahead), [(Moment.from_seconds(60 * @change), offset(@ahead + @jump))])
+}
+
+fn offset(minutes: Int) -> Offset { Offset { seconds: 60 * minutes, name: "LAB" } }
+
 type Instrument {
+  clock: WallClock,
   now: Int,
   waiting: List<Job> = [],
   started: List<Started> = [],
+  forgotten: Size = 0,
   closures: List<Closure> = [],
 }
 
 fn same_line(a: Job, b: Job) -> Bool { a.group == b.group and (a.minutes > 30) == (b.minutes > 30) }
 
 fn Instrument.could_start(self, job: Job) -> Bool {
-  since_morning = (@now - 8 * 60) % 1_440
+  shift = @clock.shift_number(@now)
   is_short = job.minutes <= 30
-  (opens, closes) = if is_short { (0, 720) } else { (720, 1_440) }
-  if since_morning < opens or since_morning + job.minutes > closes { return false }
+  if is_short != (shift % 2 == 0) { return false }
+  if @clock.shift_number(@now + job.minutes - 1) != shift { return false }
   if @now < job.ready { return false }
   if @waiting.any(other => same_line(other, job) and other.id < job.id) { return false }
   if @closures.any(c => c.start < @now + job.minutes and @now < c.end) { return false }
 
-  today = @started.filter(past => same_line(past.job, job) and past.at / 1_440 == @now / 1_440)
+  today =
+    @started.filter(past => same_line(past.job, job) and @clock.shift_number(past.at) == shift)
   not is_short or today.sum(past => past.job.minutes) + job.minutes <= 120
 }
 
@@ -51,23 +72,46 @@ fn Instrument.is_busy_during(self, start: Int, end: Int) -> Bool {
   @started.any(past => past.at < end and start < past.at + past.job.minutes)
 }
 
+// Returns the runs whose shifts had ended a week before the latest run began. The model still
+// remembers them, since forgetting them mustn't change whose turn it is.
+fn Instrument.forget(edit self) -> List<RunId> {
+  latest = @started.last() else return []
+  first_kept = @clock.shift_number(latest.at - week)
+  stale = @started[@forgotten..].filter(past => @clock.shift_number(past.at) < first_kept)
+  @forgotten += stale.size
+  stale.map(past => RunId(past.job.id))
+}
+
 fn Instrument.eventual_starts(self) -> List<(Int, Int)> {
   var future = copy self
   while not future.waiting.is_empty() { future.tick() }
-  future.started.map(past => (past.job.id, past.at))
+  future.started[@forgotten..].map(past => (past.job.id, past.at))
 }
 
 // These favor the lengths and the waits at which a rule changes its answer.
 fn some_length() -> Int {
-  [6, 10, 29, 30, 30, 30, 31, 120, 360, 719, 720][Sim.below(11)]
+  sim.one_of([6, 10, 29, 30, 30, 30, 31, 60, 120, 360, 660, 661, 719, 720])
 }
 
 fn some_wait() -> Int { [1, 2, 3, 10, 30, 60, 240, 690][Sim.below(8)] }
 
-type Step = submit | cancel | close | reopen | wait
+// The clocks change at 02:00 on one of the first three nights, unless the jump is 0.
+fn some_clock() -> WallClock {
+  ahead = sim.one_of([0, 60, -300, 345, 630, -600, 780])
+  change = first_midnight + 1_440 * (1 + Sim.below(3)) + 2 * 60 - ahead
+  WallClock { ahead, change, jump: sim.one_of([0, 60, -60, 30]) }
+}
+
+type Step = submit | cancel | close | reopen | wait | holiday
+
+fn some_step() -> Step {
+  if Sim.below(40) == 0 { return :holiday }
+  if Sim.below(2) == 0 { return :submit }
+  sim.one_of([Step.submit, :cancel, :close, :reopen, :wait])
+}
 
 fn take_step(edit schedule: Schedule, edit model: Instrument, step: Step, id: Int) {
-  (now, lab) = (model.now, Zone.new_utc())
+  (now, lab) = (model.now, model.clock.zone())
   var draft = copy schedule
   match step {
     :submit => {
@@ -79,11 +123,12 @@ fn take_step(edit schedule: Schedule, edit model: Instrument, step: Step, id: In
         lab,
       )
       model.waiting.push(job)
+      expect draft.forget_old_runs() == model.forget()
     }
     :cancel => {
       target = id - Sim.below(8)
       if not model.waiting.any(job => job.id == target) {
-        was_started = model.started.any(past => past.job.id == target)
+        was_started = model.started[model.forgotten..].any(past => past.job.id == target)
         if was_started {
           expect draft.cancel(RunId(target), now, lab) fails :begun
         } else {
@@ -113,6 +158,7 @@ fn take_step(edit schedule: Schedule, edit model: Instrument, step: Step, id: In
       model.closures.retain(closure => closure.id != target)
     }
     :wait => for _ in 0..some_wait() { model.tick() }
+    :holiday => for _ in 0..week + some_wait() { model.tick() }
   }
 
   schedule = draft
@@ -120,11 +166,9 @@ fn take_step(edit schedule: Schedule, edit model: Instrument, step: Step, id: In
 
 test "the plan is what an instrument that decides minute by minute would do" {
   simulate(() => {
-    var schedule = Schedule.new(), model = Instrument { now: 1_440 + 60 * Sim.below(24) }
-    for id in 1..=10 + Sim.below(60) {
-      step = if Sim.below(2) == 0 { Step.submit } else { Step.all[Sim.below(Step.all.size)] }
-      take_step(edit schedule, edit model, step, id)
-    }
+    var schedule = Schedule.new()
+    var model = Instrument { clock: some_clock(), now: first_midnight + 60 * Sim.below(24) }
+    for id in 1..=10 + Sim.below(60) { take_step(edit schedule, edit model, some_step(), id) }
 
     starts = schedule.timetable.bookings.map(booking => (Int(booking.run.id), Int(booking.start)))
     expect starts == model.eventual_starts()
