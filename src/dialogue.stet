@@ -11,11 +11,27 @@ import ./state { database, State }
 import ./timetable { Booking }
 
 // An offer is always for the draft as it stands.
-pub type Session { group: Group, draft: Sample? = none, offer: Booking? = none }
+pub type Session { pub readonly group: Group, draft: Sample? = none, offer: Booking? = none }
+  claim if @offer is some(offer) { offer.run.group == @group }
+  claim every method { @group == old @group }
 
 pub fn Session.new(group: Group) -> Session { Session { group } }
 
 pub fn Session.respond(edit self, request: Request, lab: Zone) -> Text {
+  // **Everything is done as the group that signed in.**
+  claim before State.cancel(caller: caller) { caller == old @group }
+  claim before State.close(caller: caller) { caller == old @group }
+  claim before State.reopen(caller: caller) { caller == old @group }
+  claim before State.sample_for(caller: caller) { caller == old @group }
+
+  // What's confirmed is the draft, for the offer that this session was given.
+  claim before State.confirm(offer: offer, sample: sample) {
+    offer.run.group == old @group and old @offer == offer and old @draft == sample
+  }
+
+  // A second CONFIRM can't book the run again, even if the first seemed to fail.
+  claim if request is :confirm and old @draft is not none { @offer is none }
+
   now = shifts.minute_of(Clock.now())
   match request {
     :solvents => replies.solvents()

@@ -9,9 +9,23 @@ import zone
 import server/config
 import server/listener
 import server/saved_state
+import ./dialogue
 import ./groups { Group }
+import ./schedule
 import ./state { database }
 import ./talk
+
+// The functions that check who is calling are the only way to cancel a run or change maintenance,
+// and only a session calls them.
+claim never uses schedule.Schedule.cancel except [state.State.cancel]
+claim never uses schedule.Schedule.close except [state.State.close]
+claim never uses schedule.Schedule.reopen except [state.State.reopen]
+claim never uses saved_state.Database.change except [dialogue.Session.respond]
+
+// A session is only made for the group that its token has just named.
+claim before dialogue.Session.new(group) inside talk.respond {
+  last talk.sign_in returned named and named == group
+}
 
 data Options is cli.Cli {
   listen: net.Address,  // where chemists connect

@@ -223,6 +223,14 @@ pub fn Schedule.forget_old_runs(edit self) -> List<RunId> {
 
 // ## Maintenance
 
+// Whether there are too many periods already, or a run that has begun is in the way.
+pub spec fn Schedule.refuses_maintenance(self, start: Minute, end: Minute, now: Minute) -> Bool {
+  @timetable.maintenance.count(period => now < period.end) >= max_coming_maintenance
+    or any i, booking in @timetable.bookings {
+      (i < @begun or booking.start <= now) and booking.start < end and start < booking.end()
+    }
+}
+
 // Waiting runs make way, but one that has begun doesn't.
 pub fn Schedule.close(edit self, period: Maintenance, now: Minute, lab: Zone) {
   claim keeps_begun(old self, self, now)
@@ -235,14 +243,8 @@ pub fn Schedule.close(edit self, period: Maintenance, now: Minute, lab: Zone) {
     @timetable.maintenance == old @timetable.maintenance + [period]
   }
 
-  // It's only refused if there are too many periods, or a run that has begun is in the way.
   claim if fails {
-    (old @timetable.maintenance).count(other => now < other.end) >= max_coming_maintenance
-      or any i, booking in old @timetable.bookings {
-        (i < old @begun or booking.start <= now)
-          and booking.start < period.end
-          and period.start < booking.end()
-      }
+    (old self).refuses_maintenance(period.start, period.end, now)
   }
 
   if @timetable.coming_maintenance(now).size >= max_coming_maintenance { fail Refusal.closures }

@@ -80,6 +80,8 @@ spec fn keeps_samples(before: State, after: State) -> Bool {
 
 // Returns the booking that the sample would get. Nothing is reserved.
 pub fn State.offer(self, group: Group, sample: Sample, now: Minute, lab: Zone) -> Booking {
+  claim if succeeds { result.run.group == group }
+
   var trial = copy @schedule
   trial.submit(@next_run(group, sample, now + minutes_to_confirm), now, lab)
 }
@@ -161,10 +163,28 @@ fn State.next_run(self, group: Group, sample: Sample, ready: Minute) -> Run {
 
 // ## Confirmed runs
 
-pub fn State.booking(self, id: RunId) -> Booking { @schedule.booking(id) else fail Refusal.missing }
+pub fn State.booking(self, id: RunId) -> Booking {
+  claim if succeeds {
+    result.run.id == id and @schedule.timetable.is_booked(result.run)
+  }
+
+  claim every run: Run {
+    if @is_valid() and @schedule.timetable.is_booked(run) and run.id == id {
+      succeeds and result.run == run
+    }
+  }
+
+  @schedule.booking(id) else fail Refusal.missing
+}
 
 // Returns none if the sample isn't the caller's to see.
 pub fn State.sample_for(self, caller: Group, run: Run) -> Sample? {
+  claim if caller == run.group or caller == "facility" {
+    result is not none and result == @samples.row(run.id)
+  } else {
+    result is none
+  }
+
   if not groups.may_handle(caller, run.group) { return none }
   @samples.get(run.id) else panic("each booking has a sample")
 }
@@ -181,6 +201,17 @@ pub fn State.cancel(edit self, caller: Group, id: RunId, now: Minute, lab: Zone)
   }
 
   claim @schedule.timetable.maintenance == old @schedule.timetable.maintenance
+
+  // **Only its own group or the facility can cancel a run,** and they can until it begins.
+  claim every run: Run {
+    if (old self).is_valid() and (old @schedule.timetable).is_booked(run) and run.id == id {
+      if caller == run.group or caller == "facility" {
+        succeeds == (old @schedule).waiting(now).any(booking => booking.run.id == id)
+      } else {
+        fails :foreign and identical(self, old self)
+      }
+    }
+  }
 
   if not groups.may_handle(caller, @booking(id).run.group) { fail Refusal.foreign }
   @schedule.cancel(id, now, lab)
@@ -212,6 +243,12 @@ pub fn State.close(
       == old @schedule.timetable.maintenance + [Maintenance { id: result, start, end, reason }]
   }
 
+  // **Only the facility can add maintenance,** and it can if the times are sound and there's room.
+  claim if caller != "facility" { fails :facility and identical(self, old self) }
+  claim if caller == "facility" and now <= start < end <= now + furthest_maintenance {
+    succeeds or (old @schedule).refuses_maintenance(start, end, now)
+  }
+
   if not groups.is_facility(caller) { fail Refusal.facility }
   if not now <= start < end <= now + furthest_maintenance { fail Refusal.period }
   @closures_made += 1
@@ -227,6 +264,14 @@ pub fn State.reopen(edit self, caller: Group, id: MaintenanceId, now: Minute, la
   claim if succeeds {
     @schedule.timetable.maintenance
       == (old @schedule.timetable.maintenance).filter(period => period.id != id)
+  }
+
+  // **Only the facility can remove maintenance,** and it can until the period is over.
+  claim if caller != "facility" {
+    fails :facility and identical(self, old self)
+  } else {
+    succeeds
+      == (old @schedule.timetable.maintenance).any(period => period.id == id and now < period.end)
   }
 
   if not groups.is_facility(caller) { fail Refusal.facility }
