@@ -1,4 +1,6 @@
 // The saved data: the schedule, and the sample for each of its runs.
+part privacy
+
 import zone { Zone }
 import server/saved_state
 import server/store
