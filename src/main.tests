@@ -10,9 +10,12 @@ with scenarios
 
 fn token_of(group: Str) -> Text { "{group}-0123456789abcdef" }
 
+// The last two only look like another group.
+const all_groups: List<Text> = ["ames", "bose", "cori", "facility", "ames-2", "facility-2"]
+
 // The scenario begins at 09:00 on 7 January 2027, in Berlin.
 fn with_server(scenario: fn()) {
-  tokens = ["ames", "bose", "cori", "facility"].map(group => "{group}:{token_of(group)}").join(",")
+  tokens = all_groups.map(group => "{group}:{token_of(group)}").join(",")
   settings = ["--listen", "127.0.0.1:8090", "TOKENS={tokens}", "TZ={berlin_rule}"]
   scenarios.run(main, settings: settings, () => {
     move_clock(shifts.moment_of(utc("2027-01-07T08:00")) - Clock.now())
@@ -187,7 +190,12 @@ test "a run that can't be saved doesn't appear in the queue" {
 
 test "a group's members can't share out the last of its allowance by confirming at once" {
   with_server(() => {
-    for _ in 0..19 { _ = submit("ames", "proton") }
+    // Four long drafts use 114 minutes in few requests, so that more orders can be tried.
+    sign_in("ames", "ames")
+    for scans in [304, 304, 304, 232] {
+      send_all("ames", ["TUBE a cdcl3", "ADD proton", "SET 1 scans {scans}", "OFFER", "CONFIRM"])
+    }
+
     members = ["one", "two", "three"]
     for member in members {
       sign_in(member, "ames")
@@ -233,6 +241,83 @@ test "a waiting run can be canceled by its own group or the facility, and the re
     expect outcome("ames", "CANCEL 2") == "missing"
     expect send("facility", "QUEUE")
       .ends_with("\nrun 4 ames waiting day {today("09:09", "09:15")} tube=ames-tube")
+  })
+}
+
+test "for every two groups, only the owner and the facility can see a tube or cancel its run" {
+  (owner, caller) = (each(all_groups), each(all_groups))
+  is_allowed = caller == owner or caller == "facility"
+  with_server(() => {
+    _ = submit(owner, "proton")
+    sign_in("caller", caller)
+    run = "run 1 {owner} waiting day {today("09:03", "09:09")}"
+    if is_allowed {
+      expect send("caller", "QUEUE") == "OK 1 line\n{run} tube={owner}-tube"
+      expect send("caller", "STATUS 1").starts_with("OK 5 lines\n{run}\ntube {owner}-tube cdcl3\n")
+    } else {
+      expect send("caller", "QUEUE") == "OK 1 line\n{run}"
+      expect send("caller", "STATUS 1") == "OK 1 line\n{run}"
+    }
+
+    expect outcome("caller", "CANCEL 1") == if is_allowed { "OK" } else { "foreign" }
+    expect outcome(owner, "STATUS 1") == if is_allowed { "missing" } else { "OK" }
+  })
+}
+
+test "a group gets the same replies whatever is in another's tube" {
+  // Each of these takes 6 minutes, which is public.
+  secret = each(
+    ["TUBE a cdcl3", "ADD proton"],
+    ["TUBE {"z".repeat(40)} methanol", "ADD fluorine", "ADD fluorine", "SET 2 scans 1"],
+    ["TUBE bose-tube benzene", "ADD proton", "SET 1 delay 100"],
+  )
+  with_server(() => {
+    sign_in("ames", "ames")
+    send_all("ames", secret + ["OFFER", "CONFIRM"])
+    sign_in("bose", "bose")
+    theirs = "run 1 ames waiting day {today("09:03", "09:09")}"
+    mine = today("09:09", "09:15")
+    for (request, reply) in [
+      ("DRAFT", "ERR draft there is no draft, so begin one with TUBE"),
+      ("STATUS 1", "OK 1 line\n{theirs}"),
+      ("CANCEL 1", "ERR foreign the run is another group's"),
+      ("ALLOWANCE", "OK allowance 2027-01-07 booked=0 limit=120"),
+    ] {
+      expect send("bose", request) == reply
+    }
+
+    expect get_offer("bose", "proton") == "OK offer day {mine}"
+    expect send("bose", "CONFIRM") == "OK run 2 day {mine}"
+    expect send("bose", "QUEUE")
+      == "OK 2 lines\n{theirs}\nrun 2 bose waiting day {mine} tube=bose-tube"
+
+    wait(4m)
+    expect send("bose", "CANCEL 1") == "ERR foreign the run is another group's"
+  })
+}
+
+test "signing in again leaves nothing of the earlier group's rights or draft" {
+  with_server(() => {
+    _ = submit("facility", "proton")
+    send_all("facility", ["TUBE b cdcl3", "ADD proton", "OFFER"])
+    sign_in("facility", "ames")
+    expect outcome("facility", "CONFIRM") == "draft"
+    expect outcome("facility", "CANCEL 1") == "foreign"
+    expect outcome("facility", "CLOSE 2027-01-08T09:00 2027-01-08T10:00 fill") == "facility"
+    expect not send("facility", "QUEUE").contains("tube=")
+  })
+}
+
+test "when its group and the facility cancel a run at once, just that run goes" {
+  with_server(() => {
+    for _ in 0..2 { _ = submit("ames", "proton") }
+    callers = ["ames", "facility", "bose"]
+    for group in callers { sign_in(group, group) }
+    outcomes = simulate(only: [], () => tasks.map(callers, group => outcome(group, "CANCEL 1")))
+    expect outcomes[..2].sorted() == ["OK", "missing"]
+    expect outcomes[2] == "foreign" or outcomes[2] == "missing"
+    expect send("ames", "QUEUE")
+      == "OK 1 line\nrun 2 ames waiting day {today("09:03", "09:09")} tube=ames-tube"
   })
 }
 
@@ -319,6 +404,30 @@ test "maintenance has to come from the facility, and be in the next five years" 
     }
 
     expect send("ames", "MAINTENANCE") == "OK 0 lines"
+  })
+}
+
+test "no other group can add or remove a period, and the facility changes only the one it names" {
+  caller = each(all_groups)
+  with_server(() => {
+    sign_in("facility", "facility")
+    for hour in [10, 11] {
+      send_all("facility", ["CLOSE 2027-01-08T{hour}:00 2027-01-08T{hour}:30 fill"])
+    }
+
+    sign_in("caller", caller)
+    word = if caller == "facility" { "OK" } else { "facility" }
+    expect outcome("caller", "CLOSE 2027-01-08T12:00 2027-01-08T12:30 fill") == word
+    expect outcome("caller", "REOPEN 1") == word
+    _ = submit(caller, "proton")
+    send_all(caller, ["CANCEL 1"])
+
+    left = if caller == "facility" { [2, 3] } else { [1, 2] }
+    lines = left.map(id => {
+      "period {id} start=2027-01-08T{9 + id}:00+01:00 end=2027-01-08T{9 + id}:30+01:00 fill"
+    })
+
+    expect send("caller", "MAINTENANCE") == "OK 2 lines\n{lines.join("\n")}"
   })
 }
 

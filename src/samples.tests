@@ -12,6 +12,18 @@ test "a preliminary scan is added once, before the first experiment that needs i
   expect sample_of(:cdcl3, [:hsqc]).kinds() == [:proton, :hsqc]
 }
 
+// The claim on Sample takes the catalog's word for which experiments need a scan.
+test "every kind of experiment gets the preliminary scan that it needs" {
+  kind = each(Kind.all)
+  expected: List<Kind> = match kind {
+    :proton | :carbon | :fluorine | :phosphorus => [kind]
+    :cosy | :noesy | :hsqc | :hmbc => [:proton, kind]
+    :dept => [:carbon, kind]
+  }
+
+  expect sample_of(:cdcl3, [kind]).kinds() == expected
+}
+
 test "a preliminary scan can't be dropped while it's needed, even if another comes later" {
   var sample = sample_of(:cdcl3, [:proton, :proton, :cosy, :proton])
   sample.drop(1)
