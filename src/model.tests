@@ -153,7 +153,9 @@ fn take_step(edit schedule: Schedule, edit model: Instrument, step: Step, id: In
       model.closures.push(Closure { id, start, end })
     }
     :reopen => {
-      target = model.closures.first_where(closure => now < closure.end)?.id else return
+      coming = model.closures.filter(closure => now < closure.end)
+      if coming.is_empty() { return }
+      target = sim.one_of(coming).id
       draft.reopen(MaintenanceId(target), now, lab)
       model.closures.retain(closure => closure.id != target)
     }
