@@ -51,8 +51,7 @@ pub spec fn follows_the_clock(bookings: [Booking], count: Size, lab: Zone) -> Bo
   every i in count..bookings.size { fits_the_clock(bookings[i], bookings[..i], lab) }
 }
 
-// ## Lemmas
-
+// A Timetable counts every run that those rules would, and perhaps more.
 pub proof fn room_is_within_allowance(table: Timetable, booking: Booking) {
   require table.has_room_for(booking)
 
@@ -62,10 +61,4 @@ pub proof fn room_is_within_allowance(table: Timetable, booking: Booking) {
         + booking.run.minutes
       <= timetable.daytime_allowance
   }
-}
-
-pub proof fn one_more(bookings: [Booking], next: Booking, count: Size, lab: Zone) {
-  require follows_the_clock(bookings, count, lab)
-  require fits_the_clock(next, bookings, lab)
-  claim follows_the_clock(bookings + [next], count, lab)
 }

@@ -168,9 +168,6 @@ pub fn Schedule.cancel(edit self, id: RunId, now: Minute, lab: Zone) {
   prove waiting.count_of(canceled) > 0 and (old @timetable).is_booked(canceled)
   _ = waiting.remove(index)
   @plan(waiting, now, lab)
-  prove every run: Run {
-    gained(old self, self, run) == if run == canceled { -1 } else { 0 }
-  }
 }
 
 // Whether something that ended then was over a week before the latest run to begin.
@@ -209,11 +206,6 @@ pub fn Schedule.forget_old_runs(edit self) -> List<RunId> {
   latest = @timetable.bookings[..@begun].last() else return []
   forgotten = @timetable.forget_before(latest.start - minutes_remembered)
   @begun -= forgotten.size
-  prove every run: Run {
-    forgotten.count(booking => booking.run == run) + @timetable.times_booked(run)
-      == before.times_booked(run)
-  }
-
   prove every booking in forgotten {
     forgotten.count(other => other.run == booking.run) > 0 and before.is_booked(booking.run)
   }
@@ -285,18 +277,12 @@ fn Schedule.release_waiting(edit self, now: Minute) -> List<Run> {
   claim every run: Run { gained(old self, self, run) + result.count_of(run) == 0 }
 
   while @timetable.bookings.get(@begun) is some(booking) and booking.start <= now {
-    invariant old @begun <= @begun
-      and every i in (old @begun)..@begun { @timetable.bookings[i].start <= now }
-
     @last_turns[planner.line_key(booking.run)] = booking.start
     @begun += 1
   }
 
   spec (first, bookings) = (old @begun, @timetable.bookings)
   prove bookings[first..] == bookings[first..@begun] + bookings[@begun..]
-  prove bookings[first..@begun].filter(booking => now < booking.start).is_empty()
-  prove bookings[@begun..].filter(booking => now < booking.start) == bookings[@begun..]
-  prove (old self).waiting(now) == bookings[@begun..]
   @timetable.release_after(@begun)
 }
 

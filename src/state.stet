@@ -146,13 +146,7 @@ fn State.forget_old_runs(edit self) {
   claim if (old self).is_valid() { @is_valid() and keeps_samples(old self, self) }
 
   forgotten = @schedule.forget_old_runs()
-  for done, id in forgotten {
-    invariant every other: RunId {
-      forgotten[..done].has(other) or @samples.row(other) == (old @samples).row(other)
-    }
-
-    @samples.remove(id)
-  }
+  for id in forgotten { @samples.remove(id) }
 }
 
 fn State.next_run(self, group: Group, sample: Sample, ready: Minute) -> Run {

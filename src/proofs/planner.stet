@@ -54,7 +54,4 @@ proof fn stays_on_course(
 
   turns.turn_is_fair(heads(lines), index, successor(lines[index]), bookings, next, fixed, closed)
   daytime.room_is_within_allowance(table, next)
-  prove daytime.is_in_its_hours(next, lab)
-  prove daytime.is_within_allowance(next, bookings, lab)
-  daytime.one_more(bookings, next, fixed, lab)
 }

@@ -26,11 +26,6 @@ pub proof fn starts_fair(heads: [Run], bookings: [Booking], count: Size, closed:
   claim is_fair_queue(heads, bookings, count, closed) and takes_turns(bookings, count, closed)
 }
 
-proof fn last_turn_after(bookings: [Booking], next: Booking, run: Run) {
-  claim last_turn(bookings + [next], run)
-    == if same_line(next.run, run) { bookings.size } else { last_turn(bookings, run) }
-}
-
 proof fn stays_due(
   run: Run,
   bookings: [Booking],
@@ -42,22 +37,6 @@ proof fn stays_due(
   require last_turn(bookings, next.run) <= last_turn(bookings, run)
     or not could_go(run, next, bookings, closed)
   claim is_due(run, bookings + [next], count, closed)
-
-  last_turn_after(bookings, next, run)
-  prove every i in 0..=bookings.size { (bookings + [next])[..i] == bookings[..i] }
-}
-
-proof fn successor_is_due(
-  run: Run,
-  bookings: [Booking],
-  next: Booking,
-  count: Size,
-  closed: [Maintenance],
-) {
-  require is_due(next.run, bookings, count, closed), same_line(next.run, run), next.run.id <= run.id
-  claim is_due(run, bookings + [next], count, closed)
-
-  last_turn_after(bookings, next, run)
 }
 
 // The first line that can go does. `rest` has its next run, if there is one.
@@ -78,24 +57,13 @@ pub proof fn turn_is_fair(
   claim takes_turns(bookings + [next], count, closed)
 
   spec after = bookings + [next]
-  prove every i in 0..=bookings.size { after[..i] == bookings[..i] }
   prove every i, run in heads {
     if i != index {
       is_due(run, after, count, closed) and last_turn(after, run) == last_turn(bookings, run)
     }
   } by {
     stays_due(run, bookings, next, count, closed)
-    last_turn_after(bookings, next, run)
   }
-
-  prove every run in rest {
-    is_due(run, after, count, closed) and last_turn(after, run) == bookings.size
-  } by {
-    successor_is_due(run, bookings, next, count, closed)
-    last_turn_after(bookings, next, run)
-  }
-
-  prove is_in_turn(heads.without(index) + rest, after)
 }
 
 // A run that the timetable has no room for couldn't have gone.
