@@ -7,6 +7,7 @@ SPEC.md is a brief, so these were decided here. The owner may want other answers
 - **May a short run use an empty night?** No. Once a group has used its allowance, its short runs wait for the next day.
 - **Is a confirmed finish a promise?** No, it's an expectation. Taking turns means that another group's later submission can go first, and new maintenance moves runs too.
 - **May maintenance interrupt a run?** No. It's refused if it would overlap a run that has begun. The server isn't connected to the instrument, so it takes a run to have begun once its time comes, even if the server was down then.
+- **What's a day's allowance if the time zone is changed?** The spec says that a group never gets past it, so days whose hours overlap share one. After a change of many hours, a group's runs can count toward two days.
 - **Are the catalog's numbers right for this instrument?** The experiments, their limits and the setup times in src/catalog.stet are typical ones.
 
 ## Rules that must always hold
@@ -17,6 +18,8 @@ SPEC.md is a brief, so these were decided here. The owner may want other answers
 5. Groups take turns: no group goes twice while my group's next run is waiting and could have gone.
 6. A run that I confirmed is never lost or booked twice, and never moves once it has begun.
 7. Confirming never books me a later finish than the one that I was offered.
+8. Only my group and the facility can see what's in my tube, or cancel my run.
+9. Only the facility changes maintenance, and a period stays listed until it's over or the facility removes it.
 
 ## Other rules
 - A tube's experiments are one run, and are never split between day and night. Its length is rounded up to a whole minute.

@@ -56,12 +56,28 @@ A reply is `OK …` or `ERR word explanation`. If the word after `OK` is a numbe
 An offer reserves nothing. If the run would now finish later, CONFIRM answers `ERR changed`, and you ask for a new offer. Put the tube in the sample changer before you confirm, since a waiting run can move either way as others come and go. After `ERR down` or a lost connection, look at QUEUE before you submit again.
 
 ## What's proved
-- No booking overlaps another or a maintenance period. A booking is long enough for its setup time and all its experiments. The formulas for those times are only tested.
-- An experiment that needs a preliminary scan always comes after that scan on its tube, and a parameter can only be set to a value that the catalog permits.
-- A group's bookings in one day shift never add up to more than its allowance. Short runs lie within a day shift, and long ones within a night shift. Finding a shift's hours from the time zone is only tested.
-- Submitting books the new run once. Submitting, canceling and changing maintenance lose or repeat no other run, and move none that has begun.
+A run or a period is *long over* if it ended a week or more before the latest run began. Only those are ever forgotten.
+
+- **No overlap.** No booking overlaps another or a listed maintenance period. CLOSE adds just its period, REOPEN removes just the one that it names, and CONFIRM and CANCEL keep every period that isn't long over.
+- **Setup counts.** A confirmed booking is long enough for its setup time and all its experiments. The formulas for those times are only tested.
+- **Preliminary scans.** An experiment that needs a preliminary scan always comes after that scan on its tube, and a parameter can only be set to a value that the catalog permits. What the catalog says is only tested.
+- **Days and nights.** Each change plans every waiting run for a time that's still to come, a short one between 08:00 and 20:00 of one date and a long one within a night. That's by the time zone that the server has then. Turning a date and an hour into an instant is only tested, in every real zone.
+- **The allowance.** A short run is only planned if it and its group's earlier short runs in those hours are within the allowance. That counts runs that were booked in another time zone too.
+- **Taking turns.** In each plan, no group goes a second time since yours last went if your next run could have gone in its place, and your runs go in the order that they were confirmed. Day and night are counted apart. A turn counts until its run is forgotten, and older ones are only tested.
+- **Your run is kept.** CONFIRM books your draft once, for your group, under a new number. No command loses a run that isn't long over, except that CANCEL removes the one that it names, with its sample. No saved change of any kind books a run twice, alters its group, length or sample, or moves it once it has begun.
+- **Who may do what.** Only its own group or the facility can cancel a run, and only the facility can add or remove maintenance. Each of those requests is made as the group that signed in. Parsing a line and checking a token are only tested.
+- **Private tubes.** What's in a tube makes no difference to what another group, apart from the facility, gets from QUEUE, STATUS, OFFER, CONFIRM or CANCEL, even in a refusal. A run's group and times are public, and so its length is too. The proof doesn't cover how long a reply takes, or the other commands, none of which reads a saved tube.
+- **Valid requests work.** A waiting run can be canceled, and a period that isn't over can be removed. A period with sound times is only refused if there are too many or a run that has begun is in the way. The schedule only refuses a run if too many are waiting.
+
+The proofs cover the calls that return, so they don't show that planning ends. They assume that the store's tables work as documented. Those about samples, numbers, canceling and privacy rely on each run having a number and a sample of its own. That's proved of an empty store and of every change, but isn't checked of data as it's loaded.
+
+## What's checked as it runs
 - The finish that CONFIRM reports is never later than the offer that it was given. That's checked on every call, and the request is refused otherwise.
+- Every change is checked, before it's saved, for a booking without a sample or a sample without a booking.
+- Saved data is checked on loading for overlaps, a run outside its shift, a shift's allowance, preliminary scans and the record of turns.
 
-Every change is also checked, before it's saved, for a booking without a sample or a sample without a booking.
-
-The rest is only tested. That includes taking turns and starting each run as early as the rules allow, which are compared with a minute-by-minute model. It also includes who may see or do what, the wording of replies, forgetting old runs, and that confirmed runs survive crashes and disk faults.
+## What's only tested
+- Exactly who goes next, that each run starts as early as the rules allow, and that old runs do get forgotten. Those are compared with a minute-by-minute model, in several time zones and through changes of the clocks.
+- That an offer can be confirmed until its start, if nothing else changes.
+- The numbers themselves, such as the hours, the 30 minutes, the allowance and the week, since the claims read them from the code.
+- The wording of replies, requests that race, and that confirmed runs survive crashes and disk faults.
