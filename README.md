@@ -61,7 +61,7 @@ A run or a period is *long over* if it ended a week or more before the latest ru
 - **No overlap.** No booking overlaps another or a listed maintenance period. CLOSE adds just its period, REOPEN removes just the one that it names, and CONFIRM and CANCEL keep every period that isn't long over.
 - **Setup counts.** A confirmed booking is long enough for its setup time and all its experiments. The formulas for those times are only tested.
 - **Preliminary scans.** An experiment that needs a preliminary scan always comes after that scan on its tube, and a parameter can only be set to a value that the catalog permits. What the catalog says is only tested.
-- **Days and nights.** Each change plans every waiting run for a time that's still to come, a short one between 08:00 and 20:00 of one date and a long one within a night. That's by the time zone that the server has then. Turning a date and an hour into an instant is only tested, in every real zone.
+- **Days and nights.** Each change plans every waiting run for a time that's still to come, a short one between 08:00 and 20:00 of one date and a long one within a night. That's by the time zone that the request is given. Reading that from TZ is only tested. So is turning a date and an hour into an instant, which is tried in every real zone.
 - **The allowance.** A short run is only planned if it and its group's earlier short runs in those hours are within the allowance. That counts runs that were booked in another time zone too.
 - **Taking turns.** In each plan, no group goes a second time since yours last went if your next run could have gone in its place, and your runs go in the order that they were confirmed. Day and night are counted apart. A turn counts until its run is forgotten, and older ones are only tested.
 - **Your run is kept.** CONFIRM books your draft once, for your group, under a new number. No command loses a run that isn't long over, except that CANCEL removes the one that it names, with its sample. No saved change of any kind books a run twice, alters its group, length or sample, or moves it once it has begun.

@@ -2,6 +2,7 @@
 import zone { Zone }
 import server/rules
 import ./groups { Group }
+import ./planner
 import ./protocol { Request }
 import ./refusal { Refusal }
 import ./replies
@@ -18,15 +19,31 @@ pub type Session { pub readonly group: Group, draft: Sample? = none, offer: Book
 pub fn Session.new(group: Group) -> Session { Session { group } }
 
 pub fn Session.respond(edit self, request: Request, lab: Zone) -> Text {
-  // **Everything is done as the group that signed in.**
-  claim before State.cancel(caller: caller) { caller == old @group }
-  claim before State.close(caller: caller) { caller == old @group }
-  claim before State.reopen(caller: caller) { caller == old @group }
+  // **Only what was asked for is done, once, as the group that signed in.**
+  claim change.calls.size <= 1
+  claim before State.cancel(caller: caller, id: id) {
+    caller == old @group and request == :cancel(id)
+  }
+
+  claim before State.close(caller: caller, start: start, end: end, reason: reason) {
+    caller == old @group and request == :close(start, end, reason)
+  }
+
+  claim before State.reopen(caller: caller, id: id) {
+    caller == old @group and request == :reopen(id)
+  }
+
   claim before State.sample_for(caller: caller) { caller == old @group }
+
+  // Every plan is made in the laboratory's time zone.
+  claim before planner.plan(lab: used) { identical(used, lab) }
 
   // What's confirmed is the draft, for the offer that this session was given.
   claim before State.confirm(offer: offer, sample: sample) {
-    offer.run.group == old @group and old @offer == offer and old @draft == sample
+    request is :confirm
+      and offer.run.group == old @group
+      and old @offer == offer
+      and old @draft == sample
   }
 
   // A second CONFIRM can't book the run again, even if the first seemed to fail.
