@@ -139,6 +139,15 @@ test "an offer that has gone stale isn't confirmed" {
   })
 }
 
+test "an offer that's made late in a minute still leaves three minutes to confirm it" {
+  with_server(() => {
+    wait(55s)
+    _ = get_offer("ames", "proton")
+    wait(179s)
+    expect outcome("ames", "CONFIRM") == "OK"
+  })
+}
+
 test "when three groups confirm the same time at once, only one gets it" {
   with_server(() => {
     groups = ["ames", "bose", "cori"]
