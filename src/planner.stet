@@ -39,6 +39,10 @@ pub spec fn agrees_with(last_turns: LastTurns, bookings: [Booking]) -> Bool {
   }
 }
 
+pub spec fn is_not_early(booking: Booking, from: Int) -> Bool {
+  from <= booking.start and booking.run.ready <= booking.start
+}
+
 // Books every run, after the timetable's other bookings and no earlier than `from`.
 pub fn plan(
   edit timetable: Timetable,
@@ -60,7 +64,7 @@ pub fn plan(
   // The new bookings take turns, and follow the laboratory's clock from `from` on.
   spec fixed = old timetable.bookings.size
   claim turns.takes_turns(timetable.bookings, fixed, timetable.maintenance)
-  claim every i in fixed..timetable.bookings.size { from <= timetable.bookings[i].start }
+  claim every i in fixed..timetable.bookings.size { is_not_early(timetable.bookings[i], from) }
   claim daytime.follows_the_clock(timetable.bookings, fixed, lab)
 
   var lines = lines_in_turn(runs, last_turns)
@@ -74,7 +78,7 @@ pub fn plan(
 
     invariant timetable.bookings.starts_with(old timetable.bookings)
     invariant from <= at
-      and every i in fixed..timetable.bookings.size { from <= timetable.bookings[i].start }
+      and every i in fixed..timetable.bookings.size { is_not_early(timetable.bookings[i], from) }
 
     invariant is_on_course(timetable.bookings, timetable.maintenance, heads(lines), fixed, lab)
 

@@ -87,7 +87,7 @@ spec fn Schedule.is_well_planned(self, now: Minute, lab: Zone) -> Bool {
   bookings = @timetable.bookings
   daytime.follows_the_clock(bookings, @begun, lab)
     and turns.takes_turns(bookings, @begun, @timetable.maintenance)
-    and every i in @begun..bookings.size { now < bookings[i].start }
+    and every i in @begun..bookings.size { planner.is_not_early(bookings[i], now + 1) }
 }
 
 // What every change that succeeds has to do.
@@ -118,7 +118,7 @@ pub fn Schedule.submit(edit self, run: Run, now: Minute, lab: Zone) -> Booking {
 
   claim if succeeds { result.run == run and @timetable.bookings.has(result) }
   claim if succeeds and not (old @timetable).is_booked(run) {
-    @timetable.bookings[@begun..].has(result)
+    @timetable.bookings[@begun..].has(result) and run.ready <= result.start
   }
 
   claim @timetable.maintenance == old @timetable.maintenance

@@ -84,6 +84,13 @@ spec fn keeps_samples(before: State, after: State) -> Bool {
 pub fn State.offer(self, group: Group, sample: Sample, now: Minute, lab: Zone) -> Booking {
   claim if succeeds { result.run.group == group }
 
+  // **There's time to confirm,** at whatever moment of this minute the chemist asked.
+  claim every asked: Moment {
+    if succeeds and @is_valid() and shifts.minute_of(asked) == now {
+      60_000 * result.start - asked.ms() >= 3m.ms()
+    }
+  }
+
   var trial = copy @schedule
   trial.submit(@next_run(group, sample, now + minutes_to_confirm), now, lab)
 }
