@@ -13,12 +13,12 @@ fn token_of(group: Str) -> Text { "{group}-0123456789abcdef" }
 // The last two only look like another group.
 const all_groups: List<Text> = ["ames", "bose", "cori", "facility", "ames-2", "facility-2"]
 
-// The scenario begins at 09:00 on 7 January 2027, in Berlin.
+// The scenario begins at 08:59 on 7 January 2027, in Berlin, so the first offer is for 09:03.
 fn with_server(scenario: fn()) {
   tokens = all_groups.map(group => "{group}:{token_of(group)}").join(",")
   settings = ["--listen", "127.0.0.1:8090", "TOKENS={tokens}", "TZ={berlin_rule}"]
   scenarios.run(main, settings: settings, () => {
-    move_clock(shifts.moment_of(utc("2027-01-07T08:00")) - Clock.now())
+    move_clock(shifts.moment_of(utc("2027-01-07T07:59")) - Clock.now())
     scenario()
   })
 }
@@ -107,7 +107,7 @@ fn today(start: Str, finish: Str) -> Text {
 test "a short run is offered a time by day, and a long one a time at night" {
   with_server(() => {
     expect get_offer("ames", "proton") == "OK offer day {today("09:03", "09:09")}"
-    wait(2m)
+    wait(3m)
     expect send("ames", "CONFIRM") == "OK run 1 day {today("09:03", "09:09")}"
     expect outcome("ames", "CONFIRM") == "draft"
     expect submit("ames", "noesy") == "OK run 2 night {today("20:00", "21:24")}"
@@ -132,10 +132,10 @@ test "only a draft that can run gets an offer, and changing it withdraws the off
 test "an offer that has gone stale isn't confirmed" {
   with_server(() => {
     _ = get_offer("ames", "proton")
-    wait(3m)
+    wait(4m)
     expect outcome("ames", "CONFIRM") == "changed"
     send_all("ames", ["OFFER"])
-    expect send("ames", "CONFIRM") == "OK run 1 day {today("09:06", "09:12")}"
+    expect send("ames", "CONFIRM") == "OK run 1 day {today("09:07", "09:13")}"
   })
 }
 
@@ -220,7 +220,7 @@ test "a group's members can't share out the last of its allowance by confirming 
 test "the queue shows groups taking turns, and only the caller's own tubes" {
   with_server(() => {
     for group in ["ames", "ames", "ames"] { _ = submit(group, "proton") }
-    wait(4m)
+    wait(5m)
     _ = submit("bose", "proton")
     expect send("bose", "QUEUE") == """
       OK 4 lines
@@ -242,7 +242,7 @@ test "a waiting run can be canceled by its own group or the facility, and the re
   with_server(() => {
     for group in ["ames", "ames", "ames", "ames"] { _ = submit(group, "proton") }
     for group in ["bose", "facility"] { sign_in(group, group) }
-    wait(4m)
+    wait(5m)
     expect outcome("bose", "CANCEL 2") == "foreign"
     expect outcome("ames", "CANCEL 1") == "begun"
     expect send("ames", "CANCEL 2") == "OK canceled"
@@ -300,7 +300,7 @@ test "a group gets the same replies whatever is in another's tube" {
     expect send("bose", "QUEUE")
       == "OK 2 lines\n{theirs}\nrun 2 bose waiting day {mine} tube=bose-tube"
 
-    wait(4m)
+    wait(5m)
     expect send("bose", "CANCEL 1") == "ERR foreign the run is another group's"
   })
 }
@@ -381,7 +381,7 @@ test "waiting runs make way for maintenance, and come back if it ends early" {
   with_server(() => {
     for group in ["ames", "bose"] { _ = submit(group, "proton") }
     sign_in("facility", "facility")
-    wait(4m)
+    wait(5m)
     expect outcome("facility", "CLOSE 2027-01-07T09:08 2027-01-07T11:00 too soon") == "running"
     expect send("facility", "CLOSE 2027-01-07T09:14 2027-01-07T11:00 helium fill") == "OK period 1"
     expect send("bose", "MAINTENANCE")
@@ -404,7 +404,7 @@ test "maintenance has to come from the facility, and be in the next five years" 
       ("2027-01-08T09:00 2027-01-08T10:00", "usage"),
       ("2027-01-08T09:00 2027-01-08T10:00 \u{1b}[2J", "reason"),
       ("tomorrow 2027-01-08T10:00 fill", "time"),
-      ("2027-01-07T08:59 2027-01-08T10:00 fill", "period"),
+      ("2027-01-07T08:58 2027-01-08T10:00 fill", "period"),
       ("2027-01-08T10:00 2027-01-08T10:00 fill", "period"),
       ("2027-01-08T10:00 9999-12-31T23:59 fill", "period"),
       ("0000-01-01T00:00 2027-01-08T10:00 fill", "period"),

@@ -91,8 +91,9 @@ pub fn State.offer(self, group: Group, sample: Sample, now: Minute, lab: Zone) -
     }
   }
 
+  ready = now + 1 + minutes_to_confirm  // The current minute may be all but over.
   var trial = copy @schedule
-  trial.submit(@next_run(group, sample, now + minutes_to_confirm), now, lab)
+  trial.submit(@next_run(group, sample, ready), now, lab)
 }
 
 pub fn State.confirm(edit self, offer: Booking, sample: Sample, now: Minute, lab: Zone) -> Booking {

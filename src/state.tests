@@ -23,7 +23,7 @@ test "if nothing else changes, an offer is confirmed as it stands, at any time b
 
       sample = some_sample()
       offer = state.offer(sim.one_of<Group>(["a", "b", "c"]), sample, now, lab)
-      expect offer.start >= now + 3
+      expect offer.start > now + 3
       now = sim.one_of([now, now, now, now + 2, now + 2, offer.start - 1])
       expect state.confirm(offer, sample, now, lab) == offer
     }
