@@ -503,6 +503,16 @@ test "the server doesn't start with a group's name that a reply couldn't show" {
   })
 }
 
+test "a chemist who pauses in the middle of a line keeps the draft" {
+  with_server(() => {
+    sign_in("chemist", "ames")
+    send_all("chemist", ["TUBE a cdcl3", "ADD proton"])
+    _ = write_bytes("chemist", "SET 1 scans ", 1s)
+    wait(2m)
+    expect send("chemist", "32").contains(" scans=32 ")
+  })
+}
+
 test "a line that's too long closes the connection" {
   with_server(() => {
     reply = write_bytes("stranger", "TUBE {"a".repeat(2_000)} cdcl3\n", 1s)
