@@ -513,6 +513,22 @@ test "a chemist who pauses in the middle of a line keeps the draft" {
   })
 }
 
+test "wherever a caller falls silent, the connection lasts for 15 minutes and no longer" {
+  (earlier, line, reply) = each(
+    (List<Text>(), "LOGIN {token_of("ames")}", "OK group ames"),
+    (["LOGIN {token_of("ames")}", "TUBE a cdcl3"], "DRAFT", "OK 3 lines\ntube a cdcl3\n"),
+  )
+  typed = each(0, 1, line.size)
+  is_in_time = each(true, false)
+  with_server(() => {
+    send_all("chemist", earlier)
+    _ = write_bytes("chemist", line[..typed], 1s)
+    wait(if is_in_time { 15m - 5s } else { 15m + 5s }, jumps: 10)
+    expect write_bytes("chemist", "", 1s).is_closed() == not is_in_time
+    if is_in_time { expect send("chemist", line[typed..]).starts_with(reply) }
+  })
+}
+
 test "a line that's too long closes the connection" {
   with_server(() => {
     reply = write_bytes("stranger", "TUBE {"a".repeat(2_000)} cdcl3\n", 1s)
