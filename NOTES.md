@@ -29,7 +29,7 @@ SPEC.md is a brief, so these were decided here. The owner may want other answers
 - Unused allowance doesn't carry over, and the facility has the same allowance as any group.
 - An offer starts at least 3 minutes ahead. If nothing else changes, it can be confirmed until its start. Changing the draft withdraws it.
 - A preliminary scan can't be dropped while a later experiment depends on it.
-- A draft is lost when its connection ends or signs in again. A connection is closed after 15 silent minutes, a line of over 1,024 bytes, `ERR down`, or any error before it has signed in.
+- A draft is lost when its connection ends or signs in again. A connection is closed after 15 silent minutes, a line that takes longer than that or is over 1,024 bytes, `ERR down`, or any error before it has signed in.
 - Commands and the catalog's names can be in either case. The same label may be submitted more than once.
 - A canceled run is forgotten at once. A finished one is kept for at least a week. Numbers are never used again.
 - Maintenance can't start in the past, and has to end within five years. Periods may overlap each other. REOPEN also ends one that's under way.

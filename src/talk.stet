@@ -13,9 +13,12 @@ import ./replies
 
 const max_line_size = 1_024
 
+// A chemist may be typing by hand, and can pause within a line as well as between lines.
+const patience = 15m
+
 pub const options: listener.Options = listener.Options {
-  idle_timeout: 15m,  // A chemist may be typing by hand.
-  request_read_timeout: 60s,
+  idle_timeout: patience,
+  request_read_timeout: patience,
   shutdown_timeout: 4s,
   memory_per_connection: 1 << 20,  // This holds a listing of the longest queue.
 }
