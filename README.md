@@ -65,6 +65,7 @@ A run or a period is *long over* if it ended a week or more before the latest ru
 - **The allowance.** A short run is only planned if it and its group's earlier short runs in those hours are within the allowance. That counts runs that were booked in another time zone too.
 - **Taking turns.** In each plan, no group goes a second time since yours last went if your next run could have gone in its place, and your runs go in the order that they were confirmed. Day and night are counted apart. A turn counts until its run is forgotten, and older ones are only tested.
 - **Your run is kept.** CONFIRM books your draft once, for your group, under a new number. No command loses a run that isn't long over, except that CANCEL removes the one that it names, with its sample. No saved change of any kind books a run twice, alters its group, length or sample, or moves it once it has begun.
+- **OK means done.** CONFIRM, CANCEL, CLOSE and REOPEN only succeed if that change was made and the store accepted it.
 - **Who may do what.** Only its own group or the facility can cancel a run, and only the facility can add or remove maintenance. Each of those requests is made as the group that signed in. Parsing a line and checking a token are only tested.
 - **Private tubes.** What's in a tube makes no difference to what another group, apart from the facility, gets from QUEUE, STATUS, OFFER, CONFIRM or CANCEL, even in a refusal. A run's group and times are public, and so its length is too. The proof doesn't cover how long a reply takes, or the other commands, none of which reads a saved tube.
 - **Valid requests work.** A waiting run can be canceled, and a period that isn't over can be removed. A period with sound times is only refused if there are too many or a run that has begun is in the way. The schedule only refuses a run if too many are waiting.

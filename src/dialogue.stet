@@ -1,6 +1,7 @@
 // The dialogue with a caller who has signed in. Its draft lasts only as long as the connection.
 import zone { Zone }
 import server/rules
+import server/saved_state
 import ./groups { Group }
 import ./planner
 import ./protocol { Request }
@@ -31,6 +32,15 @@ pub fn Session.respond(edit self, request: Request, lab: Zone) -> Text {
 
   claim before State.reopen(caller: caller, id: id) {
     caller == old @group and request == :reopen(id)
+  }
+
+  // **A request for a change only gets OK if that change was made, and the store accepted it.**
+  claim if succeeds and request is :confirm { State.confirm returned _ }
+  claim if succeeds and request is :cancel(_) { State.cancel returned _ }
+  claim if succeeds and request is :close(_, _, _) { State.close returned _ }
+  claim if succeeds and request is :reopen(_) { State.reopen returned _ }
+  claim if succeeds and request is :confirm | :cancel(_) | :close(_, _, _) | :reopen(_) {
+    saved_state.Database.change returned _
   }
 
   claim before State.sample_for(caller: caller) { caller == old @group }
