@@ -3,11 +3,15 @@
 ## Open questions
 SPEC.md is a brief, so these were decided here. The owner may want other answers.
 
+- **What if the machine's clock is far ahead?** The server believes it, since it can't tell that from a long outage. One change then fixes every waiting run as begun, and a later CONFIRM can forget them and the coming maintenance. Once a run has begun at the wrong date, nothing can be booked before it, even after the clock is put right, and only a backup helps. The alternatives are to refuse changes after a long gap until the facility agrees, or to let the facility undo runs that have begun.
 - **What are the hours and the allowance?** Day is 08:00 to 20:00 on every day of the week. A run of up to 30 minutes is short, and a group has 120 daytime minutes a day.
 - **May a short run use an empty night?** No. Once a group has used its allowance, its short runs wait for the next day.
 - **Is a confirmed finish a promise?** No, it's an expectation. Taking turns means that another group's later submission can go first, and new maintenance moves runs too.
-- **May maintenance interrupt a run?** No. It's refused if it would overlap a run that has begun. The server isn't connected to the instrument, so it takes a run to have begun once its time comes, even if the server was down then.
-- **What's a day's allowance if the time zone is changed?** The spec says that a group never gets past it, so days whose hours overlap share one. After a change of many hours, a group's runs can count toward two days.
+- **May maintenance interrupt a run?** No. It's refused if it would overlap a run that has begun, and nobody can cancel that run. So if the instrument breaks early in a 12-hour run, the run keeps its night and is then shown as done. The alternative is a command with which the facility aborts a run.
+- **Did a run happen if the server was down?** It's taken to have, and is shown as done, since the server isn't connected to the instrument. The alternative is to plan it again.
+- **Should a repeated submission be recognized?** It isn't. A CONFIRM that's still being saved isn't in QUEUE yet, so a chemist who loses the connection then and submits again can get two runs. The alternative is to refuse a label that the group already has waiting.
+- **Does the network need encryption?** There's none, so anyone who can watch it can read tubes and tokens.
+- **What's a day's allowance if the time zone is changed?** The spec says that a group never gets past it, so days whose hours overlap share one. After a change of 12 hours or more they may not overlap, and a group can get a second allowance for the same date.
 - **Are the catalog's numbers right for this instrument?** The experiments, their limits and the setup times in src/catalog.stet are typical ones.
 
 ## Rules that must always hold
@@ -32,8 +36,8 @@ SPEC.md is a brief, so these were decided here. The owner may want other answers
 - A draft is lost when its connection ends or signs in again. A connection is closed after 15 silent minutes, a line that takes longer than that or is over 1,024 bytes, `ERR down`, or any error before it has signed in.
 - Commands and the catalog's names can be in either case. The same label may be submitted more than once.
 - A canceled run is forgotten at once. A finished one is kept for at least a week. Numbers are never used again.
-- Maintenance can't start in the past, and has to end within five years. Periods may overlap each other. REOPEN also ends one that's under way.
+- Maintenance can't start before the current minute, and has to end within five years of 366 days. Periods may overlap each other. REOPEN also ends one that's under way.
 - A time that the clocks skip or show twice needs an offset, as in `2027-10-31T02:30+01:00`.
 - The limits are 32 experiments on a tube, 100 waiting runs for a group, 2,000 in all, and 200 maintenance periods to come.
 - Once a change has been made after a run began, setting the clock back doesn't move that run, and nothing is booked before its end.
-- After a restart with another time zone, waiting runs keep their times until the next change. A short run counts toward the allowance of each new day whose hours overlap those of the day that it was booked in.
+- After a restart with another time zone, waiting runs keep their times until the next change, even if that puts a short one at night or a long one by day. A short run counts toward the allowance of each new day whose hours overlap those of the day that it was booked in.

@@ -12,7 +12,7 @@ A TCP server through which chemists queue tubes for a shared magnetic resonance 
     TOKENS=ames:ames-0123456789abcdef,facility:facility-0123456789abcdef \
       TZ=Europe/Berlin tmp/main --listen 127.0.0.1:7400 --data data
 
-TOKENS gives each group its token. Make real ones from 16 random bytes. The group named `facility` sets maintenance, and can see and cancel anyone's runs. TZ is the laboratory's time zone, and defaults to the machine's. Nothing is encrypted, so keep the server on a network that you trust.
+TOKENS gives each group its token. Make real ones from 16 random bytes. The group named `facility` sets maintenance, and can see and cancel anyone's runs. TZ is the laboratory's time zone, and defaults to the machine's. Make sure that the machine's clock is right before the server starts, since a date that's far ahead can lose runs and block the queue. Nothing is encrypted, so keep the server on a network that you trust.
 
 ## The dialogue
 Connect with any line-based client, such as `nc 127.0.0.1 7400`. Here, `>` marks what you type.
@@ -53,10 +53,10 @@ Connect with any line-based client, such as `nc 127.0.0.1 7400`. Here, `>` marks
 
 A reply is `OK …` or `ERR word explanation`. If the word after `OK` is a number, that many lines follow. A refused request saves nothing.
 
-An offer reserves nothing. If the run would now finish later, CONFIRM answers `ERR changed`, and you ask for a new offer. Put the tube in the sample changer before you confirm, since a waiting run can move either way as others come and go. After `ERR down` or a lost connection, look at QUEUE before you submit again.
+An offer reserves nothing. If the run would now finish later, CONFIRM answers `ERR changed`, and you ask for a new offer. Put the tube in the sample changer before you confirm, since a waiting run can move either way as others come and go. After `ERR down` or a lost connection, look at QUEUE before you submit again. Look once more if you then get `ERR changed`, since a slow save can show up late.
 
 ## What's proved
-A run or a period is *long over* if it ended a week or more before the latest run began. Only those are ever forgotten.
+A run has *begun* once the machine's clock has reached its start, and the proofs take that clock to be right. A run or a period is *long over* if it ended a week or more before the latest run began. Only those are ever forgotten.
 
 - **No overlap.** No booking overlaps another or a listed maintenance period. CLOSE adds just its period, REOPEN removes just the one that it names, and CONFIRM and CANCEL keep every period that isn't long over.
 - **Setup counts.** A confirmed booking is long enough for its setup time and all its experiments. The formulas for those times are only tested.
@@ -65,12 +65,13 @@ A run or a period is *long over* if it ended a week or more before the latest ru
 - **The allowance.** A short run is only planned if it and its group's earlier short runs in those hours are within the allowance. That counts runs that were booked in another time zone too.
 - **Taking turns.** In each plan, no group goes a second time since yours last went if your next run could have gone in its place, and your runs go in the order that they were confirmed. Day and night are counted apart. A turn counts until its run is forgotten, and older ones are only tested.
 - **Your run is kept.** CONFIRM books your draft once, for your group, under a new number. No command loses a run that isn't long over, except that CANCEL removes the one that it names, with its sample. No saved change of any kind books a run twice, alters its group, length or sample, or moves it once it has begun.
+- **Time to confirm.** An offer starts at least 3 minutes after you ask for it.
 - **OK means done.** CONFIRM, CANCEL, CLOSE and REOPEN only succeed if that change was made and the store accepted it.
 - **Who may do what.** Only its own group or the facility can cancel a run, and only the facility can add or remove maintenance. Each of those requests is made as the group that signed in. Parsing a line and checking a token are only tested.
 - **Private tubes.** What's in a tube makes no difference to what another group, apart from the facility, gets from QUEUE, STATUS, OFFER, CONFIRM or CANCEL, even in a refusal. A run's group and times are public, and so its length is too. The proof doesn't cover how long a reply takes, or the other commands, none of which reads a saved tube.
 - **Valid requests work.** A waiting run can be canceled, and a period that isn't over can be removed. A period with sound times is only refused if there are too many or a run that has begun is in the way. The schedule only refuses a run if too many are waiting.
 
-The proofs cover the calls that return, so they don't show that planning ends. They assume that the store's tables work as documented. Those about samples, numbers, canceling and privacy rely on each run having a number and a sample of its own. That's proved of an empty store and of every change, but isn't checked of data as it's loaded.
+The proofs cover the calls that return, so they don't show that planning ends. They assume that the store's tables work as documented. Those about samples, numbers, offers, canceling and privacy rely on each run having a number and a sample of its own. That's proved of an empty store and of every change, but isn't checked of data as it's loaded.
 
 ## What's checked as it runs
 - The finish that CONFIRM reports is never later than the offer that it was given. That's checked on every call, and the request is refused otherwise.
@@ -81,4 +82,5 @@ The proofs cover the calls that return, so they don't show that planning ends. T
 - Exactly who goes next, that each run starts as early as the rules allow, and that old runs do get forgotten. Those are compared with a minute-by-minute model, in several time zones and through changes of the clocks.
 - That an offer can be confirmed until its start, if nothing else changes.
 - The numbers themselves, such as the hours, the 30 minutes, the allowance and the week, since the claims read them from the code.
-- The wording of replies, requests that race, and that confirmed runs survive crashes and disk faults.
+- That a request is given the current time, and that a reply shows the times, runs and minutes that are in the schedule.
+- The wording of replies, how long a silent connection lasts, requests that race, and that confirmed runs survive crashes and disk faults.
