@@ -546,3 +546,36 @@ test "a shutdown doesn't wait for an idle caller" {
     expect checkpoint().at - since.at < 1_000
   })
 }
+
+// ## A wrong date
+
+// Takes a time in Berlin's winter, such as "2027-01-07T09:00".
+fn set_clock(time: Str) { move_clock(shifts.moment_of(utc(time) - 60) - Clock.now()) }
+
+fn submit_carbon(group: Str, scans: Int) -> Text {
+  sign_in(group, group)
+  send_all(group, ["TUBE {group}-tube cdcl3", "ADD carbon", "SET 1 scans {scans}", "OFFER"])
+  send(group, "CONFIRM")
+}
+
+const whole_night: Str = "night start=2027-01-07T20:00+01:00 finish=2027-01-08T06:30+01:00"
+
+test "a clock that's a year ahead for a while loses no run or maintenance, and blocks nothing" {
+  with_server(() => {
+    set_clock("2027-01-07T09:00")
+    expect submit_carbon("ames", 11_000) == "OK run 1 {whole_night}"
+    sign_in("facility", "facility")
+    send_all("facility", ["CLOSE 2027-03-01T09:00 2027-03-01T11:00 helium fill"])
+
+    for time in ["2028-01-07T09:00", "2028-01-07T09:05"] {
+      set_clock(time)
+      _ = submit("bose", "proton")
+    }
+
+    set_clock("2027-01-07T09:10")
+    expect send("bose", "STATUS 1") == "OK 1 line\nrun 1 ames waiting {whole_night}"
+    expect send("bose", "MAINTENANCE")
+      == "OK 1 line\nperiod 1 start=2027-03-01T09:00+01:00 end=2027-03-01T11:00+01:00 helium fill"
+    expect get_offer("bose", "proton") == "OK offer day {today("09:14", "09:20")}"
+  })
+}
