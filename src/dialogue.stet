@@ -127,5 +127,9 @@ fn Session.confirm(edit self, lab: Zone) -> Text {
 inline fn change<T: Copy + Owned>(
   apply: pure fn(edit State, Minute) -> T fails Refusal uses nothing,
 ) -> T {
-  database.change(rules.no_caller(), (state, tx) => apply(edit state, shifts.minute_of(tx.now)))
+  database.change(rules.no_caller(), (state, tx) => {
+    now = shifts.minute_of(tx.now)
+    state.begin_change(now)
+    apply(edit state, now)
+  })
 }

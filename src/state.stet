@@ -22,6 +22,7 @@ pub type State {
   samples: store.Table<RunId, Sample> = store.Table(),
   runs_confirmed: Int = 0,
   closures_made: Int = 0,
+  last_change: Minute? = none,
 }
 
 pub State is store.Tables
@@ -39,8 +40,21 @@ pub State is saved_state.Stored {
     // This never runs. It's proved of every change, including any that's added later.
     if not tx.skips_proof {
       proved require keeps_rules(before, after, shifts.minute_of(tx.now))
+      proved require distrusts_jumps(before, after, shifts.minute_of(tx.now))
     }
   }
+}
+
+// Whether the clock is more than a week past the last change.
+pub spec fn State.has_gap(self, now: Minute) -> Bool {
+  @last_change is some(last) and now - last > 10_080
+}
+
+// **A clock that has jumped ahead alters no run, sample or period.** Every change records its
+// minute, and after a gap that's all that one may do.
+spec fn distrusts_jumps(before: State, after: State, now: Minute) -> Bool {
+  after.last_change == now
+    and if before.has_gap(now) { identical(after, State { ..before, last_change: now }) }
 }
 
 // A run that has begun stays where it is, and the counters that give out numbers never go back.
@@ -77,6 +91,11 @@ spec fn keeps_samples(before: State, after: State) -> Bool {
     }
   }
 }
+
+// ## The clock
+
+// Every change to the queue or the maintenance begins with this.
+pub fn State.begin_change(edit self, now: Minute) { @last_change = now }
 
 // ## Submitting
 
