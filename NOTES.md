@@ -3,7 +3,7 @@
 ## Open questions
 SPEC.md is a brief, so these were decided here. The owner may want other answers.
 
-- **What if the machine's clock is far ahead?** The server believes it, since it can't tell that from a long outage. One change then fixes every waiting run as begun, and a later CONFIRM can forget them and the coming maintenance. Once a run has begun at the wrong date, nothing can be booked before it, even after the clock is put right, and only a backup helps. The alternatives are to refuse changes after a long gap until the facility agrees, or to let the facility undo runs that have begun.
+- **Does DATE plan the queue again?** No. It counts as a change only for the week's limit, so a wrong date that's given by mistake loses nothing unless another change follows it. Elsewhere here, a change means one to the queue or the maintenance.
 - **What are the hours and the allowance?** Day is 08:00 to 20:00 on every day of the week. A run of up to 30 minutes is short, and a group has 120 daytime minutes a day.
 - **May a short run use an empty night?** No. Once a group has used its allowance, its short runs wait for the next day.
 - **Is a confirmed finish a promise?** No, it's an expectation. Taking turns means that another group's later submission can go first, and new maintenance moves runs too.
@@ -24,6 +24,7 @@ SPEC.md is a brief, so these were decided here. The owner may want other answers
 7. Confirming never books me a later finish than the one that I was offered.
 8. Only my group and the facility can see what's in my tube, or cancel my run.
 9. Only the facility changes maintenance, and a period stays listed until it's over or the facility removes it.
+10. A clock more than a week past the last change alters nothing saved until somebody gives that date.
 
 ## Other rules
 - A tube's experiments are one run, and are never split between day and night. Its length is rounded up to a whole minute.
@@ -40,4 +41,6 @@ SPEC.md is a brief, so these were decided here. The owner may want other answers
 - A time that the clocks skip or show twice needs an offset, as in `2027-10-31T02:30+01:00`.
 - The limits are 32 experiments on a tube, 100 waiting runs for a group, 2,000 in all, and 200 maintenance periods to come.
 - Once a change has been made after a run began, setting the clock back doesn't move that run, and nothing is booked before its end.
+- The week is counted from the change that was saved last, even if the clock was set back before it. A clock that's behind is never refused.
+- A CONFIRM that gets `ERR clock` uses up its offer and keeps the draft, so DATE is followed by a new OFFER.
 - After a restart with another time zone, waiting runs keep their times until the next change, even if that puts a short one at night or a long one by day. A short run counts toward the allowance of each new day whose hours overlap those of the day that it was booked in.

@@ -1,4 +1,5 @@
 // The dialogue with a caller who has signed in. Its draft lasts only as long as the connection.
+import time
 import zone { Zone }
 import server/rules
 import server/saved_state
@@ -21,7 +22,7 @@ pub fn Session.new(group: Group) -> Session { Session { group } }
 
 pub fn Session.respond(edit self, request: Request, lab: Zone) -> Text {
   // **Only what was asked for is done, once, as the group that signed in.**
-  claim change.calls.size <= 1
+  claim save.calls.size <= 1
   claim before State.cancel(caller: caller, id: id) {
     caller == old @group and request == :cancel(id)
   }
@@ -34,12 +35,19 @@ pub fn Session.respond(edit self, request: Request, lab: Zone) -> Text {
     caller == old @group and request == :reopen(id)
   }
 
+  // **Only giving the date ends a gap.** Any other change that's saved has checked the clock.
+  claim never uses saved_state.Database.change except [change, give_date]
+  claim before State.accept_date(date: date, lab: used) {
+    request == :date(date) and identical(used, lab)
+  }
+
   // **A request for a change only gets OK if that change was made, and the store accepted it.**
   claim if succeeds and request is :confirm { State.confirm returned _ }
   claim if succeeds and request is :cancel(_) { State.cancel returned _ }
   claim if succeeds and request is :close(_, _, _) { State.close returned _ }
   claim if succeeds and request is :reopen(_) { State.reopen returned _ }
-  claim if succeeds and request is :confirm | :cancel(_) | :close(_, _, _) | :reopen(_) {
+  claim if succeeds and request is :date(_) { State.accept_date returned _ }
+  claim if succeeds and request is :confirm | :cancel(_) | :close(_, _, _) | :reopen(_) | :date(_) {
     saved_state.Database.change returned _
   }
 
@@ -86,6 +94,7 @@ pub fn Session.respond(edit self, request: Request, lab: Zone) -> Text {
       change((state, at) => state.reopen(@group, id, at, lab))
       "OK reopened"
     }
+    :date(date) => give_date(date, lab)
   }
 }
 
@@ -122,14 +131,27 @@ fn Session.confirm(edit self, lab: Zone) -> Text {
 
 // ## Saving
 
-// Runs `apply` on a copy of the State, and waits until its edits are on disk. If it fails, they're
-// discarded.
+fn give_date(date: time.Date, lab: Zone) -> Text {
+  save((state, now) => state.accept_date(date, now, lab))
+  "OK date"
+}
+
+// Saves a change to the queue or the maintenance, unless the clock may be wrong.
 inline fn change<T: Copy + Owned>(
   apply: pure fn(edit State, Minute) -> T fails Refusal uses nothing,
 ) -> T {
-  database.change(rules.no_caller(), (state, tx) => {
-    now = shifts.minute_of(tx.now)
+  claim if succeeds { State.begin_change returned _ }
+
+  save((state, now) => {
     state.begin_change(now)
     apply(edit state, now)
   })
+}
+
+// Runs `apply` on a copy of the State, and waits until its edits are on disk. If it fails, they're
+// discarded.
+inline fn save<T: Copy + Owned>(
+  apply: pure fn(edit State, Minute) -> T fails Refusal uses nothing,
+) -> T {
+  database.change(rules.no_caller(), (state, tx) => apply(edit state, shifts.minute_of(tx.now)))
 }

@@ -1,4 +1,5 @@
 // Parses a line into a request. README.md lists the commands.
+import time
 import zone { Zone }
 import ./catalog { Kind, Parameter, Solvent }
 import ./refusal { Refusal }
@@ -26,6 +27,7 @@ pub type Request =
   | maintenance
   | close(start: Minute, end: Minute, reason: Reason)
   | reopen(id: MaintenanceId)
+  | date(date: time.Date)
 
 pub table Command | arguments: Str           | purpose: Str {
   help            | ""                       | "list the commands"
@@ -46,6 +48,7 @@ pub table Command | arguments: Str           | purpose: Str {
   maintenance     | ""                       | "list the maintenance periods to come"
   close           | "start end reason"       | "add a maintenance period (facility only)"
   reopen          | "period"                 | "remove a maintenance period (facility only)"
+  date            | "yyyy-mm-dd"             | "give today's date, to show that the server's clock is right"
   quit            | ""                       | "close the connection"
 }
 
@@ -81,6 +84,7 @@ fn parse_request(command: Command, arguments: [Str], lab: Zone) -> Request {
     (:close, [start, end, _, ..]) =>
       :close(parse_time(start, lab), parse_time(end, lab), parse_reason(arguments[2..]))
     (:reopen, [id]) => :reopen(MaintenanceId(parse_number(id)))
+    (:date, [date]) => :date(time.Date.parse(date) else fail Refusal.usage)
     else => fail Refusal.usage
   }
 }

@@ -1,6 +1,7 @@
 // The saved data: the schedule, and the sample for each of its runs.
 part privacy
 
+import time
 import zone { Zone }
 import server/saved_state
 import server/store
@@ -16,6 +17,9 @@ const minutes_to_confirm = 3
 
 // A mistyped year mustn't put off every run for centuries.
 const furthest_maintenance = 5 * 366 * 24 * 60
+
+// A clock that's further than this past the last change may be wrong.
+const longest_gap = 7 * 24 * 60
 
 pub type State {
   pub readonly schedule: Schedule = Schedule.new(),
@@ -94,14 +98,36 @@ spec fn keeps_samples(before: State, after: State) -> Bool {
 
 // ## The clock
 
+fn State.check_clock(self, now: Minute) {
+  if @last_change is some(last) and now > last + longest_gap { fail Refusal.clock }
+}
+
 // Every change to the queue or the maintenance begins with this.
-pub fn State.begin_change(edit self, now: Minute) { @last_change = now }
+pub fn State.begin_change(edit self, now: Minute) {
+  claim if (old self).has_gap(now) { fails :clock } else { succeeds }
+
+  @check_clock(now)
+  @last_change = now
+}
+
+// Somebody vouches for the clock. Nothing is planned again, so a mistake here alone loses nothing.
+pub fn State.accept_date(edit self, date: time.Date, now: Minute, lab: Zone) {
+  claim if date == shifts.date_at(now, lab) {
+    succeeds and identical(self, State { ..old self, last_change: now })
+  } else {
+    fails :clock
+  }
+
+  if date != shifts.date_at(now, lab) { fail Refusal.clock }
+  @last_change = now
+}
 
 // ## Submitting
 
 // Returns the booking that the sample would get. Nothing is reserved.
 pub fn State.offer(self, group: Group, sample: Sample, now: Minute, lab: Zone) -> Booking {
   claim if succeeds { result.run.group == group }
+  claim if @has_gap(now) { fails :clock }
 
   // **There's time to confirm,** at whatever moment of this minute the chemist asked.
   claim every asked: Moment {
@@ -110,6 +136,7 @@ pub fn State.offer(self, group: Group, sample: Sample, now: Minute, lab: Zone) -
     }
   }
 
+  @check_clock(now)
   ready = now + 1 + minutes_to_confirm  // The current minute may be all but over.
   var trial = copy @schedule
   trial.submit(@next_run(group, sample, ready), now, lab)
