@@ -1,18 +1,10 @@
 # Notes
 
 ## Open questions
-SPEC.md is a brief, so these were decided here. The owner may want other answers.
+The tickets leave these open, so they were decided here. The owner may want other answers.
 
 - **Does DATE plan the queue again?** No. It counts as a change only for the week's limit, so a wrong date that's given by mistake loses nothing unless another change follows it. Elsewhere here, a change means one to the queue or the maintenance.
-- **What are the hours and the allowance?** Day is 08:00 to 20:00 on every day of the week. A run of up to 30 minutes is short, and a group has 120 daytime minutes a day.
-- **May a short run use an empty night?** No. Once a group has used its allowance, its short runs wait for the next day.
-- **Is a confirmed finish a promise?** No, it's an expectation. Taking turns means that another group's later submission can go first, and new maintenance moves runs too.
-- **May maintenance interrupt a run?** No. It's refused if it would overlap a run that has begun, and nobody can cancel that run. So if the instrument breaks early in a 12-hour run, the run keeps its night and is then shown as done. The alternative is a command with which the facility aborts a run.
-- **Did a run happen if the server was down?** It's taken to have, and is shown as done, since the server isn't connected to the instrument. The alternative is to plan it again.
-- **Should a repeated submission be recognized?** It isn't. A CONFIRM that's still being saved isn't in QUEUE yet, so a chemist who loses the connection then and submits again can get two runs. The alternative is to refuse a label that the group already has waiting.
-- **Does the network need encryption?** There's none, so anyone who can watch it can read tubes and tokens.
-- **What's a day's allowance if the time zone is changed?** The spec says that a group never gets past it, so days whose hours overlap share one. After a change of 12 hours or more they may not overlap, and a group can get a second allowance for the same date.
-- **Are the catalog's numbers right for this instrument?** The experiments, their limits and the setup times in src/catalog.stet are typical ones.
+- **Can a run be aborted when 200 maintenance periods are to come?** No, since ABORT's period is refused as CLOSE's is. The facility has to remove one first.
 
 ## Rules that must always hold
 1. My run never overlaps another run or maintenance, and that includes its tube change and tuning.
@@ -20,13 +12,26 @@ SPEC.md is a brief, so these were decided here. The owner may want other answers
 3. No group gets more than its daytime allowance in a day, however it splits up its work.
 4. Short runs happen by day, and long ones within one night.
 5. Groups take turns: no group goes twice while my group's next run is waiting and could have gone.
-6. A run that I confirmed is never lost or booked twice, and never moves once it has begun.
+6. A run that I confirmed is never lost or booked twice. Once it has begun it never changes, except that the facility may abort it while it's running. That never moves its start or makes it longer.
 7. Confirming never books me a later finish than the one that I was offered.
 8. Only my group and the facility can see what's in my tube, or cancel my run.
 9. Only the facility changes maintenance, and a period stays listed until it's over or the facility removes it.
 10. A clock more than a week past the last change alters nothing saved until somebody gives that date.
+11. An aborted run is never shown as done.
 
 ## Other rules
+The owner has settled these:
+- Day is 08:00 to 20:00 on every day of the week. A run of up to 30 minutes is short, and a group has 120 daytime minutes a day. The experiments, limits and setup times are those in src/catalog.stet.
+- Short runs stay out of the night for now, even an empty one.
+- A confirmed finish is an expectation. Another group's later submission can go first, and new maintenance moves runs too.
+- A run whose time has passed is done, even if the server was down.
+- A repeated submission is a second run.
+- There's no encryption.
+- After a change of time zone, days whose hours overlap share one allowance. After a change of 12 hours or more they may not overlap, and a group can get a second allowance for the same date.
+- ABORT stops a run at the end of the current minute, and closes the instrument from then, in one change. CLOSE is still refused if it would overlap a run that has begun.
+- An aborted run leaves QUEUE at once, isn't queued again, and is kept as long as a finished one, with its experiments as confirmed. It stays a day or a night run, and counts as its group's turn. A day run uses only the minutes up to its new finish from the allowance.
+
+These were decided here:
 - A tube's experiments are one run, and are never split between day and night. Its length is rounded up to a whole minute.
 - Every run pays for its own setup: 2 minutes to change the tube, 1 to 3 to lock on the solvent, and 1.5 to tune each nucleus. Setup counts toward the 30 minutes, the 12 hours and the allowance.
 - When the instrument is free, it goes to the group whose last turn was longest ago and whose next run fits. Groups that have never had a turn go first, oldest run first. A group that's passed over keeps its place.
@@ -43,4 +48,5 @@ SPEC.md is a brief, so these were decided here. The owner may want other answers
 - Once a change has been made after a run began, setting the clock back doesn't move that run, and nothing is booked before its end.
 - The week is counted from the change that was saved last, even if the clock was set back before it. A clock that's behind is never refused.
 - A CONFIRM that gets `ERR clock` uses up its offer and keeps the draft, so DATE is followed by a new OFFER.
+- ABORT takes a run to be running just when STATUS does. An aborted run stays aborted if the clock is set back.
 - After a restart with another time zone, waiting runs keep their times until the next change, even if that puts a short one at night or a long one by day. A short run counts toward the allowance of each new day whose hours overlap those of the day that it was booked in.
