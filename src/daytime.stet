@@ -19,13 +19,14 @@ pub spec fn is_in_its_hours(booking: Booking, lab: Zone) -> Bool {
   }
 }
 
-// The booking's minutes, if it's one of the group's short runs and any of it is within these times.
+// The minutes that the booking takes, if it's one of the group's short runs and any of it is within
+// these times.
 pub spec fn short_minutes(booking: Booking, group: Group, from: Int, to: Int) -> Int {
   counts = booking.run.group == group
     and booking.run.minutes <= timetable.longest_day_run
     and booking.start < to
     and from < booking.end()
-  if counts { booking.run.minutes } else { 0 }
+  if counts { booking.end() - booking.start } else { 0 }
 }
 
 // If this is a short run, it and the earlier ones of its group, from 08:00 to 20:00 of its date,

@@ -88,19 +88,12 @@ pub fn times(booking: Booking, lab: Zone) -> Text {
 }
 
 fn booking_line(booking: Booking, now: Minute, lab: Zone) -> Text {
-  progress = if now < booking.start {
-    "waiting"
-  } else if now < booking.end() {
-    "running"
-  } else {
-    "done"
-  }
-
-  "run {booking.run.id} {booking.run.group} {progress} {times(booking, lab)}"
+  "run {booking.run.id} {booking.run.group} {booking.progress(now).name} {times(booking, lab)}"
 }
 
 pub fn queue(state: State, caller: Group, now: Minute, lab: Zone) -> Text {
-  unfinished = state.schedule.timetable.bookings.filter(booking => now < booking.end())
+  bookings = state.schedule.timetable.bookings
+  unfinished = bookings.filter(booking => booking.progress(now) is :waiting | :running)
   listing(unfinished.map(booking => {
     var line = booking_line(booking, now, lab)
     if state.sample_for(caller, booking.run) is some(sample) { line.add(" tube={sample.label}") }

@@ -19,9 +19,31 @@ pub fn Run.period(self) -> Period {
   if @minutes <= longest_day_run { :day } else { :night }
 }
 
-pub data Booking { run: Run, start: Minute, shift: Shift }
+// An aborted run keeps its confirmed length, which is what makes it a day or a night run.
+pub data Booking { run: Run, start: Minute, shift: Shift, aborted_after: RunLength? = none }
+  where (aborted_after else run.minutes) <= run.minutes
 
-pub fn Booking.end(self) -> Int { @start + @run.minutes }
+// How long it holds the instrument.
+pub fn Booking.minutes(self) -> RunLength { @aborted_after else @run.minutes }
+
+pub fn Booking.end(self) -> Int { @start + @minutes() }
+
+pub type Progress = waiting | running | done | aborted
+
+pub fn Booking.progress(self, now: Minute) -> Progress {
+  // **An aborted run is never done,** whatever the clock says.
+  claim (result is :aborted) == (@aborted_after is not none)
+
+  if @aborted_after is not none {
+    :aborted
+  } else if now < @start {
+    :waiting
+  } else if now < @end() {
+    :running
+  } else {
+    :done
+  }
+}
 
 pub type MaintenanceId = distinct Int  // These count from 1.
 pub type Reason = Text where 1 <= it.size <= 80 and it.bytes.all(c => c is ' '..='~')
@@ -67,7 +89,7 @@ pub fn Timetable.new() -> Timetable { Timetable {} }
 // The booking's minutes, if it's the group's and was made for this very day shift.
 fn daytime_share(booking: Booking, group: Group, shift: Shift) -> Int {
   counts = shift.period is :day and booking.shift == shift and booking.run.group == group
-  if counts { booking.run.minutes } else { 0 }
+  if counts { booking.minutes() } else { 0 }
 }
 
 // How much of a group's allowance for this day the booking takes. One that was made in another time
@@ -77,7 +99,7 @@ fn charge(booking: Booking, group: Group, day: Shift) -> Int {
     and booking.shift.start < day.end
     and day.start < booking.shift.end
     and booking.run.group == group
-  if counts { booking.run.minutes } else { 0 }
+  if counts { booking.minutes() } else { 0 }
 }
 
 pub fn Timetable.daytime_used(self, group: Group, day: Shift) -> Int {
@@ -103,8 +125,9 @@ pub spec fn Timetable.has_distinct_runs(self) -> Bool {
 
 // Whether the booking can follow all the others. The quick tests come first.
 pub fn Timetable.has_room_for(self, booking: Booking) -> Bool {
-  Booking { run, start, shift } = booking
-  run.period() == shift.period
+  Booking { run, start, shift, aborted_after } = booking
+  aborted_after is none
+    and run.period() == shift.period
     and max(shift.start, run.ready) <= start
     and booking.end() <= shift.end
     and (@bookings.last()?.end() else start) <= start
@@ -123,6 +146,13 @@ pub fn Timetable.add(edit self, booking: Booking) {
     other => charge(other, booking.run.group, booking.shift),
   )
   @bookings.push(booking)
+}
+
+// Ends a run with the current minute.
+pub fn Timetable.abort(edit self, index: Size, now: Minute) {
+  proved require index < @bookings.size and @bookings[index].progress(now) is :running
+
+  @bookings[index].aborted_after = now + 1 - @bookings[index].start
 }
 
 // Removes every booking but the first `count`, and returns their runs.

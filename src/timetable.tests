@@ -61,3 +61,21 @@ test "maintenance and a run may touch but not overlap, whichever came first" {
   expect not timetable.has_room_for(booking("ames", 10, 19, day))
   expect not timetable.has_room_for(booking("ames", 30, 20, day))
 }
+
+test "an aborted run ends with the current minute, and gives back the rest of its time" {
+  now = each(90, 94, 119)
+  var timetable = timetable_of(List.filled_by(4, i => booking("ames", 30, 30 * i, day)))
+  timetable.abort(3, now)
+  expect timetable.bookings[3].start == 90 and timetable.bookings[3].end() == now + 1
+  expect timetable.daytime_used("ames", day) == now + 1
+  expect timetable.has_room_for(booking("bose", 30, now + 1, day))
+  expect not timetable.has_room_for(booking("bose", 30, now, day))
+  expect timetable.bookings[3].progress(each(0, now, now + 1, 9_999)) == :aborted
+}
+
+test "an aborted night run stays a night run, however short it has become" {
+  var timetable = timetable_of([booking("ames", 630, 720, night)])
+  timetable.abort(0, 720)
+  expect timetable.bookings[0].minutes() == 1 and timetable.bookings[0].run.period() == :night
+  expect timetable.daytime_used("ames", day) == 0 and timetable.daytime_used("ames", next_day) == 0
+}

@@ -27,7 +27,7 @@ pub spec fn could_go(run: Run, taken: Booking, earlier: [Booking], closed: [Main
 
 spec fn same_day_minutes(booking: Booking, run: Run, taken: Booking) -> Int {
   is_same_day = booking.shift.start < taken.shift.end and taken.shift.start < booking.shift.end
-  if is_same_day and same_line(booking.run, run) { booking.run.minutes } else { 0 }
+  if is_same_day and same_line(booking.run, run) { booking.end() - booking.start } else { 0 }
 }
 
 // Whether another group has gone twice since this run's line last did, and the run could have gone

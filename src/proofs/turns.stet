@@ -69,6 +69,6 @@ pub proof fn turn_is_fair(
 // A run that the timetable has no room for couldn't have gone.
 pub proof fn no_room_is_no_turn(table: timetable.Timetable, taken: Booking, other: Booking) {
   require table.has_room_for(taken), not table.has_room_for(other)
-  require other.start == taken.start and other.shift == taken.shift
+  require other.start == taken.start and other.shift == taken.shift and other.aborted_after is none
   claim not could_go(other.run, taken, table.bookings, table.maintenance)
 }
