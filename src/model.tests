@@ -11,7 +11,7 @@ const week = 7 * 24 * 60
 const first_midnight = utc("2027-03-01T00:00")
 
 data Job { id: Int, group: Text, minutes: Int, ready: Int }
-data Started { job: Job, at: Int }
+data Started { job: Job, at: Int, until: Int, is_aborted: Bool = false }
 data Closure { id: Int, start: Int, end: Int }
 
 // It's `ahead` minutes ahead of UTC until the minute `change`, and then it jumps.
@@ -51,17 +51,17 @@ fn Instrument.could_start(self, job: Job) -> Bool {
 
   today =
     @started.filter(past => same_line(past.job, job) and @clock.shift_number(past.at) == shift)
-  not is_short or today.sum(past => past.job.minutes) + job.minutes <= 120
+  not is_short or today.sum(past => past.until - past.at) + job.minutes <= 120
 }
 
 fn Instrument.tick(edit self) {
   @now += 1
-  if @started.last() is some(last) and @now < last.at + last.job.minutes { return }
+  if @started.last() is some(last) and @now < last.until { return }
 
   able = @waiting.filter(job => @could_start(job))
   chosen = able.min_by(job => (@last_turn(job), job.id)) else return
   @waiting.retain(job => job.id != chosen.id)
-  @started.push(Started { job: chosen, at: @now })
+  @started.push(Started { job: chosen, at: @now, until: @now + chosen.minutes })
 }
 
 fn Instrument.last_turn(self, job: Job) -> Int {
@@ -69,7 +69,7 @@ fn Instrument.last_turn(self, job: Job) -> Int {
 }
 
 fn Instrument.is_busy_during(self, start: Int, end: Int) -> Bool {
-  @started.any(past => past.at < end and start < past.at + past.job.minutes)
+  @started.any(past => past.at < end and start < past.until)
 }
 
 // Returns the runs whose shifts had ended a week before the latest run began. The model still
@@ -82,10 +82,10 @@ fn Instrument.forget(edit self) -> List<RunId> {
   stale.map(past => RunId(past.job.id))
 }
 
-fn Instrument.eventual_starts(self) -> List<(Int, Int)> {
+fn Instrument.eventual_times(self) -> List<(Int, Int, Int)> {
   var future = copy self
   while not future.waiting.is_empty() { future.tick() }
-  future.started[@forgotten..].map(past => (past.job.id, past.at))
+  future.started[@forgotten..].map(past => (past.job.id, past.at, past.until))
 }
 
 // These favor the lengths and the waits at which a rule changes its answer.
@@ -102,12 +102,36 @@ fn some_clock() -> WallClock {
   WallClock { ahead, change, jump: sim.one_of([0, 60, -60, 30]) }
 }
 
-type Step = submit | cancel | close | reopen | wait | holiday
+type Step = submit | cancel | abort | close | reopen | wait | holiday
 
 fn some_step() -> Step {
   if Sim.below(40) == 0 { return :holiday }
   if Sim.below(2) == 0 { return :submit }
-  sim.one_of([Step.submit, :cancel, :close, :reopen, :wait])
+  sim.one_of([Step.submit, :cancel, :abort, :close, :reopen, :wait])
+}
+
+// Usually names the latest run to begin. The period that follows is numbered `id`.
+fn abort(edit schedule: Schedule, edit model: Instrument, id: Int) {
+  now = model.now
+  target = if Sim.below(4) == 0 { id - Sim.below(8) } else { model.started.last()?.job.id else id }
+  index = model.started.find_where(past => {
+    past.job.id == target and now < past.until and not past.is_aborted
+  })
+
+  var draft = copy schedule
+  if index is some(running) {
+    end = now + 1 + some_wait()
+    draft.abort(RunId(target), now)
+    draft.close(service(now + 1, end, id), now, model.clock.zone())
+    schedule = draft
+    model.started[running] = Started { ..model.started[running], until: now + 1, is_aborted: true }
+    model.closures.push(Closure { id, start: now + 1, end })
+  } else if model.waiting.any(job => job.id == target)
+      or model.started[model.forgotten..].any(past => past.job.id == target) {
+    expect draft.abort(RunId(target), now) fails :state
+  } else {
+    expect draft.abort(RunId(target), now) fails :missing
+  }
 }
 
 fn take_step(edit schedule: Schedule, edit model: Instrument, step: Step, id: Int) {
@@ -141,6 +165,16 @@ fn take_step(edit schedule: Schedule, edit model: Instrument, step: Step, id: In
       draft.cancel(RunId(target), now, lab)
       model.waiting.retain(job => job.id != target)
     }
+    :abort => {
+      // Few runs would be under way if this didn't wait for one.
+      if not model.waiting.is_empty() {
+        while not model.is_busy_during(model.now, model.now + 1) { model.tick() }
+        for _ in 0..sim.one_of([0, 1, 5, 29]) { model.tick() }
+      }
+
+      abort(edit schedule, edit model, id)
+      return
+    }
     :close => {
       start = now + some_wait() - 1
       end = start + some_wait()
@@ -172,7 +206,8 @@ test "the plan is what an instrument that decides minute by minute would do" {
     var model = Instrument { clock: some_clock(), now: first_midnight + 60 * Sim.below(24) }
     for id in 1..=10 + Sim.below(60) { take_step(edit schedule, edit model, some_step(), id) }
 
-    starts = schedule.timetable.bookings.map(booking => (Int(booking.run.id), Int(booking.start)))
-    expect starts == model.eventual_starts()
+    bookings = schedule.timetable.bookings
+    expect bookings.map(booking => (Int(booking.run.id), Int(booking.start), booking.end()))
+      == model.eventual_times()
   })
 }

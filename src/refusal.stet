@@ -29,5 +29,6 @@ pub table Refusal | explanation: Str {
   reason          | "a reason is 1 to 80 printable ASCII characters"
   running         | "that would overlap a run that has begun"
   closures        | "there are already 200 maintenance periods to come"
+  state           | "only a run that is running can be aborted"
   clock           | "check the server's clock, and then send DATE with today's date"
 }

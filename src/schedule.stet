@@ -1,5 +1,5 @@
-// The timetable as time passes. A run that has begun is fixed, and every change plans the waiting
-// runs again.
+// The timetable as time passes. A run that has begun is fixed unless it's aborted, and every change
+// plans the waiting runs again.
 //
 // A method that fails may have made part of its change, so discard the Schedule.
 import bytes { Bytes }
@@ -26,6 +26,9 @@ pub type Schedule {
   last_turns: LastTurns = Map(),
 }
   claim @begun <= @timetable.bookings.size
+
+  // **An aborted run is never planned again.**
+  claim every booking in @timetable.bookings[@begun..] { booking.aborted_after is none }
 
   // Each line's last turn is the start of its latest run to begin, which may have been forgotten.
   claim every booking in @timetable.bookings[..@begun] {
@@ -71,6 +74,27 @@ pub spec fn keeps_the_past(before: Schedule, after: Schedule, now: Minute) -> Bo
   every i, booking in before.timetable.bookings {
     if i < before.begun or booking.start <= now {
       after.timetable.bookings.has(booking) or after.is_long_over(booking.end())
+    }
+  }
+}
+
+// Whether the booking was running, and has been aborted at the end of this minute.
+pub spec fn is_cut_short(before: Booking, after: Booking, now: Minute) -> Bool {
+  before.aborted_after is none
+    and after.aborted_after is not none
+    and after.run == before.run
+    and after.shift == before.shift
+    and after.start == before.start
+    and before.start <= now
+    and after.end() == now + 1 <= before.end()
+}
+
+// Whether each booking that had begun by now is as it was, or has just been cut short.
+pub spec fn only_cuts_short(before: Schedule, after: Schedule, now: Minute) -> Bool {
+  every i, booking in before.timetable.bookings {
+    if i < before.begun or booking.start <= now {
+      after.timetable.bookings.get(i) is some(kept)
+        and (kept == booking or is_cut_short(booking, kept, now))
     }
   }
 }
@@ -168,6 +192,35 @@ pub fn Schedule.cancel(edit self, id: RunId, now: Minute, lab: Zone) {
   prove waiting.count_of(canceled) > 0 and (old @timetable).is_booked(canceled)
   _ = waiting.remove(index)
   @plan(waiting, now, lab)
+}
+
+// Stops a run at the end of the current minute. The waiting runs stay put until the next plan.
+pub fn Schedule.abort(edit self, id: RunId, now: Minute) {
+  claim match (old self).booking(id) {
+    none => fails :missing
+    some(booking) => if booking.is_running(now) { succeeds } else { fails :state }
+  }
+
+  // Just that booking changes.
+  spec before = old @timetable.bookings
+  claim if succeeds {
+    @timetable.bookings.size == before.size and every i, booking in before {
+      if before.find_where(other => other.run.id == id) == i {
+        is_cut_short(booking, @timetable.bookings[i], now)
+      } else {
+        @timetable.bookings[i] == booking
+      }
+    }
+  }
+
+  claim if succeeds { marks_begun(old self, self, now) }
+  claim every run: Run { gained(old self, self, run) == 0 }
+  claim @timetable.maintenance == old @timetable.maintenance
+
+  index = @timetable.bookings.find_where(booking => booking.run.id == id) else fail Refusal.missing
+  if @timetable.bookings[index].progress(now) is not :running { fail Refusal.state }
+  @mark_begun(now)
+  @timetable.abort(index, now)
 }
 
 // Whether something that ended then was over a week before the latest run to begin.
@@ -268,6 +321,15 @@ pub fn Schedule.reopen(edit self, id: MaintenanceId, now: Minute, lab: Zone) {
 
 // ## Planning again
 
+fn Schedule.mark_begun(edit self, now: Minute) {
+  claim marks_begun(old self, self, now) and identical(@timetable, old @timetable)
+
+  while @timetable.bookings.get(@begun) is some(booking) and booking.start <= now {
+    @last_turns[planner.line_key(booking.run)] = booking.start
+    @begun += 1
+  }
+}
+
 // Takes the runs that haven't begun out of the timetable.
 fn Schedule.release_waiting(edit self, now: Minute) -> List<Run> {
   claim marks_begun(old self, self, now)
@@ -276,11 +338,7 @@ fn Schedule.release_waiting(edit self, now: Minute) -> List<Run> {
   claim result == (old self).waiting(now).map(booking => booking.run)
   claim every run: Run { gained(old self, self, run) + result.count_of(run) == 0 }
 
-  while @timetable.bookings.get(@begun) is some(booking) and booking.start <= now {
-    @last_turns[planner.line_key(booking.run)] = booking.start
-    @begun += 1
-  }
-
+  @mark_begun(now)
   spec (first, bookings) = (old @begun, @timetable.bookings)
   prove bookings[first..] == bookings[first..@begun] + bookings[@begun..]
   @timetable.release_after(@begun)

@@ -88,3 +88,22 @@ test "a clock that jumps ahead and back doesn't renew an allowance" {
   expect schedule.forget_old_runs() == []
   expect schedule.ask(6, "a", 6, at: 200) == 23 * 60
 }
+
+test "an aborted run counts as its group's turn, by day or by night" {
+  (minutes, start) = each((30, 0), (600, 11 * 60))
+  var schedule = Schedule.new()
+  for id in 1..=2 { _ = schedule.ask(id, "a", minutes, at: -1) }
+  schedule.abort(RunId(1), nine + start)
+  _ = schedule.ask(3, "b", minutes, at: start)
+  expect schedule.starts().starts_with("1 at {start}, 3 at {start + 1}, 2 at ")
+}
+
+test "setting the clock back doesn't queue an aborted run again" {
+  var schedule = Schedule.new()
+  _ = schedule.ask(1, "a", 30, at: -1)
+  schedule.abort(RunId(1), nine + 4)
+  _ = schedule.ask(2, "b", 10, at: -60)
+  expect schedule.starts() == "1 at 0, 2 at 5"
+  expect schedule.abort(RunId(1), nine + 2) fails :state
+  expect schedule.cancel(RunId(1), nine - 60, lab) fails :begun
+}

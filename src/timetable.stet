@@ -28,6 +28,10 @@ pub fn Booking.minutes(self) -> RunLength { @aborted_after else @run.minutes }
 
 pub fn Booking.end(self) -> Int { @start + @minutes() }
 
+pub spec fn Booking.is_running(self, now: Minute) -> Bool {
+  @aborted_after is none and @start <= now < @start + @run.minutes
+}
+
 pub type Progress = waiting | running | done | aborted
 
 pub fn Booking.progress(self, now: Minute) -> Progress {
