@@ -12,7 +12,7 @@ A TCP server through which chemists queue tubes for a shared magnetic resonance 
     TOKENS=ames:ames-0123456789abcdef,facility:facility-0123456789abcdef \
       TZ=Europe/Berlin tmp/main --listen 127.0.0.1:7400 --data data
 
-TOKENS gives each group its token. Make real ones from 16 random bytes. The group named `facility` sets maintenance, and can see and cancel anyone's runs. TZ is the laboratory's time zone, and defaults to the machine's. Nothing is encrypted, so keep the server on a network that you trust.
+TOKENS gives each group its token. Make real ones from 16 random bytes. The group named `facility` sets maintenance, aborts runs, and can see and cancel anyone's runs. TZ is the laboratory's time zone, and defaults to the machine's. Nothing is encrypted, so keep the server on a network that you trust.
 
 ## The dialogue
 Connect with any line-based client, such as `nc 127.0.0.1 7400`. Here, `>` marks what you type.
@@ -50,11 +50,14 @@ Connect with any line-based client, such as `nc 127.0.0.1 7400`. Here, `>` marks
 | `ALLOWANCE` | Shows your group's booked minutes for today, or at night for the coming day. |
 | `MAINTENANCE` | Lists the maintenance periods that aren't over. |
 | `CLOSE start end reason`, `REOPEN period` | Add or remove a period, as in `CLOSE 2027-03-01T09:00 2027-03-01T11:00 helium fill`. |
+| `ABORT run end reason` | Stops a running run at the end of this minute, and closes the instrument from then until `end`. The reply is CLOSE's. |
 | `DATE yyyy-mm-dd` | Gives today's date, to show that the server's clock is right. |
 
 A reply is `OK …` or `ERR word explanation`. If the word after `OK` is a number, that many lines follow. A refused request saves nothing.
 
 An offer reserves nothing. If the run would now finish later, CONFIRM answers `ERR changed`, and you ask for a new offer. Put the tube in the sample changer before you confirm, since a waiting run can move either way as others come and go. After `ERR down` or a lost connection, look at QUEUE before you submit again. Look once more if you then get `ERR changed`, since a slow save can show up late.
+
+A run is `waiting`, `running`, `done` or `aborted`. An aborted run leaves QUEUE at once and isn't queued again, so submit the tube again if you still want it. It counts as your group's turn, and by day it uses only the minutes up to its new finish from the allowance.
 
 ### A wrong date
 The server can't tell a wrong clock from a long holiday. So while its clock is more than a week (10,080 minutes) past the last saved change, OFFER and every change to the queue or maintenance get `ERR clock`, even after a restart. Check the machine's clock, and send `DATE 2027-01-14` with the real date. Any group may, at any time. If that's today in the laboratory by the server's clock, it counts as a saved change, and work goes on. A new store, or one from before this rule, has no such gap until its first change.
@@ -64,30 +67,32 @@ A smaller error, or a wrong date that somebody vouches for, is still believed. A
 ## What's proved
 A run has *begun* once the machine's clock has reached its start, and the proofs take that clock to be right. A run or a period is *long over* if it ended a week or more before the latest run began. Only those are ever forgotten.
 
-- **No overlap.** No booking overlaps another or a listed maintenance period. CLOSE adds just its period, REOPEN removes just the one that it names, and CONFIRM and CANCEL keep every period that isn't long over.
-- **Setup counts.** A confirmed booking is long enough for its setup time and all its experiments. The formulas for those times are only tested.
+- **No overlap.** No booking overlaps another or a listed maintenance period. CLOSE and ABORT add just their period, REOPEN removes just the one that it names, and CONFIRM and CANCEL keep every period that isn't long over.
+- **Setup counts.** A run is confirmed with time for its setup and all its experiments. The formulas for those times are only tested.
 - **Preliminary scans.** An experiment that needs a preliminary scan always comes after that scan on its tube, and a parameter can only be set to a value that the catalog permits. What the catalog says is only tested.
 - **Days and nights.** Each change to the queue or maintenance plans every waiting run for a time that's still to come, a short one between 08:00 and 20:00 of one date and a long one within a night. That's by the time zone that the request is given. Reading that from TZ is only tested. So is turning a date and an hour into an instant, which is tried in every real zone.
-- **The allowance.** A short run is only planned if it and its group's earlier short runs in those hours are within the allowance. That counts runs that were booked in another time zone too.
+- **The allowance.** A short run is only planned if it and its group's earlier short runs in those hours are within the allowance. That counts runs that were booked in another time zone too, and an aborted run up to its new finish.
 - **Taking turns.** In each plan, no group goes a second time since yours last went if your next run could have gone in its place, and your runs go in the order that they were confirmed. Day and night are counted apart. A turn counts until its run is forgotten, and older ones are only tested.
-- **Your run is kept.** CONFIRM books your draft once, for your group, under a new number. No command loses a run that isn't long over, except that CANCEL removes the one that it names, with its sample. No saved change of any kind books a run twice, alters its group, length or sample, or moves it once it has begun.
+- **Your run is kept.** CONFIRM books your draft once, for your group, under a new number. No command loses a run that isn't long over, except that CANCEL removes the one that it names, with its sample. No saved change of any kind books a run twice, alters its group, confirmed length or sample, or changes it once it has begun, apart from aborting it.
+- **Aborting.** ABORT ends the run that it names with the current minute, only while it's running, and closes the instrument from then. That never moves the run's start or makes it longer, and no other run that has begun changes. An aborted run is never planned again, and the line that shows it says `aborted`, whatever the clock says.
 - **A wrong date.** Every saved change records its minute. Once the clock is more than 10,080 minutes past that, there are no offers, and nothing saved can alter a run, a sample or a period. Only a DATE with the laboratory's date by that clock ends the gap, and it alters nothing else.
 - **Time to confirm.** An offer starts at least 3 minutes after you ask for it.
-- **OK means done.** CONFIRM, CANCEL, CLOSE, REOPEN and DATE only succeed if that change was made and the store accepted it.
-- **Who may do what.** Only its own group or the facility can cancel a run, and only the facility can add or remove maintenance. Each of those requests is made as the group that signed in. Parsing a line and checking a token are only tested.
-- **Private tubes.** What's in a tube makes no difference to what another group, apart from the facility, gets from QUEUE, STATUS, OFFER, CONFIRM or CANCEL, even in a refusal. A run's group and times are public, and so its length is too. The proof doesn't cover how long a reply takes, or the other commands, none of which reads a saved tube.
-- **Valid requests work,** unless there's such a gap. A waiting run can be canceled, and a period that isn't over can be removed. A period with sound times is only refused if there are too many or a run that has begun is in the way. The schedule only refuses a run if too many are waiting.
+- **OK means done.** CONFIRM, CANCEL, CLOSE, REOPEN, ABORT and DATE only succeed if that change was made and the store accepted it.
+- **Who may do what.** Only its own group or the facility can cancel a run, and only the facility can abort one, or add or remove maintenance. Each of those requests is made as the group that signed in. Parsing a line and checking a token are only tested.
+- **Private tubes.** What's in a tube makes no difference to what another group, apart from the facility, gets from QUEUE, STATUS, OFFER, CONFIRM, CANCEL or ABORT, even in a refusal. A run's group and times are public, and so its length is too. The proof doesn't cover how long a reply takes, or the other commands, none of which reads a saved tube.
+- **Valid requests work,** unless there's such a gap. A waiting run can be canceled, and a period that isn't over can be removed. A period with sound times is only refused if there are too many or a run that has begun is in the way. The same goes for aborting a running run, which isn't in its own way. The schedule only refuses a run if too many are waiting.
 
 The proofs cover the calls that return, so they don't show that planning ends. They assume that the store's tables work as documented. Those about samples, numbers, offers, canceling and privacy rely on each run having a number and a sample of its own. That's proved of an empty store and of every change, but isn't checked of data as it's loaded.
 
 ## What's checked as it runs
 - The finish that CONFIRM reports is never later than the offer that it was given. That's checked on every call, and the request is refused otherwise.
 - Every change is checked, before it's saved, for a booking without a sample or a sample without a booking.
-- Saved data is checked on loading for overlaps, a run outside its shift, a shift's allowance, preliminary scans and the record of turns.
+- Saved data is checked on loading for overlaps, a run outside its shift, a shift's allowance, preliminary scans, the record of turns, and an aborted run that has grown or is waiting.
 
 ## What's only tested
 - Exactly who goes next, that each run starts as early as the rules allow, and that old runs do get forgotten. Those are compared with a minute-by-minute model, in several time zones and through changes of the clocks.
 - That an offer can be confirmed until its start, if nothing else changes.
-- The numbers themselves, such as the hours, the 30 minutes, the allowance and the week, since the claims read them from the code.
+- The numbers themselves, such as the hours, the 30 minutes, the allowance and the week for which a run is kept, since the claims read them from the code.
 - That a request is given the current time, and that a reply shows the times, runs and minutes that are in the schedule.
+- That an aborted run leaves QUEUE.
 - The wording of replies, how long a silent connection lasts, requests that race, and that confirmed runs survive crashes and disk faults.

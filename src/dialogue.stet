@@ -27,8 +27,17 @@ pub fn Session.respond(edit self, request: Request, lab: Zone) -> Text {
     caller == old @group and request == :cancel(id)
   }
 
-  claim before State.close(caller: caller, start: start, end: end, reason: reason) {
-    caller == old @group and request == :close(start, end, reason)
+  claim before State.close(caller: caller, start: start, end: end, reason: reason, now: at) {
+    caller == old @group
+      and if request is :abort(id, _, _) {
+        start == at + 1 and request == :abort(id, end, reason)
+      } else {
+        request == :close(start, end, reason)
+      }
+  }
+
+  claim before State.abort(caller: caller, id: id, end: end, reason: reason) {
+    caller == old @group and request == :abort(id, end, reason)
   }
 
   claim before State.reopen(caller: caller, id: id) {
@@ -46,8 +55,15 @@ pub fn Session.respond(edit self, request: Request, lab: Zone) -> Text {
   claim if succeeds and request is :cancel(_) { State.cancel returned _ }
   claim if succeeds and request is :close(_, _, _) { State.close returned _ }
   claim if succeeds and request is :reopen(_) { State.reopen returned _ }
+  claim if succeeds and request is :abort(_, _, _) { State.abort returned _ }
   claim if succeeds and request is :date(_) { State.accept_date returned _ }
-  claim if succeeds and request is :confirm | :cancel(_) | :close(_, _, _) | :reopen(_) | :date(_) {
+  claim if succeeds
+      and request is :confirm
+        | :cancel(_)
+        | :close(_, _, _)
+        | :reopen(_)
+        | :abort(_, _, _)
+        | :date(_) {
     saved_state.Database.change returned _
   }
 
@@ -93,6 +109,10 @@ pub fn Session.respond(edit self, request: Request, lab: Zone) -> Text {
     :reopen(id) => {
       change((state, at) => state.reopen(@group, id, at, lab))
       "OK reopened"
+    }
+    :abort(id, end, reason) => {
+      period = change((state, at) => state.abort(@group, id, end, reason, at, lab))
+      "OK period {period}"
     }
     :date(date) => give_date(date, lab)
   }

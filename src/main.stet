@@ -14,10 +14,12 @@ import ./groups { Group }
 import ./schedule
 import ./state { database }
 import ./talk
+import ./timetable
 
-// The functions that check who is calling are the only way to cancel a run or change maintenance,
-// and only a session calls them.
+// The functions that check who is calling are the only way to cancel or abort a run or change
+// maintenance, and only a session calls them.
 claim never uses schedule.Schedule.cancel except [state.State.cancel]
+claim never uses timetable.Timetable.abort except [state.State.abort]
 claim never uses schedule.Schedule.close except [state.State.close]
 claim never uses schedule.Schedule.reopen except [state.State.reopen]
 claim never uses saved_state.Database.change except [dialogue.Session.respond]

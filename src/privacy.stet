@@ -97,3 +97,17 @@ pub fn cancel_hides_sample(
 
   is_blind(state, snoop, world => world.cancel(snoop.caller, id, now, lab))
 }
+
+pub fn abort_hides_sample(
+  state: State,
+  snoop: Snoop,
+  id: RunId,
+  end: Minute,
+  reason: Reason,
+  now: Minute,
+  lab: Zone,
+) -> ProofOnly<Bool> fails nothing {
+  claim result
+
+  is_blind(state, snoop, world => world.abort(snoop.caller, id, end, reason, now, lab))
+}

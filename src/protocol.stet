@@ -27,6 +27,7 @@ pub type Request =
   | maintenance
   | close(start: Minute, end: Minute, reason: Reason)
   | reopen(id: MaintenanceId)
+  | abort(id: RunId, end: Minute, reason: Reason)
   | date(date: time.Date)
 
 pub table Command | arguments: Str           | purpose: Str {
@@ -48,6 +49,7 @@ pub table Command | arguments: Str           | purpose: Str {
   maintenance     | ""                       | "list the maintenance periods to come"
   close           | "start end reason"       | "add a maintenance period (facility only)"
   reopen          | "period"                 | "remove a maintenance period (facility only)"
+  abort           | "run end reason"         | "stop a running run, and close the instrument (facility only)"
   date            | "yyyy-mm-dd"             | "give today's date, to show that the server's clock is right"
   quit            | ""                       | "close the connection"
 }
@@ -84,6 +86,8 @@ fn parse_request(command: Command, arguments: [Str], lab: Zone) -> Request {
     (:close, [start, end, _, ..]) =>
       :close(parse_time(start, lab), parse_time(end, lab), parse_reason(arguments[2..]))
     (:reopen, [id]) => :reopen(MaintenanceId(parse_number(id)))
+    (:abort, [id, end, _, ..]) =>
+      :abort(RunId(parse_number(id)), parse_time(end, lab), parse_reason(arguments[2..]))
     (:date, [date]) => :date(time.Date.parse(date) else fail Refusal.usage)
     else => fail Refusal.usage
   }

@@ -88,6 +88,11 @@ pub fn times(booking: Booking, lab: Zone) -> Text {
 }
 
 fn booking_line(booking: Booking, now: Minute, lab: Zone) -> Text {
+  // **An aborted run is never shown as done.**
+  claim if booking.aborted_after is not none {
+    result.starts_with("run {booking.run.id} {booking.run.group} aborted ")
+  }
+
   "run {booking.run.id} {booking.run.group} {booking.progress(now).name} {times(booking, lab)}"
 }
 

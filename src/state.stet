@@ -44,6 +44,7 @@ pub State is saved_state.Stored {
     // This never runs. It's proved of every change, including any that's added later.
     if not tx.skips_proof {
       proved require keeps_rules(before, after, shifts.minute_of(tx.now))
+        or keeps_rules_but_aborts(before, after, shifts.minute_of(tx.now))
       proved require distrusts_jumps(before, after, shifts.minute_of(tx.now))
     }
   }
@@ -61,10 +62,19 @@ spec fn distrusts_jumps(before: State, after: State, now: Minute) -> Bool {
     and if before.has_gap(now) { identical(after, State { ..before, last_change: now }) }
 }
 
-// A run that has begun stays where it is, and the counters that give out numbers never go back.
+// A run that has begun stays as it is.
 spec fn keeps_rules(before: State, after: State, now: Minute) -> Bool {
-  schedule.keeps_the_past(before.schedule, after.schedule, now)
-    and before.runs_confirmed <= after.runs_confirmed
+  schedule.keeps_the_past(before.schedule, after.schedule, now) and keeps_numbers(before, after)
+}
+
+// The only exception is that a running run may be cut short.
+spec fn keeps_rules_but_aborts(before: State, after: State, now: Minute) -> Bool {
+  schedule.only_cuts_short(before.schedule, after.schedule, now) and keeps_numbers(before, after)
+}
+
+// The counters that give out numbers never go back, and each number keeps its meaning.
+spec fn keeps_numbers(before: State, after: State) -> Bool {
+  before.runs_confirmed <= after.runs_confirmed
     and before.closures_made <= after.closures_made
     and if before.is_valid() { after.is_valid() and keeps_samples(before, after) }
 }
@@ -151,8 +161,9 @@ pub fn State.confirm(edit self, offer: Booking, sample: Sample, now: Minute, lab
     result.run.minutes == sample.minutes() and result.run.group == offer.run.group
   }
 
-  // The run is booked under a new number, with the sample that was confirmed.
+  // The run is booked in full under a new number, with the sample that was confirmed.
   spec was_valid = (old self).is_valid()
+  claim if succeeds and was_valid { result.end() == result.start + sample.minutes() }
   claim if succeeds and was_valid {
     @schedule.timetable.bookings.has(result) and @samples.row(result.run.id) == sample
   }
@@ -326,4 +337,51 @@ pub fn State.reopen(edit self, caller: Group, id: MaintenanceId, now: Minute, la
 
   if not groups.is_facility(caller) { fail Refusal.facility }
   @schedule.reopen(id, now, lab)
+}
+
+// Stops a running run and closes the instrument, so that the next tube doesn't go in.
+pub fn State.abort(
+  edit self,
+  caller: Group,
+  id: RunId,
+  end: Minute,
+  reason: Reason,
+  now: Minute,
+  lab: Zone,
+) -> MaintenanceId {
+  claim if succeeds { keeps_rules_but_aborts(old self, self, now) }
+
+  // The run that's named is cut short, and no other that has begun changes.
+  spec before = old @schedule
+  claim if succeeds {
+    before.booking(id) is some(running)
+      and @schedule.booking(id) is some(aborted)
+      and schedule.is_cut_short(running, aborted, now)
+  }
+
+  claim if succeeds {
+    every booking in before.timetable.bookings {
+      if booking.start <= now and booking.run.id != id { @schedule.timetable.bookings.has(booking) }
+    }
+  }
+
+  claim if succeeds { has_same_runs(old self, self) }
+  claim if succeeds {
+    @schedule.timetable.maintenance
+      == before.timetable.maintenance + [Maintenance { id: result, start: now + 1, end, reason }]
+  }
+
+  // **Only the facility can abort a run,** and it can while the run is running, unless there are
+  // too many periods or a later run has begun.
+  claim if caller != "facility" { fails :facility and identical(self, old self) }
+  claim if caller == "facility"
+      and before.booking(id) is some(booking)
+      and booking.is_running(now)
+      and now + 1 < end <= now + furthest_maintenance {
+    succeeds or before.refuses_maintenance(booking.end(), end, now)
+  }
+
+  if not groups.is_facility(caller) { fail Refusal.facility }
+  @schedule.abort(id, now)
+  @close(caller, now + 1, end, reason, now, lab)
 }
