@@ -1,3 +1,4 @@
+import ./groups { Group }
 import ./helpers { berlin, service, utc }
 import ./timetable { RunId, RunLength }
 
@@ -35,7 +36,7 @@ test "groups take turns, and each group's runs keep their order" {
 
 test "the group whose last turn was longest ago goes first, and a night's turn isn't a day's" {
   runs = runs_of([("a", 10), ("b", 10), ("c", 10)])
-  last_turns: LastTurns = Map.of_pairs([(("a", :day), 9), (("b", :day), 5), (("c", :night), 99)])
+  last_turns: LastTurns = Map.of_pairs([(("a", :day), 9), (("b", :day), 5), (("c", :long), 99)])
   expect planned(runs, "2027-01-07T08:00", last_turns: last_turns)
     == "3 07/09:00, 2 07/09:10, 1 07/09:20"
 }

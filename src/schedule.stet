@@ -5,7 +5,8 @@
 import bytes { Bytes }
 import zone { Zone }
 import ./daytime
-import ./planner { LastTurns }
+import ./lines { LastTurns }
+import ./planner
 import ./refusal { Refusal }
 import ./shifts { Minute }
 import ./timetable { Booking, Maintenance, MaintenanceId, Run, RunId, Timetable }
@@ -32,14 +33,14 @@ pub type Schedule {
 
   // Each line's last turn is the start of its latest run to begin, which may have been forgotten.
   claim every booking in @timetable.bookings[..@begun] {
-    @last_turns.get(planner.line_key(booking.run)) is some(turn) and booking.start <= turn
+    @last_turns.get(lines.line_of(booking)) is some(turn) and booking.start <= turn
   }
 
   // allow(slow-guard): there are two lines for each group.
   claim every line, turn in @last_turns {
     @begun > 0
       and (turn < @timetable.bookings[0].start or any booking in @timetable.bookings[..@begun] {
-        planner.line_key(booking.run) == line and booking.start == turn
+        lines.line_of(booking) == line and booking.start == turn
       })
   }
 
@@ -325,7 +326,7 @@ fn Schedule.mark_begun(edit self, now: Minute) {
   claim marks_begun(old self, self, now) and identical(@timetable, old @timetable)
 
   while @timetable.bookings.get(@begun) is some(booking) and booking.start <= now {
-    @last_turns[planner.line_key(booking.run)] = booking.start
+    @last_turns[lines.line_of(booking)] = booking.start
     @begun += 1
   }
 }

@@ -1,3 +1,4 @@
+import codec
 import ./groups { Group }
 import ./helpers { service, utc }
 import ./timetable { RunLength }
@@ -106,4 +107,19 @@ test "setting the clock back doesn't queue an aborted run again" {
   expect schedule.starts() == "1 at 0, 2 at 5"
   expect schedule.abort(RunId(1), nine + 2) fails :state
   expect schedule.cancel(RunId(1), nine - 60, lab) fails :begun
+}
+
+// Group a has had a turn by day and b one at night, and c's short run is waiting.
+const saved_with_two_lines: Str = "833031073faeff64624161c0b2c51bbc96c901624162c0bf791b5099c90102826e032c3760a3044558f461076446c7e01bbc96c901843541d85d5268faa64161010a1bbb96c90183241ff461cdde1b5099c9011b8096c901c0b2c5e01b5099c901843541d85d5268faa6416202183c1bbb96c90183241ff461cdde1b209cc9011b5099c901c0bf79e01b209cc901843541d85d5268faa64163030a1b5599c90183241ff461cdde1bf09ec9011b209cc901c0b2c5"
+
+test "a schedule that was saved before there were spare lines keeps its runs and its turns" {
+  saved = codec.from_hex(saved_with_two_lines) else panic("it's hex")
+  var schedule = bytes.try_decode<Schedule>(saved) else panic("the old layout is still read")
+  expect schedule.starts() == "1 at 0, 2 at 660, 3 at 1380"
+  for (id, group, minutes) in [(4, "b", 60), (5, "a", 60), (6, "a", 10), (7, "b", 10)] {
+    _ = schedule.ask(id, group, minutes, at: 670)
+  }
+
+  expect schedule.starts()
+    == "1 at 0, 2 at 660, 5 at 720, 4 at 780, 3 at 1380, 7 at 1390, 6 at 1400"
 }

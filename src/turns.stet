@@ -1,56 +1,85 @@
 // What it means for groups to take turns. Only claims use this, and it calls none of the planner's
 // code.
-part proofs/turns
-
+import ./lines { Line, LineKind }
 import ./timetable { Booking, Maintenance, Run }
 
 pub spec fn is_short(run: Run) -> Bool { run.minutes <= timetable.longest_day_run }
 
-// A group waits in one line for the day, and in another for the night.
-pub spec fn same_line(a: Run, b: Run) -> Bool { a.group == b.group and is_short(a) == is_short(b) }
+pub spec fn waits_in(run: Run, line: Line) -> Bool {
+  run.group == line.0 and match line.1 {
+    :day => is_short(run)
+    :long => not is_short(run)
+  }
+}
 
-// The position of the last booking from this run's line, or -1 if there's none.
-pub spec fn last_turn(bookings: [Booking], run: Run) -> Int {
-  bookings.find_last_where(booking => same_line(booking.run, run)) else -1
+// A run counts as a turn only in the line where it went.
+pub spec fn went_in(booking: Booking) -> Line {
+  (booking.run.group, if booking.shift.period is :day { :day } else { :long })
+}
+
+// The position of the line's last booking, or -1 if there's none.
+pub spec fn last_turn(bookings: [Booking], line: Line) -> Int {
+  bookings.find_last_where(booking => went_in(booking) == line) else -1
+}
+
+// Whether the run is the oldest in its group's line of this kind.
+pub spec fn is_next(run: Run, kind: LineKind, waiting: [Run]) -> Bool {
+  waits_in(run, (run.group, kind)) and every other in waiting {
+    if waits_in(other, (run.group, kind)) and other != run { run.id < other.id }
+  }
 }
 
 // Whether the run could have started in place of `taken`, which came after the `earlier` bookings.
 pub spec fn could_go(run: Run, taken: Booking, earlier: [Booking], closed: [Maintenance]) -> Bool {
   end = taken.start + run.minutes
   used = earlier.sum(booking => same_day_minutes(booking, run, taken))
-  is_short(run) == is_short(taken.run)
-    and run.ready <= taken.start
+  run.ready <= taken.start
     and end <= taken.shift.end
     and (every period in closed { end <= period.start or period.end <= taken.start })
-    and (not is_short(run) or used + run.minutes <= timetable.daytime_allowance)
+    and (taken.shift.period is :night or used + run.minutes <= timetable.daytime_allowance)
 }
 
 spec fn same_day_minutes(booking: Booking, run: Run, taken: Booking) -> Int {
   is_same_day = booking.shift.start < taken.shift.end and taken.shift.start < booking.shift.end
-  if is_same_day and same_line(booking.run, run) { booking.end() - booking.start } else { 0 }
-}
-
-// Whether another group has gone twice since this run's line last did, and the run could have gone
-// the second time. The first `count` bookings were already fixed, so that isn't one of them.
-pub spec fn was_skipped(run: Run, bookings: [Booking], count: Size, closed: [Maintenance]) -> Bool {
-  opaque
-  any second in count..bookings.size {
-    could_go(run, bookings[second], bookings[..second], closed) and any first in 0..second {
-      last_turn(bookings, run) < first and same_line(bookings[first].run, bookings[second].run)
-    }
+  if is_same_day and went_in(booking) == (run.group, :day) {
+    booking.end() - booking.start
+  } else {
+    0
   }
 }
 
-// **Taking turns.** After the first `count` bookings, no run was skipped, and each line's runs go
-// in the order of their numbers.
-pub spec fn takes_turns(bookings: [Booking], count: Size, closed: [Maintenance]) -> Bool {
-  opaque
-  every i in count..bookings.size { is_due(bookings[i].run, bookings[..i], count, closed) }
+// Whether the waiting run should have gone in place of `taken`.
+pub spec fn is_skipped(
+  run: Run,
+  taken: Booking,
+  earlier: [Booking],
+  waiting: [Run],
+  closed: [Maintenance],
+) -> Bool {
+  line = went_in(taken)
+
+  // The other group has already gone since this one last did, in this kind of line.
+  goes_twice = last_turn(earlier, (run.group, line.1)) < last_turn(earlier, line)
+  could_go(run, taken, earlier, closed) and is_next(run, line.1, waiting) and goes_twice
 }
 
-// Whether the rule would still hold if this run went next.
-pub spec fn is_due(run: Run, bookings: [Booking], count: Size, closed: [Maintenance]) -> Bool {
-  not was_skipped(run, bookings, count, closed) and every i in count..bookings.size {
-    if same_line(bookings[i].run, run) { bookings[i].run.id <= run.id }
+// Whether `taken` skips none of the waiting runs, and passes none in its own line.
+pub spec fn is_due(
+  taken: Booking,
+  earlier: [Booking],
+  waiting: [Run],
+  closed: [Maintenance],
+) -> Bool {
+  every run in waiting {
+    not is_skipped(run, taken, earlier, waiting, closed)
+      and if waits_in(run, went_in(taken)) { taken.run.id <= run.id }
+  }
+}
+
+// **Taking turns.** After the first `count` bookings, which were already fixed, each was due.
+pub spec fn takes_turns(bookings: [Booking], count: Size, closed: [Maintenance]) -> Bool {
+  opaque
+  every i in count..bookings.size {
+    is_due(bookings[i], bookings[..i], bookings[i..].map(booking => booking.run), closed)
   }
 }
