@@ -8,6 +8,7 @@ import ./timetable { Booking, Run }
 pub table LineKind | period: Period {
   day              | :day
   long             | :night
+  spare            | :night
 }
 
 // Saved turns have this name from when the night had only one line.
@@ -15,11 +16,22 @@ pub LineKind is Bytes { long as "night" }
 
 pub type Line = (Group, LineKind)
 
-fn stands_in(run: Run, kind: LineKind) -> Bool { run.period() == kind.period }
+// A short run that may go by day or at night stands in two lines.
+fn stands_in(run: Run, kind: LineKind) -> Bool {
+  match kind {
+    :day | :spare => run.is_short() and run.may_go_in(kind.period)
+    :long => not run.is_short()
+  }
+}
 
 // The line in which the booking counts as a turn.
 pub fn line_of(booking: Booking) -> Line {
-  (booking.run.group, if booking.shift.period is :day { :day } else { :long })
+  kind: LineKind = match booking.shift.period {
+    :day => :day
+    :night => if booking.run.is_short() { :spare } else { :long }
+  }
+
+  (booking.run.group, kind)
 }
 
 // When each line last began a run.
@@ -33,9 +45,9 @@ pub fn turn_time(last_turns: LastTurns, line: Line) -> Int {
 // group's shorter ones.
 pub data Head { run: Run, kind: LineKind, last_turn: Int }
 
-// The line whose last turn was longest ago is asked first. Of those that have never had one, it's
-// the line whose first run is oldest.
-fn Head.rank(self) -> (Int, Int) { (@last_turn, Int(@run.id)) }
+// Spare lines are asked after all the others. Within a kind, the line whose last turn was longest
+// ago is asked first. Of those that have never had one, it's the line whose first run is oldest.
+fn Head.rank(self) -> (Bool, Int, Int) { (@kind is :spare, @last_turn, Int(@run.id)) }
 
 // `queues` has each group's runs, oldest first. `heads` is in order of rank.
 pub type Lines {

@@ -5,13 +5,15 @@ import sim
 import zone { Offset, Zone }
 import ./helpers { service, utc }
 import ./schedule { Schedule }
+import ./shifts { Choice }
 import ./timetable { MaintenanceId, Run, RunId }
 
 const week = 7 * 24 * 60
 const first_midnight = utc("2027-03-01T00:00")
 
-data Job { id: Int, group: Text, minutes: Int, ready: Int }
-data Started { job: Job, at: Int, until: Int, is_aborted: Bool = false }
+data Job { id: Int, group: Text, minutes: Int, ready: Int, choice: Choice }
+type Line = day | long | spare
+data Started { job: Job, line: Line, at: Int, until: Int, is_aborted: Bool = false }
 data Closure { id: Int, start: Int, end: Int }
 
 // It's `ahead` minutes ahead of UTC until the minute `change`, and then it jumps.
@@ -38,34 +40,46 @@ type Instrument {
   closures: List<Closure> = [],
 }
 
-fn same_line(a: Job, b: Job) -> Bool { a.group == b.group and (a.minutes > 30) == (b.minutes > 30) }
+fn Job.is_in(self, line: Line) -> Bool {
+  if @minutes > 30 { return line is :long }
+  match @choice {
+    :day => line is :day
+    :night => line is :spare
+    :either => line is :day | :spare
+  }
+}
 
-fn Instrument.could_start(self, job: Job) -> Bool {
+fn Instrument.could_start(self, job: Job, line: Line) -> Bool {
   shift = @clock.shift_number(@now)
-  is_short = job.minutes <= 30
-  if is_short != (shift % 2 == 0) { return false }
+  if not job.is_in(line) or (line is :day) != (shift % 2 == 0) { return false }
   if @clock.shift_number(@now + job.minutes - 1) != shift { return false }
   if @now < job.ready { return false }
-  if @waiting.any(other => same_line(other, job) and other.id < job.id) { return false }
+  if @waiting.any(other => other.group == job.group and other.is_in(line) and other.id < job.id) {
+    return false
+  }
+
   if @closures.any(c => c.start < @now + job.minutes and @now < c.end) { return false }
 
   today =
-    @started.filter(past => same_line(past.job, job) and @clock.shift_number(past.at) == shift)
-  not is_short or today.sum(past => past.until - past.at) + job.minutes <= 120
+    @started.filter(past => past.job.group == job.group and @clock.shift_number(past.at) == shift)
+  line is not :day or today.sum(past => past.until - past.at) + job.minutes <= 120
 }
 
 fn Instrument.tick(edit self) {
   @now += 1
   if @started.last() is some(last) and @now < last.until { return }
 
-  able = @waiting.filter(job => @could_start(job))
-  chosen = able.min_by(job => (@last_turn(job), job.id)) else return
-  @waiting.retain(job => job.id != chosen.id)
-  @started.push(Started { job: chosen, at: @now, until: @now + chosen.minutes })
+  for line in [Line.day, :long, :spare] {
+    able = @waiting.filter(job => @could_start(job, line))
+    chosen = able.min_by(job => (@last_turn(job, line), job.id)) else continue
+    @waiting.retain(job => job.id != chosen.id)
+    @started.push(Started { job: chosen, line, at: @now, until: @now + chosen.minutes })
+    return
+  }
 }
 
-fn Instrument.last_turn(self, job: Job) -> Int {
-  @started.last_where(past => same_line(past.job, job))?.at else -1
+fn Instrument.last_turn(self, job: Job, line: Line) -> Int {
+  @started.last_where(past => past.job.group == job.group and past.line == line)?.at else -1
 }
 
 fn Instrument.is_busy_during(self, start: Int, end: Int) -> Bool {
@@ -134,15 +148,22 @@ fn abort(edit schedule: Schedule, edit model: Instrument, id: Int) {
   }
 }
 
-fn take_step(edit schedule: Schedule, edit model: Instrument, step: Step, id: Int) {
+fn take_step(
+  edit schedule: Schedule,
+  edit model: Instrument,
+  step: Step,
+  id: Int,
+  choices: [Choice],
+) {
   (now, lab) = (model.now, model.clock.zone())
   var draft = copy schedule
   match step {
     :submit => {
       group = ["a", "a", "b", "c"][Sim.below(4)]
-      job = Job { id, group, minutes: some_length(), ready: now + Sim.below(4) }
+      choice = sim.one_of(choices)
+      job = Job { id, group, minutes: some_length(), ready: now + Sim.below(4), choice }
       _ = draft.submit(
-        Run { id: RunId(id), group, minutes: job.minutes, ready: job.ready },
+        Run { id: RunId(id), group, minutes: job.minutes, ready: job.ready, choice },
         now,
         lab,
       )
@@ -202,9 +223,18 @@ fn take_step(edit schedule: Schedule, edit model: Instrument, step: Step, id: In
 
 test "the plan is what an instrument that decides minute by minute would do" {
   simulate(() => {
+    // With many `day` runs, the allowance is often used up.
+    choices = sim.one_of<List<Choice>>([
+      [:day],
+      [:day, :either],
+      [:day, :night, :either],
+      [:night, :either],
+    ])
     var schedule = Schedule.new()
     var model = Instrument { clock: some_clock(), now: first_midnight + 60 * Sim.below(24) }
-    for id in 1..=10 + Sim.below(60) { take_step(edit schedule, edit model, some_step(), id) }
+    for id in 1..=10 + Sim.below(60) {
+      take_step(edit schedule, edit model, some_step(), id, choices)
+    }
 
     bookings = schedule.timetable.bookings
     expect bookings.map(booking => (Int(booking.run.id), Int(booking.start), booking.end()))

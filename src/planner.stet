@@ -1,5 +1,6 @@
 // Decides when the waiting runs go, by playing the queues forward. Whenever the instrument is free,
-// it goes to the group that has waited longest since its last turn and whose next run fits.
+// it goes to the group that has waited longest since its last turn and whose next run fits. At
+// night, a short run only goes if no group's next long run fits.
 //
 // A decision depends only on what came before it, so planning again moves nothing unless the runs
 // or the maintenance have changed.

@@ -1,5 +1,6 @@
 import ./groups { Group }
 import ./helpers { berlin, service, utc }
+import ./shifts { Choice }
 import ./timetable { RunId, RunLength }
 
 // The runs are numbered from 1, and are all ready.
@@ -7,6 +8,12 @@ fn runs_of(requests: [(Group, RunLength)]) -> List<Run> {
   List.filled_by(requests.size, i => {
     Run { id: RunId(i + 1), group: requests[i].0, minutes: requests[i].1, ready: 0 }
   })
+}
+
+fn runs_with_choices(requests: [(Group, RunLength, Choice)]) -> List<Run> {
+  var runs = runs_of(requests.map(request => (request.0, request.1)))
+  for i, request in requests { runs[i].choice = request.2 }
+  runs
 }
 
 // Returns each booking as its run's number, and its day of the month and time in Berlin.
@@ -77,4 +84,32 @@ test "nobody waits for a run that isn't ready" {
   runs[0].ready = utc("2027-01-07T08:03")
   runs[2].ready = utc("2027-01-07T08:25")
   expect planned(runs, "2027-01-07T08:00") == "2 07/09:00, 1 07/09:10, 3 07/09:25"
+}
+
+test "a long run goes before a spare one, but only if it's its group's next and is ready" {
+  var runs = runs_with_choices([
+    ("a", 10, :night),
+    ("a", 10, :night),
+    ("b", 720, :day),
+    ("b", 40, :day),
+    ("c", 40, :either),
+  ])
+  runs[4].ready = utc("2027-01-07T20:01")
+  expect planned(runs, "2027-01-07T20:00")
+    == "1 07/21:00, 5 07/21:10, 2 07/21:50, 3 08/20:00, 4 09/20:00"
+}
+
+test "a group that has had no spare turn ranks by the run that's first in that line by then" {
+  runs = runs_with_choices([("a", 10, :either), ("b", 10, :night), ("a", 10, :night)])
+  expect planned(runs, "2027-01-07T08:00") == "1 07/09:00, 2 07/20:00, 3 07/20:10"
+}
+
+test "a group that has had no day turn ranks by the run that's first in that line by then" {
+  runs = runs_with_choices([("a", 10, :either), ("b", 10, :day), ("a", 10, :day)])
+  expect planned(runs, "2027-01-07T19:00") == "1 07/20:00, 2 08/08:00, 3 08/08:10"
+}
+
+test "an `either` run can go from one line while it's behind another run in the other" {
+  runs = runs_with_choices([("a", 10, :day), ("a", 10, :either), ("a", 10, :day)])
+  expect planned(runs, "2027-01-07T19:00") == "2 07/20:00, 1 08/08:00, 3 08/08:10"
 }

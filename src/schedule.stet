@@ -36,7 +36,7 @@ pub type Schedule {
     @last_turns.get(lines.line_of(booking)) is some(turn) and booking.start <= turn
   }
 
-  // allow(slow-guard): there are two lines for each group.
+  // allow(slow-guard): there are three lines for each group.
   claim every line, turn in @last_turns {
     @begun > 0
       and (turn < @timetable.bookings[0].start or any booking in @timetable.bookings[..@begun] {

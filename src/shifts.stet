@@ -15,6 +15,9 @@ pub fn moment_of(minute: Minute) -> Moment { Moment.from_seconds(60 * minute) }
 
 pub type Period = day | night
 
+// When a chemist lets a short run go.
+pub type Choice = day | night | either
+
 // One day or one night. Like every span of time here, it includes its start and not its end.
 pub data Shift { period: Period, start: Minute, end: Minute }
 

@@ -2,7 +2,7 @@
 // the claims below.
 import bytes { Bytes }
 import ./groups { Group }
-import ./shifts { Minute, Period, Shift }
+import ./shifts { Choice, Minute, Period, Shift }
 
 // A saved timetable is tested against these as it's read, so lowering one needs a migration.
 pub const longest_day_run = 30
@@ -13,13 +13,19 @@ pub type RunId = distinct Int  // These count from 1.
 pub type RunLength = Int where 1 <= it <= longest_run
 
 // `minutes` includes the setup. The run can't start before `ready`.
-pub data Run { id: RunId, group: Group, minutes: RunLength, ready: Minute }
+pub data Run { id: RunId, group: Group, minutes: RunLength, ready: Minute, choice: Choice = :day }
 
-pub fn Run.period(self) -> Period {
-  if @minutes <= longest_day_run { :day } else { :night }
+pub fn Run.is_short(self) -> Bool { @minutes <= longest_day_run }
+
+// A long run goes at night, whatever its choice.
+pub fn Run.may_go_in(self, period: Period) -> Bool {
+  match period {
+    :day => @is_short() and @choice is :day | :either
+    :night => not @is_short() or @choice is :night | :either
+  }
 }
 
-// An aborted run keeps its confirmed length, which is what makes it a day or a night run.
+// An aborted run keeps its confirmed length, which is what makes it short or long.
 pub data Booking { run: Run, start: Minute, shift: Shift, aborted_after: RunLength? = none }
   where (aborted_after else run.minutes) <= run.minutes
 
@@ -72,11 +78,16 @@ pub type Timetable {
     every period in @maintenance { booking.end() <= period.start or period.end <= booking.start }
   }
 
-  // **Short runs are by day, and long ones within one night.**
+  // **A run is within one day or night.** A long one is at night, and a short one when it's
+  // allowed.
   claim every booking in @bookings {
     booking.shift.start <= booking.start
       and booking.end() <= booking.shift.end
-      and (booking.shift.period is :day) == (booking.run.minutes <= longest_day_run)
+      and if booking.shift.period is :day {
+        booking.run.minutes <= longest_day_run and booking.run.choice is not :night
+      } else {
+        booking.run.minutes > longest_day_run or booking.run.choice is not :day
+      }
   }
 
   // **No group goes past its allowance,** however many runs it splits its work into.
@@ -131,7 +142,7 @@ pub spec fn Timetable.has_distinct_runs(self) -> Bool {
 pub fn Timetable.has_room_for(self, booking: Booking) -> Bool {
   Booking { run, start, shift, aborted_after } = booking
   aborted_after is none
-    and run.period() == shift.period
+    and run.may_go_in(shift.period)
     and max(shift.start, run.ready) <= start
     and booking.end() <= shift.end
     and (@bookings.last()?.end() else start) <= start

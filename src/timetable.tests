@@ -4,8 +4,14 @@ const day = Shift { period: :day, start: 0, end: 720 }
 const night = Shift { period: :night, start: 720, end: 1_440 }
 const next_day = Shift { period: :day, start: 1_440, end: 2_160 }
 
-fn booking(group: Group, minutes: RunLength, start: Minute, shift: Shift) -> Booking {
-  Booking { run: Run { id: RunId(1), group, minutes, ready: 0 }, start, shift }
+fn booking(
+  group: Group,
+  minutes: RunLength,
+  start: Minute,
+  shift: Shift,
+  choice: Choice = :day,
+) -> Booking {
+  Booking { run: Run { id: RunId(1), group, minutes, ready: 0, choice }, start, shift }
 }
 
 fn timetable_of(bookings: [Booking]) -> Timetable {
@@ -32,6 +38,17 @@ test "a run has to be within a shift of its own kind" {
   expect timetable.has_room_for(booking("ames", 720, 720, night))
   expect not timetable.has_room_for(booking("ames", 31, 719, night))
   expect not timetable.has_room_for(booking("ames", 30, 720, night))
+}
+
+test "a short run has room only when its choice allows, and a long one only at night" {
+  (choice, by_day, at_night) =
+    each((Choice.day, true, false), (Choice.night, false, true), (Choice.either, true, true))
+  timetable = Timetable.new()
+  expect timetable.has_room_for(booking("ames", 30, 0, day, choice)) == by_day
+  expect timetable.has_room_for(booking("ames", 30, 1_410, night, choice)) == at_night
+  expect not timetable.has_room_for(booking("ames", 30, 1_411, night, choice))
+  expect not timetable.has_room_for(booking("ames", 31, 0, day, choice))
+  expect timetable.has_room_for(booking("ames", 31, 720, night, choice))
 }
 
 test "the allowance is for one group on one day" {
@@ -76,6 +93,6 @@ test "an aborted run ends with the current minute, and gives back the rest of it
 test "an aborted night run stays a night run, however short it has become" {
   var timetable = timetable_of([booking("ames", 630, 720, night)])
   timetable.abort(0, 720)
-  expect timetable.bookings[0].minutes() == 1 and timetable.bookings[0].run.period() == :night
+  expect timetable.bookings[0].minutes() == 1 and not timetable.bookings[0].run.may_go_in(:day)
   expect timetable.daytime_used("ames", day) == 0 and timetable.daytime_used("ames", next_day) == 0
 }

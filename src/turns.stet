@@ -7,14 +7,16 @@ pub spec fn is_short(run: Run) -> Bool { run.minutes <= timetable.longest_day_ru
 
 pub spec fn waits_in(run: Run, line: Line) -> Bool {
   run.group == line.0 and match line.1 {
-    :day => is_short(run)
+    :day => is_short(run) and run.choice is not :night
     :long => not is_short(run)
+    :spare => is_short(run) and run.choice is not :day
   }
 }
 
 // A run counts as a turn only in the line where it went.
 pub spec fn went_in(booking: Booking) -> Line {
-  (booking.run.group, if booking.shift.period is :day { :day } else { :long })
+  if booking.shift.period is :day { return (booking.run.group, :day) }
+  (booking.run.group, if is_short(booking.run) { :spare } else { :long })
 }
 
 // The position of the line's last booking, or -1 if there's none.
@@ -58,9 +60,14 @@ pub spec fn is_skipped(
 ) -> Bool {
   line = went_in(taken)
 
-  // The other group has already gone since this one last did, in this kind of line.
+  // **No group goes twice** in one kind of line while another's next run there could have gone.
   goes_twice = last_turn(earlier, (run.group, line.1)) < last_turn(earlier, line)
-  could_go(run, taken, earlier, closed) and is_next(run, line.1, waiting) and goes_twice
+  loses_turn = goes_twice and is_next(run, line.1, waiting)
+
+  // **A short run never starts at night in the place of a group's next long run.**
+  is_displaced =
+    taken.shift.period is :night and is_short(taken.run) and is_next(run, :long, waiting)
+  could_go(run, taken, earlier, closed) and (loses_turn or is_displaced)
 }
 
 // Whether `taken` skips none of the waiting runs, and passes none in its own line.
