@@ -2,8 +2,8 @@
 
 A TCP server through which chemists queue tubes for a shared magnetic resonance spectrometer. You name a tube and its solvent, choose experiments and adjust them. The server works out how long that takes, with the tube change and tuning, and offers you an expected finish to confirm.
 
-- Runs of up to 30 minutes go by day, 08:00 to 20:00. Longer ones, of up to 12 hours, go within one night.
-- Each research group has 120 daytime minutes a day. Short runs beyond that wait for the next day.
+- Runs of up to 30 minutes go by day, 08:00 to 20:00, unless you let them use the night. Longer ones, of up to 12 hours, go within one night.
+- Each research group has 120 daytime minutes a day. Short runs beyond that wait for the next day, or go at night if they may.
 - Groups take turns, and nothing runs during maintenance.
 
 ## Running it
@@ -44,6 +44,7 @@ Connect with any line-based client, such as `nc 127.0.0.1 7400`. Here, `>` marks
 | `ADD experiment` | Adds an experiment, after adding its preliminary scan if that's missing. |
 | `SET number parameter value` | Adjusts an experiment. `delay` and `mixing` are in milliseconds. |
 | `DROP number`, `DRAFT` | Remove an experiment, or show the draft. |
+| `WHEN day`, `WHEN night`, `WHEN either` | Says when the draft may go, if it's a short run. TUBE begins each draft as `day`. |
 | `OFFER`, `CONFIRM` | Get an expected finish, and accept it. |
 | `QUEUE`, `STATUS run` | Show unfinished runs, or one run. Only your own group's tubes are shown. |
 | `CANCEL run` | Withdraws a run that hasn't begun. |
@@ -57,7 +58,20 @@ A reply is `OK …` or `ERR word explanation`. If the word after `OK` is a numbe
 
 An offer reserves nothing. If the run would now finish later, CONFIRM answers `ERR changed`, and you ask for a new offer. Put the tube in the sample changer before you confirm, since a waiting run can move either way as others come and go. After `ERR down` or a lost connection, look at QUEUE before you submit again. Look once more if you then get `ERR changed`, since a slow save can show up late.
 
-A run is `waiting`, `running`, `done` or `aborted`. An aborted run leaves QUEUE at once and isn't queued again, so submit the tube again if you still want it. It counts as your group's turn, and by day it uses only the minutes up to its new finish from the allowance.
+A run is `waiting`, `running`, `done` or `aborted`. An aborted run leaves QUEUE at once and isn't queued again, so submit the tube again if you still want it. It counts as your group's turn in the line where it went, and by day it uses only the minutes up to its new finish from the allowance.
+
+### Short runs at night
+Your group waits in three lines, each in the order confirmed and with its own turns. Only a line's first run can go.
+
+| Line | Its runs | When they go |
+|-|-|-|
+| Day | Short `day` and `either` runs | By day, within the allowance |
+| Long | Runs of over 30 minutes, whatever their choice | At night |
+| Spare | Short `night` and `either` runs | At night, when no group's next long run can start. They use no allowance. |
+
+An `either` run goes in whichever line takes it first, and until it begins, any change may move it between day and night. The word `day` or `night` in a reply says where a run is now planned, or where it went. A `night` run waits for as long as long runs fill the nights, so choose `either` if you just want it soon.
+
+A choice other than `day` is shown with the tube's experiments, as `when night` or `when either`. Other groups don't see that line, but they can often tell the choice from the run's times.
 
 ### A wrong date
 The server can't tell a wrong clock from a long holiday. So while its clock is more than a week (10,080 minutes) past the last saved change, OFFER and every change to the queue or maintenance get `ERR clock`, even after a restart. Check the machine's clock, and send `DATE 2027-01-14` with the real date. Any group may, at any time. If that's today in the laboratory by the server's clock, it counts as a saved change, and work goes on. A new store, or one from before this rule, has no such gap until its first change.

@@ -80,6 +80,13 @@ pub fn Session.respond(edit self, request: Request, lab: Zone) -> Text {
       and old @draft == sample
   }
 
+  // WHEN gives the draft that choice and withdraws any offer, and TUBE begins a draft as `day`.
+  claim if request is :when(choice) and old @draft is not none {
+    succeeds and @draft?.choice == choice and @offer is none
+  }
+
+  claim if request is :tube(_, _) { @draft?.choice == :day }
+
   // A second CONFIRM can't book the run again, even if the first seemed to fail.
   claim if request is :confirm and old @draft is not none { @offer is none }
 
@@ -91,6 +98,7 @@ pub fn Session.respond(edit self, request: Request, lab: Zone) -> Text {
     :add(kind) => @revise(sample => sample.add(kind))
     :set(number, parameter, value) => @revise(sample => sample.set(number, parameter, value))
     :drop(number) => @revise(sample => sample.drop(number))
+    :when(choice) => @revise(sample => sample.choose(choice))
     :draft => replies.draft(@sample())
     :offer => @make_offer(now, lab)
     :confirm => @confirm(lab)

@@ -860,3 +860,81 @@ test "whatever fails, the run is aborted and the instrument closed together or n
     expect after == night_after_abort() or (after == before and aborted != "OK")
   })
 }
+
+// ## Short runs at night
+
+fn with_server_at_nine(scenario: fn()) {
+  with_server(() => {
+    set_clock("2027-01-07T09:00")
+    scenario()
+  })
+}
+
+test "WHEN sets the draft's choice, which stays with the run and is shown only with its tube" {
+  with_server_at_nine(() => {
+    sign_in("ames", "ames")
+    expect outcome("ames", "WHEN night") == "draft"
+    send_all("ames", ["TUBE t cdcl3", "ADD proton"])
+    expect outcome("ames", "WHEN soon") == "usage"
+    expect send("ames", "OFFER") == "OK offer day {today("09:04", "09:10")}"
+    tube = """
+      tube t cdcl3
+      setup 0:04:30
+      1 proton 0:01:30 scans=16 delay=1000
+      when night
+      total 0:06:00
+      """
+    expect send("ames", "WHEN NIGHT") == "OK 5 lines\n{tube}"
+    expect outcome("ames", "CONFIRM") == "offer"
+    expect send("ames", "OFFER") == "OK offer night {today("20:00", "20:06")}"
+    expect send("ames", "CONFIRM") == "OK run 1 night {today("20:00", "20:06")}"
+    expect send("ames", "ALLOWANCE") == "OK allowance 2027-01-07 booked=0 limit=120"
+    send_all("ames", ["TUBE u cdcl3", "ADD proton", "OFFER"])
+    expect send("ames", "CONFIRM") == "OK run 2 day {today("09:04", "09:10")}"
+
+    restart(["ames"])
+    for group in ["ames", "bose"] { sign_in(group, group) }
+    run = "run 1 ames waiting night {today("20:00", "20:06")}"
+    expect send("ames", "STATUS 1") == "OK 6 lines\n{run}\n{tube}"
+    expect send("bose", "STATUS 1") == "OK 1 line\n{run}"
+  })
+}
+
+test "a choice lasts through edits until the next WHEN or TUBE, and `day` has no line" {
+  with_server(() => {
+    expect send("ames", "HELP").contains("\nWHEN day|night|either ")
+    sign_in("ames", "ames")
+    plain = send("ames", "TUBE a cdcl3")
+    expect send("ames", "when Either")
+      == "OK 4 lines\ntube a cdcl3\nsetup 0:03:00\nwhen either\ntotal 0:03:00"
+    for request in ["ADD proton", "SET 1 scans 8", "DRAFT", "DROP 1"] {
+      expect send("ames", request).contains("\nwhen either\ntotal ")
+    }
+
+    expect send("ames", each("WHEN day", "TUBE a cdcl3")) == plain
+  })
+}
+
+test "WHEN withdraws an offer even if the choice is the same, but not if it's refused" {
+  (request, word, confirmed) = each(
+    ("WHEN day", "OK", "offer"),
+    ("WHEN", "usage", "OK"),
+    ("WHEN spare", "usage", "OK"),
+    ("WHEN day night", "usage", "OK"),
+  )
+  with_server(() => {
+    _ = get_offer("ames", "proton")
+    expect outcome("ames", request) == word
+    expect outcome("ames", "CONFIRM") == confirmed
+  })
+}
+
+test "a long run keeps and shows its choice, but goes at night whatever that is" {
+  choice = each("night", "either")
+  with_server(() => {
+    _ = get_offer("ames", "noesy")
+    send_all("ames", ["WHEN {choice}", "OFFER"])
+    expect send("ames", "CONFIRM") == "OK run 1 night {today("20:00", "21:24")}"
+    expect send("ames", "STATUS 1").ends_with("\nwhen {choice}\ntotal 1:24:00")
+  })
+}

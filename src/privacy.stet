@@ -1,5 +1,6 @@
 // Proves that no reply or refusal tells a group what's in another's tube. A run's group and times
-// are public, so its length is too.
+// are public, so its length is too, and they can give away its choice. The swap leaves both of
+// those as they are in the Run.
 //
 // Nothing calls this code. Add a function for each new request that's given the whole State.
 part of state

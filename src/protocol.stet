@@ -4,7 +4,7 @@ import zone { Zone }
 import ./catalog { Kind, Parameter, Solvent }
 import ./refusal { Refusal }
 import ./samples { Label }
-import ./shifts { Minute }
+import ./shifts { Choice, Minute }
 import ./timetable { MaintenanceId, Reason, RunId }
 
 // A Request needs a caller who has signed in, and the other messages don't.
@@ -17,6 +17,7 @@ pub type Request =
   | add(kind: Kind)
   | set(number: Int, parameter: Parameter, value: Int)
   | drop(number: Int)
+  | when(choice: Choice)
   | draft
   | offer
   | confirm
@@ -39,6 +40,7 @@ pub table Command | arguments: Str           | purpose: Str {
   add             | "experiment"             | "add an experiment, after its preliminary scan"
   set             | "number parameter value" | "adjust one of the draft's experiments"
   drop            | "number"                 | "take an experiment out of the draft"
+  when            | "day|night|either"       | "say when the draft may go, if it's a short run"
   draft           | ""                       | "show the draft and its length"
   offer           | ""                       | "say when the draft is expected to finish"
   confirm         | ""                       | "accept the offer"
@@ -75,6 +77,7 @@ fn parse_request(command: Command, arguments: [Str], lab: Zone) -> Request {
     (:set, [number, parameter, value]) =>
       :set(parse_number(number), parse_parameter(parameter), parse_number(value))
     (:drop, [number]) => :drop(parse_number(number))
+    (:when, [choice]) => :when(Choice.from_name(choice.lower_ascii()) else fail Refusal.usage)
     (:draft, []) => :draft
     (:offer, []) => :offer
     (:confirm, []) => :confirm

@@ -67,6 +67,7 @@ fn sample_lines(sample: Sample) -> List<Text> {
     lines.push(line)
   }
 
+  if sample.choice is not :day { lines.push("when {sample.choice.name}") }
   lines.push("total {stopwatch(60 * sample.minutes())}")
   lines
 }

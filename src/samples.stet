@@ -3,6 +3,7 @@ import bytes { Bytes }
 import ./catalog { Kind, Nucleus, Parameter, Solvent }
 import ./experiments { Experiment }
 import ./refusal { Refusal }
+import ./shifts { Choice }
 
 const max_experiments = 32
 
@@ -12,6 +13,7 @@ pub type Sample {
   pub readonly label: Label,
   pub readonly solvent: Solvent,
   pub readonly experiments: List<Experiment> = [],
+  pub readonly choice: Choice = :day,
 }
   // **Preliminary scans.** An experiment that needs a preliminary scan always follows that scan.
   // allow(slow-guard): there are at most `max_experiments`.
@@ -24,6 +26,8 @@ pub type Sample {
 pub Sample is Bytes, Equal
 
 pub fn Sample.new(label: Label, solvent: Solvent) -> Sample { Sample { label, solvent } }
+
+pub fn Sample.choose(edit self, choice: Choice) { @choice = choice }
 
 // ## Choosing experiments
 

@@ -95,8 +95,8 @@ pub spec fn State.is_valid(self) -> Bool {
 
 pub proof fn new_state_is_valid() { claim State {}.is_valid() }
 
-// **A run keeps the sample that was confirmed,** and its group and its length. Any other run has a
-// number that was never used.
+// **A run keeps the sample that was confirmed,** and its group, length and choice. Any other run
+// has a number that was never used.
 spec fn keeps_samples(before: State, after: State) -> Bool {
   every run: Run {
     if after.schedule.timetable.is_booked(run) and Int(run.id) <= before.runs_confirmed {
@@ -161,6 +161,9 @@ pub fn State.confirm(edit self, offer: Booking, sample: Sample, now: Minute, lab
     result.run.minutes == sample.minutes() and result.run.group == offer.run.group
   }
 
+  // It goes by the choice that was confirmed.
+  claim if succeeds { result.run.choice == sample.choice }
+
   // The run is booked in full under a new number, with the sample that was confirmed.
   spec was_valid = (old self).is_valid()
   claim if succeeds and was_valid { result.end() == result.start + sample.minutes() }
@@ -219,7 +222,7 @@ fn State.next_run(self, group: Group, sample: Sample, ready: Minute) -> Run {
 
   if sample.experiments.is_empty() { fail Refusal.empty }
   minutes = RunLength.of(sample.minutes()) else fail Refusal.long
-  Run { id: RunId(@runs_confirmed + 1), group, minutes, ready }
+  Run { id: RunId(@runs_confirmed + 1), group, minutes, ready, choice: sample.choice }
 }
 
 // ## Confirmed runs

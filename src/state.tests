@@ -1,11 +1,12 @@
 import sim
 import ./helpers { berlin, utc }
 
-// It takes 6, 18, 30, 31 or 346 minutes.
+// It takes 6, 18, 30, 31 or 346 minutes, and has any choice.
 fn some_sample() -> Sample {
   var sample = Sample("tube", :cdcl3)
   sample.add(:proton)
   sample.set(1, :scans, sim.one_of([16, 160, 304, 305, 4_096]))
+  sample.choose(sim.one_of(shifts.Choice.all))
   sample
 }
 
