@@ -938,3 +938,223 @@ test "a long run keeps and shows its choice, but goes at night whatever that is"
     expect send("ames", "STATUS 1").ends_with("\nwhen {choice}\ntotal 1:24:00")
   })
 }
+
+// Confirms a run of 6, 15, 30 or 65 minutes, and expects it to be booked as it was offered.
+fn submit_when(group: Str, minutes: Int, choice: Str) {
+  experiments: List<Text> = match minutes {
+    6 => ["ADD proton"]
+    15 => ["ADD hsqc"]
+    30 => ["ADD carbon", "SET 1 scans 416"]
+    65 => ["ADD carbon", "SET 1 scans 1024"]
+    else => panic("there's no tube of that length")
+  }
+
+  sign_in(group, group)
+  for request in ["TUBE t cdcl3", "WHEN {choice}"] + experiments { send_all(group, [request]) }
+  offered = send(group, "OFFER").strip_prefix("OK offer ") else panic("there's an offer")
+  expect send(group, "CONFIRM").ends_with(offered)
+}
+
+// The queue in brief. Run 1, by day on January 7, is "1 day 07T09:04-09:10".
+fn planned() -> List<Text> {
+  sign_in("reader", "ames-2")
+  queue = send("reader", "QUEUE")
+  queue.lines()[1..].map(line => {
+    ["run", id, _, _, period, start, finish] = line.words().list() else panic("it's a run's line")
+    "{id} {period} {start.trim_prefix("start=2027-01-")[..8]}-{finish.last_bytes(11)[..5]}"
+  })
+}
+
+fn has_booked(group: Str, minutes: Int) -> Bool {
+  send(group, "ALLOWANCE").ends_with(" booked={minutes} limit=120")
+}
+
+test "`either` runs beyond the allowance go at night, and move to the day if it's freed" {
+  with_server_at_nine(() => {
+    for _ in 0..6 { submit_when("ames", 30, "either") }
+    expect has_booked("ames", 120)
+    submit_when("ames", 6, "day")
+    expect planned() == [
+      "1 day 07T09:04-09:34",
+      "2 day 07T09:34-10:04",
+      "3 day 07T10:04-10:34",
+      "4 day 07T10:34-11:04",
+      "5 night 07T20:00-20:30",
+      "6 night 07T20:30-21:00",
+      "7 day 08T08:00-08:06",
+    ]
+
+    send_all("ames", ["CANCEL 2"])
+    expect planned() == [
+      "1 day 07T09:04-09:34",
+      "3 day 07T09:34-10:04",
+      "4 day 07T10:04-10:34",
+      "5 day 07T10:34-11:04",
+      "6 night 07T20:00-20:30",
+      "7 day 08T08:00-08:06",
+    ]
+  })
+}
+
+test "spare runs take turns, after the long ones" {
+  with_server_at_nine(() => {
+    for _ in 0..2 { submit_when("ames", 6, "night") }
+    submit_when("bose", 15, "night")
+    expect planned()
+      == ["1 night 07T20:00-20:06", "3 night 07T20:06-20:21", "2 night 07T20:21-20:27"]
+
+    submit_when("cori", 65, "day")
+    submit_when("ames", 65, "night")
+    expect planned() == [
+      "4 night 07T20:00-21:05",
+      "5 night 07T21:05-22:10",
+      "1 night 07T22:10-22:16",
+      "3 night 07T22:16-22:31",
+      "2 night 07T22:31-22:37",
+    ]
+  })
+}
+
+test "spare runs fill the gaps that no long run fits, before maintenance and before morning" {
+  with_server_at_nine(() => {
+    sign_in("facility", "facility")
+    send_all("facility", ["CLOSE 2027-01-07T20:40 2027-01-07T21:00 fill"])
+    expect submit_carbon("bose", 11_000)
+      == "OK run 1 night start=2027-01-07T21:00+01:00 finish=2027-01-08T07:30+01:00"
+    for (group, minutes) in [("ames", 30), ("ames", 15), ("ames", 6), ("cori", 6), ("ames", 15)] {
+      submit_when(group, minutes, "night")
+    }
+
+    expect planned() == [
+      "2 night 07T20:00-20:30",
+      "5 night 07T20:30-20:36",
+      "1 night 07T21:00-07:30",
+      "3 night 08T07:30-07:45",
+      "4 night 08T07:45-07:51",
+      "6 night 08T20:00-20:15",
+    ]
+  })
+}
+
+test "an `either` run that doesn't fit before the evening goes at night, with those behind it" {
+  with_server(() => {
+    set_clock("2027-01-07T19:50")
+    for (group, minutes) in [("ames", 15), ("ames", 6), ("bose", 6)] {
+      submit_when(group, minutes, "either")
+    }
+
+    expect planned() == ["3 day 07T19:54-20:00", "1 night 07T20:00-20:15", "2 night 07T20:15-20:21"]
+    expect has_booked("ames", 0)
+  })
+}
+
+test "a run that doesn't fit before morning goes by day if it may, and otherwise the next night" {
+  with_server(() => {
+    set_clock("2027-01-08T07:50")
+    submit_when("ames", 15, "either")
+    submit_when("bose", 15, "night")
+    submit_when("cori", 6, "night")
+    expect planned() == ["3 night 08T07:54-08:00", "1 day 08T08:00-08:15", "2 night 08T20:00-20:15"]
+  })
+}
+
+test "maintenance moves an `either` run to the night, and it comes back if that's called off" {
+  with_server_at_nine(() => {
+    for (group, choice) in [("ames", "either"), ("bose", "night"), ("ames", "night")] {
+      submit_when(group, 6, choice)
+    }
+
+    at_first = planned()
+    expect at_first == ["1 day 07T09:04-09:10", "2 night 07T20:00-20:06", "3 night 07T20:06-20:12"]
+
+    sign_in("facility", "facility")
+    send_all("facility", ["CLOSE 2027-01-07T09:02 2027-01-07T20:00 repairs"])
+    expect planned()
+      == ["1 night 07T20:00-20:06", "2 night 07T20:06-20:12", "3 night 07T20:12-20:18"]
+    expect has_booked("ames", 0)
+
+    send_all("facility", ["REOPEN 1"])
+    expect planned() == at_first and has_booked("ames", 6)
+  })
+}
+
+test "an aborted spare run stays a night run, and counts as a spare turn and not a long one" {
+  restarts_first = each(false, true)
+  with_server_at_nine(() => {
+    for (group, minutes) in [("ames", 15), ("ames", 6), ("bose", 6)] {
+      submit_when(group, minutes, "night")
+    }
+
+    set_clock("2027-01-07T20:04")
+    sign_in("facility", "facility")
+    send_all("facility", ["ABORT 1 2027-01-07T21:00 cracked tube"])
+    aborted = "OK 1 line\nrun 1 ames aborted night {today("20:00", "20:05")}"
+    expect send("bose", "STATUS 1") == aborted
+    expect planned() == ["3 night 07T21:00-21:06", "2 night 07T21:06-21:12"]
+
+    if restarts_first { restart(["ames", "reader"]) }
+    for group in ["ames", "cori"] { submit_when(group, 65, "day") }
+    plan = planned()
+    expect plan == [
+      "4 night 07T21:00-22:05",
+      "5 night 07T22:05-23:10",
+      "3 night 07T23:10-23:16",
+      "2 night 07T23:16-23:22",
+    ]
+
+    restart(["reader"])
+    expect planned() == plan and send("reader", "STATUS 1") == aborted
+  })
+}
+
+test "a long run goes before a spare one that's ready in the same minute" {
+  with_server(() => {
+    set_clock("2027-01-07T21:00")
+    submit_when("ames", 15, "night")
+    expect planned() == ["1 night 07T21:04-21:19"]
+    submit_when("bose", 65, "day")
+    expect planned() == ["2 night 07T21:04-22:09", "1 night 07T22:09-22:24"]
+  })
+}
+
+test "the instrument isn't held idle for a long run, whose offer is good until its start" {
+  with_server(() => {
+    set_clock("2027-01-07T21:00")
+    submit_when("ames", 15, "night")
+    set_clock("2027-01-07T21:01")
+    sign_in("bose", "bose")
+    send_all("bose", ["TUBE t cdcl3", "ADD carbon", "SET 1 scans 1024"])
+    expect send("bose", "OFFER") == "OK offer night {today("21:19", "22:24")}"
+    set_clock("2027-01-07T21:10")
+    expect send("bose", "CONFIRM") == "OK run 2 night {today("21:19", "22:24")}"
+  })
+}
+
+test "a short run that went at night uses no allowance, even if a new time zone makes that day" {
+  with_server(() => {
+    set_clock("2027-01-07T20:00")
+    for _ in 0..4 { submit_when("ames", 30, "night") }
+    set_clock("2027-01-07T23:00")
+    close("ames")
+    send_sigterm()
+    start(["TZ=EST5"])  // Those runs were from 14:04 to 16:04 there, and it's now 17:00.
+    expect submit("ames", "proton").starts_with("OK run 5 day start=2027-01-07T17:04-05:00 ")
+    expect has_booked("ames", 6)
+    expect send("ames", "STATUS 1").contains("run 1 ames done night start=2027-01-07T14:04-05:00 ")
+  })
+}
+
+test "when members confirm `either` runs at once, one gets the last of the allowance" {
+  with_server_at_nine(() => {
+    for _ in 0..3 { submit_when("ames", 30, "day") }
+    members = ["one", "two"]
+    for member in members {
+      sign_in(member, "ames")
+      send_all(member, ["TUBE t cdcl3", "ADD carbon", "SET 1 scans 416", "WHEN either", "OFFER"])
+    }
+
+    outcomes = simulate(only: [], () => tasks.map(members, member => outcome(member, "CONFIRM")))
+    expect outcomes.sorted() == ["OK", "changed"]
+    expect planned()[3..] == ["4 day 07T10:34-11:04"] and has_booked("ames", 120)
+  })
+}

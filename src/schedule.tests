@@ -1,14 +1,22 @@
 import codec
 import ./groups { Group }
 import ./helpers { service, utc }
+import ./shifts { Choice }
 import ./timetable { RunLength }
 
 const nine = utc("2027-01-07T09:00")
 const lab = Zone.new_utc()
 
 // Times here are in minutes after nine. Returns when the run starts.
-fn Schedule.ask(edit self, id: Int, group: Group, minutes: RunLength, at: Int) -> Int {
-  run = Run { id: RunId(id), group, minutes, ready: nine + at }
+fn Schedule.ask(
+  edit self,
+  id: Int,
+  group: Group,
+  minutes: RunLength,
+  at: Int,
+  choice: Choice = :day,
+) -> Int {
+  run = Run { id: RunId(id), group, minutes, ready: nine + at, choice }
   @submit(run, nine + at, lab).start - nine
 }
 
@@ -62,6 +70,12 @@ test "one group can't fill the queue" {
   expect crowded.ask(101, "a", 6, at: -1) fails :quota
   expect schedule.ask(101, "b", 6, at: -1) == 6
   _ = schedule.ask(102, "a", 6, at: 0)
+}
+
+test "an `either` run counts once toward its group's limit" {
+  var schedule = Schedule.new()
+  for id in 1..=100 { _ = schedule.ask(id, "a", 6, at: -1, choice: :either) }
+  expect schedule.ask(101, "a", 6, at: -1, choice: each(Choice.all)) fails :quota
 }
 
 test "only maintenance that isn't over counts toward its limit" {
