@@ -15,6 +15,7 @@ PORT = int(os.environ["PORT"])
 GROUPS = [f"group-{n}" for n in range(20)]
 RUNS_PER_GROUP = 100
 PERIODS = 200
+CHOICES = ["day", "night", "either"]
 
 
 def token(group):
@@ -50,10 +51,11 @@ class Caller:
         return lines
 
     def draft(self, number):
-        """One run in five is long, with as many experiments as a tube can have."""
+        """One run in five is long, with as many experiments as a tube can have. The choices rotate."""
         self.ok(f"TUBE {number:040} d2o")
         for experiment in ["hsqc"] + ["dept"] * 29 if number % 5 == 0 else ["cosy"]:
             self.ok(f"ADD {experiment}")
+        self.ok(f"WHEN {CHOICES[number % 3]}")
 
 
 def submit_runs(group):
@@ -81,18 +83,21 @@ def check_rules(queue, maintenance):
     for line in queue:
         start, finish = span(line)
         minutes = (finish - start) // timedelta(minutes=1)
-        is_short = minutes <= 30
-        into_shift = ((start.hour - (8 if is_short else 20)) * 60 + start.minute) % (24 * 60)
+        period, choice = line.split()[4], CHOICES[int(line.split("tube=")[1]) % 3]
+        assert choice in (period, "either") if minutes <= 30 else period == "night", line
+        into_shift = ((start.hour - (8 if period == "day" else 20)) * 60 + start.minute) % (24 * 60)
         assert into_shift + minutes <= 12 * 60, line
-        if is_short:
+        if period == "day":
             daytime[line.split()[2], start.date()] += minutes
     assert max(daytime.values()) <= 120
 
 
-def timed(what, action):
+def timed(what, action, limit=float("inf")):
     began = time.monotonic()
     result = action()
-    print(f"{what}: {time.monotonic() - began:.3f} s", flush=True)
+    seconds = time.monotonic() - began
+    print(f"{what}: {seconds:.3f} s", flush=True)
+    assert seconds < limit, what
     return result
 
 
@@ -112,7 +117,8 @@ try:
     facility.draft(0)
     assert facility.send("OFFER")[0].startswith("ERR full ")
     timed("one cancellation", lambda: facility.ok("CANCEL 1"))
-    timed("one offer", lambda: facility.ok("OFFER"))
+    # An offer plans the whole queue as a change does, but doesn't wait for the disk.
+    timed("one offer", lambda: facility.ok("OFFER"), limit=1)
     timed("one confirmation", lambda: facility.ok("CONFIRM"))
     queue = timed("the listing", lambda: facility.ok("QUEUE"))
     check_rules(queue, facility.ok("MAINTENANCE"))
