@@ -4,6 +4,8 @@
 //
 // A decision depends only on what came before it, so planning again moves nothing unless the runs
 // or the maintenance have changed.
+part proofs/planner
+
 import zone { Zone }
 import ./daytime
 import ./lines { Head, LastTurns, Line, Lines }
@@ -35,6 +37,9 @@ pub fn plan(
   lab: Zone,
 ) {
   proved require agrees_with(last_turns, timetable.bookings)
+  proved require every line: Line {
+    lines.turn_time(last_turns, line) < max(from, timetable.bookings.last()?.end() else from)
+  }
 
   // Each run is booked once, and the other bookings and the maintenance stay as they were.
   claim every run: Run {
@@ -49,17 +54,35 @@ pub fn plan(
   claim turns.takes_turns(timetable.bookings, fixed, timetable.maintenance)
   claim every i in fixed..timetable.bookings.size { is_not_early(timetable.bookings[i], from) }
   claim daytime.follows_the_clock(timetable.bookings, fixed, lab)
+  claim every i in fixed..timetable.bookings.size { timetable.bookings[i].aborted_after is none }
 
   var waiting = Lines(runs, last_turns)
   var at: Minute = max(from, timetable.bookings.last()?.end() else from)
+  spec var pending = runs
   while not waiting.heads.is_empty() {
+    invariant every run: Run { pending.count_of(run) == waiting.times_waiting(run) }
+    invariant every run: Run {
+      timetable.times_booked(run) + pending.count_of(run)
+        == (old timetable).times_booked(run) + runs.count_of(run)
+    }
+
+    invariant agrees_with(waiting.last_turns, timetable.bookings)
+    invariant every line: Line { lines.turn_time(waiting.last_turns, line) < at }
+    invariant daytime.follows_the_clock(timetable.bookings, fixed, lab)
+    invariant turns.is_fair_so_far(timetable.bookings, fixed, pending, timetable.maintenance)
     invariant timetable.bookings.starts_with(old timetable.bookings)
+    invariant every i in fixed..timetable.bookings.size {
+      timetable.bookings[i].aborted_after is none
+    }
+
     invariant from <= at
       and every i in fixed..timetable.bookings.size { is_not_early(timetable.bookings[i], from) }
 
     shift = shifts.shift_at(at, lab)
     if next_turn(timetable, waiting.heads, at, shift) is some(index) {
       booking = Booking { run: waiting.heads[index].run, start: at, shift }
+      proof stays_on_course(timetable, waiting, pending, index, booking, fixed, lab)
+      spec pending = turns.after_turn(pending, booking.run)
       waiting.take_turn(booking)
       timetable.add(booking)
       at = booking.end()
@@ -67,6 +90,9 @@ pub fn plan(
       at = next_chance(timetable, waiting.heads, at, shift)
     }
   }
+
+  prove every run in pending { waiting.times_waiting(run) > 0 }
+  proof turns.ends_fair(timetable.bookings, fixed, pending, timetable.maintenance)
 }
 
 // A line whose run doesn't fit keeps its place at the front.

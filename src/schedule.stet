@@ -356,5 +356,15 @@ fn Schedule.plan(edit self, waiting: [Run], now: Minute, lab: Zone) {
     @timetable.bookings[@begun..].any(booking => booking.run == run)
   }
 
+  proof turns_are_recorded(self)
   planner.plan(edit @timetable, waiting, @last_turns, now + 1, lab)
+}
+
+proof fn turns_are_recorded(schedule: Schedule) {
+  require schedule.begun == schedule.timetable.bookings.size
+  claim planner.agrees_with(schedule.last_turns, schedule.timetable.bookings)
+
+  prove every booking in schedule.timetable.bookings {
+    turns.went_in(booking) == lines.line_of(booking)
+  }
 }

@@ -1,5 +1,7 @@
 // What it means for groups to take turns. Only claims use this, and it calls none of the planner's
 // code.
+part proofs/turns
+
 import ./lines { Line, LineKind }
 import ./timetable { Booking, Maintenance, Run }
 
