@@ -40,7 +40,6 @@ pub fn queue_hides_sample(state: State, snoop: Snoop, now: Minute, lab: Zone) ->
   claim result
 
   spec table = state.schedule.timetable
-  prove every booking in table.bookings { table.is_booked(booking.run) }
   prove every booking in table.bookings {
     if state.is_valid() and table.is_booked(snoop.run) and booking.run.id == snoop.run.id {
       booking.run == snoop.run

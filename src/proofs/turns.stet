@@ -48,12 +48,10 @@ pub proof fn turn_is_fair(
   claim is_fair_so_far(bookings + [next], count, after_turn(pending, next.run), closed)
 
   spec (after, rest) = (bookings + [next], after_turn(pending, next.run))
-  prove every run: Run { pending.has(run) == (run == next.run or rest.has(run)) }
   prove every i in count..after.size {
     is_due(after[i], after[..i], after[i..].map(booking => booking.run) + rest, closed)
   } by {
     spec later = bookings[i..].map(booking => booking.run)
-    prove after[..i] == bookings[..i]
     prove after[i..].map(booking => booking.run) == later + [next.run]
     order_is_ignored(after[i], bookings[..i], later + pending, later + [next.run] + rest, closed)
   }
