@@ -84,16 +84,18 @@ A run has *begun* once the machine's clock has reached its start, and the proofs
 - **No overlap.** No booking overlaps another or a listed maintenance period. CLOSE and ABORT add just their period, REOPEN removes just the one that it names, and CONFIRM and CANCEL keep every period that isn't long over.
 - **Setup counts.** A run is confirmed with time for its setup and all its experiments. The formulas for those times are only tested.
 - **Preliminary scans.** An experiment that needs a preliminary scan always comes after that scan on its tube, and a parameter can only be set to a value that the catalog permits. What the catalog says is only tested.
-- **Days and nights.** Each change to the queue or maintenance plans every waiting run for a time that's still to come, a short one between 08:00 and 20:00 of one date and a long one within a night. That's by the time zone that the request is given. Reading that from TZ is only tested. So is turning a date and an hour into an instant, which is tried in every real zone.
-- **The allowance.** A short run is only planned if it and its group's earlier short runs in those hours are within the allowance. That counts runs that were booked in another time zone too, and an aborted run up to its new finish.
-- **Taking turns.** In each plan, no group goes a second time since yours last went if your next run could have gone in its place, and your runs go in the order that they were confirmed. Day and night are counted apart. A turn counts until its run is forgotten, and older ones are only tested.
-- **Your run is kept.** CONFIRM books your draft once, for your group, under a new number. No command loses a run that isn't long over, except that CANCEL removes the one that it names, with its sample. No saved change of any kind books a run twice, alters its group, confirmed length or sample, or changes it once it has begun, apart from aborting it.
+- **Days and nights.** Each change to the queue or maintenance plans every waiting run for a time that's still to come, either between 08:00 and 20:00 of one date or within a night. A long run is only planned at night, and a short one only when its choice allows. That's by the time zone that the request is given. Reading that from TZ is only tested. So is turning a date and an hour into an instant, which is tried in every real zone.
+- **The allowance.** Whatever its choice, a run is only planned by day if it and its group's earlier day runs in those hours are within the allowance. That counts runs that were booked by day in another time zone too, and an aborted run up to its new finish.
+- **Taking turns.** In each plan, no group goes a second time in a line since yours last went there if your next run in that line could have gone in its place. No run goes in a line ahead of an older one of its group that's waiting there. The day, long and spare lines are counted apart. A turn counts until its run is forgotten, and older ones are only tested.
+- **Long runs first.** In each plan, no short run starts at night when some group's next long run could have started in its place.
+- **Your choice.** TUBE begins a draft as `day`, and WHEN gives it the choice that's named and withdraws any offer. That other edits keep the choice is only tested.
+- **Your run is kept.** CONFIRM books your draft once, for your group and with the draft's choice, under a new number. No command loses a run that isn't long over, except that CANCEL removes the one that it names, with its sample. No saved change of any kind books a run twice, alters its group, confirmed length, choice or sample, or changes it once it has begun, apart from aborting it.
 - **Aborting.** ABORT ends the run that it names with the current minute, only while it's running, and closes the instrument from then. That never moves the run's start or makes it longer, and no other run that has begun changes. An aborted run is never planned again, and the line that shows it says `aborted`, whatever the clock says.
 - **A wrong date.** Every saved change records its minute. Once the clock is more than 10,080 minutes past that, there are no offers, and nothing saved can alter a run, a sample or a period. Only a DATE with the laboratory's date by that clock ends the gap, and it alters nothing else.
 - **Time to confirm.** An offer starts at least 3 minutes after you ask for it.
 - **OK means done.** CONFIRM, CANCEL, CLOSE, REOPEN, ABORT and DATE only succeed if that change was made and the store accepted it.
 - **Who may do what.** Only its own group or the facility can cancel a run, and only the facility can abort one, or add or remove maintenance. Each of those requests is made as the group that signed in. Parsing a line and checking a token are only tested.
-- **Private tubes.** What's in a tube makes no difference to what another group, apart from the facility, gets from QUEUE, STATUS, OFFER, CONFIRM, CANCEL or ABORT, even in a refusal. A run's group and times are public, and so its length is too. The proof doesn't cover how long a reply takes, or the other commands, none of which reads a saved tube.
+- **Private tubes.** What's in a tube makes no difference to what another group, apart from the facility, gets from QUEUE, STATUS, OFFER, CONFIRM, CANCEL or ABORT, even in a refusal. A run's group and times are public, and so its length is too. Its choice isn't covered, since the times depend on it, and it's only tested that others don't get the `when` line. The proof doesn't cover how long a reply takes, or the other commands, none of which reads a saved tube.
 - **Valid requests work,** unless there's such a gap. A waiting run can be canceled, and a period that isn't over can be removed. A period with sound times is only refused if there are too many or a run that has begun is in the way. The same goes for aborting a running run, which isn't in its own way. The schedule only refuses a run if too many are waiting.
 
 The proofs cover the calls that return, so they don't show that planning ends. They assume that the store's tables work as documented. Those about samples, numbers, offers, canceling and privacy rely on each run having a number and a sample of its own. That's proved of an empty store and of every change, but isn't checked of data as it's loaded.
@@ -101,10 +103,12 @@ The proofs cover the calls that return, so they don't show that planning ends. T
 ## What's checked as it runs
 - The finish that CONFIRM reports is never later than the offer that it was given. That's checked on every call, and the request is refused otherwise.
 - Every change is checked, before it's saved, for a booking without a sample or a sample without a booking.
-- Saved data is checked on loading for overlaps, a run outside its shift, a shift's allowance, preliminary scans, the record of turns, and an aborted run that has grown or is waiting.
+- Saved data is checked on loading for overlaps, a run outside its shift or in one that it didn't allow, a shift's allowance, preliminary scans, the record of turns, and an aborted run that has grown or is waiting.
 
 ## What's only tested
 - Exactly who goes next, that each run starts as early as the rules allow, and that old runs do get forgotten. Those are compared with a minute-by-minute model, in several time zones and through changes of the clocks.
+- That a short run at night uses no allowance, even after a change of time zone.
+- That planning 2,000 waiting runs takes under a second.
 - That an offer can be confirmed until its start, if nothing else changes.
 - The numbers themselves, such as the hours, the 30 minutes, the allowance and the week for which a run is kept, since the claims read them from the code.
 - That a request is given the current time, and that a reply shows the times, runs and minutes that are in the schedule.
