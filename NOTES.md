@@ -3,7 +3,7 @@
 ## Open questions
 The tickets leave this open, so it was decided here. The owner may want another answer.
 
-- **Is a run's choice private?** Its `when` line is, like the rest of the tube. But times are public, so others can often work the choice out, as when a short run is planned at night.
+- **Whose runs can I copy?** Only my own group's, since a copy shows what's in the tube (rule 8). Another group's run gets `ERR foreign`, as with CANCEL, after COPY's other errors. The facility can see every tube, so it can copy any run, and the copy is then its own.
 
 ## Rules that must always hold
 1. My run never overlaps another run or maintenance, and that includes its tube change and tuning.
@@ -18,11 +18,15 @@ The tickets leave this open, so it was decided here. The owner may want another 
 10. A clock more than a week past the last change alters nothing saved until somebody gives that date.
 11. An aborted run is never shown as done.
 12. A short run never starts at night when some group's next long run could have started in its place.
+13. A copy begins with exactly the experiments, values and choice that the run was confirmed with.
+14. Copying a run, or editing the copy, never changes the run or the queue.
+15. A refused COPY leaves my draft and my offer as they were.
 
 ## Other rules
 The owner has settled these:
 - Day is 08:00 to 20:00 on every day of the week. A run of up to 30 minutes is short, and a group has 120 daytime minutes a day. The experiments, limits and setup times are those in src/catalog.stet.
-- WHEN sets a draft's choice to `day`, `night` or `either`, and withdraws any offer, even if the choice is the same. A new draft is `day`, and so is a run that was saved before there was a choice. A long run keeps and shows its choice, which has no effect.
+- WHEN sets a draft's choice to `day`, `night` or `either`, and withdraws any offer, even if the choice is the same. A draft from TUBE is `day`, and so is a run that was saved before there was a choice. A long run keeps and shows its choice, which has no effect.
+- A run's `when` line is private, like the rest of the tube. But times are public, so others can often work the choice out, as when a short run is planned at night.
 - Each group waits in three lines: day for its short `day` and `either` runs, long for its long runs, and spare for its short `night` and `either` runs. Each is in the order confirmed, and only its first run can go, even if a later one would fit sooner.
 - An `either` run goes in whichever line takes it first, and leaves both. Until it begins, any change may move it between day and night. It counts once toward the limits on waiting runs.
 - A spare run starts in any free minute of the night in which no group's next long run can. The instrument isn't held idle for a long run whose offer's three minutes haven't passed.
@@ -38,6 +42,9 @@ The owner has settled these:
 - An aborted run leaves QUEUE at once, isn't queued again, and is kept as long as a finished one, with its experiments as confirmed. It stays a day or a night run, and counts as its group's turn in that line. A day run uses only the minutes up to its new finish from the allowance.
 - ABORT is refused, as CLOSE is, when 200 maintenance periods are to come. The facility has to remove one first.
 - DATE plans nothing, and counts as a change only for the week's limit. Elsewhere here, a change means one to the queue or the maintenance.
+- COPY begins a draft from a run that's waiting, running, done or aborted, with TUBE's rules for the label and the solvent. It replaces any draft and withdraws any offer. An aborted run is copied in full. Setup and total are for the new solvent, so a short run's copy may be long.
+- A copy is an ordinary draft, and canceling the original doesn't affect it. COPY saves nothing, so it works while OFFER gets `ERR clock`, and doesn't count as a change for the week's limit.
+- COPY's errors come in the order `usage`, `label`, `solvent`, and `missing` for a run that never existed or was canceled or forgotten.
 
 These were decided here:
 - A tube's experiments are one run, and are never split between day and night. Its length is rounded up to a whole minute.
@@ -46,6 +53,7 @@ These were decided here:
 - Unused allowance doesn't carry over, and the facility has the same allowance as any group.
 - An offer starts at least 3 minutes ahead. If nothing else changes, it can be confirmed until its start. Changing the draft withdraws it.
 - WHEN with an unknown word gets `ERR usage` even without a draft, and leaves any offer standing.
+- A run's number is plain digits. One that's too large for 64 bits gets `ERR usage` from COPY, as from STATUS.
 - A preliminary scan can't be dropped while a later experiment depends on it.
 - A draft is lost when its connection ends or signs in again. A connection is closed after 15 silent minutes, a line that takes longer than that or is over 1,024 bytes, `ERR down`, or any error before it has signed in.
 - Commands and the catalog's names can be in either case. The same label may be submitted more than once.
