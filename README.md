@@ -12,7 +12,7 @@ A TCP server through which chemists queue tubes for a shared magnetic resonance 
     TOKENS=ames:ames-0123456789abcdef,facility:facility-0123456789abcdef \
       TZ=Europe/Berlin tmp/main --listen 127.0.0.1:7400 --data data
 
-TOKENS gives each group its token. Make real ones from 16 random bytes. The group named `facility` sets maintenance, aborts runs, and can see and cancel anyone's runs. TZ is the laboratory's time zone, and defaults to the machine's. Nothing is encrypted, so keep the server on a network that you trust.
+TOKENS gives each group its token. Make real ones from 16 random bytes. The group named `facility` sets maintenance, aborts runs, and can see, copy and cancel anyone's runs. TZ is the laboratory's time zone, and defaults to the machine's. Nothing is encrypted, so keep the server on a network that you trust.
 
 ## The dialogue
 Connect with any line-based client, such as `nc 127.0.0.1 7400`. Here, `>` marks what you type.
@@ -41,6 +41,7 @@ Connect with any line-based client, such as `nc 127.0.0.1 7400`. Here, `>` marks
 | `LOGIN token`, `HELP`, `QUIT` | These are the only ones that work before you sign in. |
 | `SOLVENTS`, `EXPERIMENTS` | List the catalog. `scans=4..128/4` means a multiple of 4 in that range. |
 | `TUBE label solvent` | Begins a new draft. |
+| `COPY run label solvent` | Begins a new draft with the experiments, values and choice of one of your group's runs. |
 | `ADD experiment` | Adds an experiment, after adding its preliminary scan if that's missing. |
 | `SET number parameter value` | Adjusts an experiment. `delay` and `mixing` are in milliseconds. |
 | `DROP number`, `DRAFT` | Remove an experiment, or show the draft. |
@@ -58,7 +59,10 @@ A reply is `OK …` or `ERR word explanation`. If the word after `OK` is a numbe
 
 An offer reserves nothing. If the run would now finish later, CONFIRM answers `ERR changed`, and you ask for a new offer. Put the tube in the sample changer before you confirm, since a waiting run can move either way as others come and go. After `ERR down` or a lost connection, look at QUEUE before you submit again. Look once more if you then get `ERR changed`, since a slow save can show up late.
 
-A run is `waiting`, `running`, `done` or `aborted`. An aborted run leaves QUEUE at once and isn't queued again, so submit the tube again if you still want it. It counts as your group's turn in the line where it went, and by day it uses only the minutes up to its new finish from the allowance.
+A run is `waiting`, `running`, `done` or `aborted`. An aborted run leaves QUEUE at once and isn't queued again, so COPY it if you still want it. It counts as your group's turn in the line where it went, and by day it uses only the minutes up to its new finish from the allowance.
+
+### Copying a run
+`COPY 1 JK-13 dmso` begins a draft for another tube, or the same one again, as run 1 was confirmed. The run may be waiting, running, done or aborted, but not canceled or forgotten. Another group's gets `ERR foreign`. The setup is worked out for the new solvent, so look at the total: a short run's copy may be long. Nothing is booked until you OFFER and CONFIRM it, and the original is left as it is.
 
 ### Short runs at night
 Your group waits in three lines, each in the order confirmed and with its own turns. Only a line's first run can go.

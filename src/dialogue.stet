@@ -95,6 +95,8 @@ pub fn Session.respond(edit self, request: Request, lab: Zone) -> Text {
     :solvents => replies.solvents()
     :experiments => replies.experiments()
     :tube(label, solvent) => @replace_draft(Sample(label, solvent))
+    :copy(id, label, solvent) =>
+      @replace_draft(database.state().copy_run(@group, id, label, solvent))
     :add(kind) => @revise(sample => sample.add(kind))
     :set(number, parameter, value) => @revise(sample => sample.set(number, parameter, value))
     :drop(number) => @revise(sample => sample.drop(number))

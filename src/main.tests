@@ -287,6 +287,7 @@ test "a group gets the same replies whatever is in another's tube" {
     theirs = "run 1 ames waiting day {today("09:03", "09:09")}"
     mine = today("09:09", "09:15")
     for (request, reply) in [
+      ("COPY 1 b cdcl3", "ERR foreign the run is another group's"),
       ("DRAFT", "ERR draft there is no draft, so begin one with TUBE"),
       ("STATUS 1", "OK 1 line\n{theirs}"),
       ("CANCEL 1", "ERR foreign the run is another group's"),
@@ -1156,5 +1157,157 @@ test "when members confirm `either` runs at once, one gets the last of the allow
     outcomes = simulate(only: [], () => tasks.map(members, member => outcome(member, "CONFIRM")))
     expect outcomes.sorted() == ["OK", "changed"]
     expect planned()[3..] == ["4 day 07T10:34-11:04"] and has_booked("ames", 120)
+  })
+}
+
+// ## Copying a run
+
+// ames confirms a run on tube `a`.
+fn submit_original(edits: [Str]) -> Text {
+  sign_in("ames", "ames")
+  send_all("ames", ["TUBE a cdcl3"])
+  send_all("ames", edits)
+  offer_and_confirm("ames")
+}
+
+fn offer_and_confirm(connection: Str) -> Text {
+  send_all(connection, ["OFFER"])
+  send(connection, "CONFIRM")
+}
+
+test "COPY drafts a run's experiments, values and choice for another tube" {
+  with_server_at_nine(() => {
+    expect submit_original(["ADD hsqc", "SET 2 scans 4", "WHEN either"])
+      == "OK run 1 day {today("09:04", "09:26")}"
+    original = send("ames", "STATUS 1")
+    expect send("ames", "HELP").contains("\nCOPY run label solvent ")
+    expect send("ames", "COPY 1 b DMSO") == """
+      OK 6 lines
+      tube b dmso
+      setup 0:07:00
+      1 proton 0:01:30 scans=16 delay=1000
+      2 hsqc 0:14:05 scans=4 increments=128 delay=1500
+      when either
+      total 0:23:00
+      """
+    expect offer_and_confirm("ames") == "OK run 2 day {today("09:26", "09:49")}"
+    expect send("ames", "STATUS 1") == original
+  })
+}
+
+test "an aborted run is copied in full, and stays aborted" {
+  with_server_at_nine(() => {
+    expect submit_original(["ADD carbon", "SET 1 scans 11000"]) == "OK run 1 {whole_night}"
+    set_clock("2027-01-07T20:10")
+    sign_in("facility", "facility")
+    send_all("facility", ["ABORT 1 2027-01-07T21:00 probe fault"])
+    expect send("ames", "COPY 1 a cdcl3").ends_with("\ntotal 10:30:00")
+    expect offer_and_confirm("ames")
+      == "OK run 2 night start=2027-01-07T21:00+01:00 finish=2027-01-08T07:30+01:00"
+    expect send("ames", "STATUS 1").lines()[1]
+      == "run 1 ames aborted night {today("20:00", "20:11")}"
+  })
+}
+
+test "a copy's length is for its own solvent, and COPY withdraws an offer" {
+  with_server_at_nine(() => {
+    expect submit_original(["ADD carbon", "SET 1 scans 416"])
+      == "OK run 1 day {today("09:04", "09:34")}"
+    set_clock("2027-01-07T09:10")
+    draft = send("ames", "COPY 1 b d2o")
+    expect draft.contains("\nsetup 0:08:00\n") and draft.ends_with("\ntotal 0:32:00")
+    expect send("ames", "OFFER") == "OK offer night {today("20:00", "20:32")}"
+    expect send("ames", "COPY 1 b acetone").ends_with("\ntotal 0:30:00")
+    expect outcome("ames", "CONFIRM") == "offer"
+    expect send("ames", "OFFER") == "OK offer day {today("09:34", "10:04")}"
+  })
+}
+
+test "editing a copy leaves the run alone, and canceling the run leaves the copy alone" {
+  with_server_at_nine(() => {
+    expect submit_original(["ADD proton", "ADD fluorine", "ADD proton", "SET 3 scans 64"])
+      == "OK run 1 day {today("09:04", "09:18")}"
+    before = ["STATUS 1", "QUEUE"].map(request => send("ames", request))
+    expect send("ames", "COPY 1 b cdcl3") == """
+      OK 6 lines
+      tube b cdcl3
+      setup 0:06:00
+      1 proton 0:01:30 scans=16 delay=1000
+      2 fluorine 0:00:34 scans=16 delay=1000
+      3 proton 0:05:30 scans=64 delay=1000
+      total 0:14:00
+      """
+    send_all("ames", ["DROP 2", "SET 1 scans 8", "WHEN night"])
+    draft = send("ames", "DRAFT")
+    expect draft.ends_with("\ntotal 0:11:00")
+    expect ["STATUS 1", "QUEUE"].map(request => send("ames", request)) == before
+
+    send_all("ames", ["CANCEL 1"])
+    expect send("ames", "DRAFT") == draft
+    expect offer_and_confirm("ames") == "OK run 2 night {today("20:00", "20:11")}"
+    expect outcome("ames", "COPY 1 c cdcl3") == "missing"
+  })
+}
+
+test "a refused COPY is told why, and leaves the draft and the offer as they were" {
+  with_server_at_nine(() => {
+    _ = submit_original(["ADD proton"])
+    send_all("ames", ["TUBE b cdcl3", "ADD hsqc"])
+    expect send("ames", "OFFER") == "OK offer day {today("09:10", "09:25")}"
+    draft = send("ames", "DRAFT")
+    too_long = "c".repeat(41)
+    for (arguments, word) in [
+      ("1 c", "usage"),
+      ("1 c cdcl3 cdcl3", "usage"),
+      ("one c cdcl3", "usage"),
+      ("one {too_long} water", "usage"),
+      ("99999999999999999999 c cdcl3", "usage"),
+      ("9 {too_long} water", "label"),
+      ("9 c water", "solvent"),
+      ("9 c cdcl3", "missing"),
+      ("0 c cdcl3", "missing"),
+    ] {
+      expect outcome("ames", "COPY {arguments}") == word
+    }
+
+    expect send("ames", "CONFIRM") == "OK run 2 day {today("09:10", "09:25")}"
+    expect send("ames", "STATUS 2").lines()[2..] == draft.lines()[1..]
+  })
+}
+
+test "a finished run can be copied after a gap, which COPY doesn't end" {
+  with_server_at_nine(() => {
+    expect submit_original(["ADD proton", "WHEN night"])
+      == "OK run 1 night {today("20:00", "20:06")}"
+    set_clock("2027-01-14T10:00")
+    restart(["ames"])
+    sign_in("ames", "ames")
+    draft = send("ames", "COPY 1 b cdcl3")
+    expect draft.starts_with("OK 5 lines\n") and draft.ends_with("\nwhen night\ntotal 0:06:00")
+    expect outcome("ames", "OFFER") == "clock"
+    send_all("ames", ["DATE 2027-01-14"])
+    expect send("ames", "OFFER")
+      == "OK offer night start=2027-01-14T20:00+01:00 finish=2027-01-14T20:06+01:00"
+  })
+}
+
+test "only a run's group and the facility can copy it, and the copy is the caller's" {
+  (owner, caller) = (each(all_groups), each(all_groups))
+  is_allowed = caller == owner or caller == "facility"
+  with_server(() => {
+    _ = submit(owner, "proton")
+    _ = get_offer(caller, "hsqc")
+    draft = send(caller, "DRAFT")
+    expect outcome(caller, "COPY 1 b water") == "solvent"
+    if is_allowed {
+      expect send(caller, "COPY 1 b cdcl3").starts_with("OK 4 lines\ntube b cdcl3\n")
+      expect offer_and_confirm(caller) == "OK run 2 day {today("09:09", "09:15")}"
+    } else {
+      expect outcome(caller, "COPY 1 b cdcl3") == "foreign"
+      expect send(caller, "DRAFT") == draft
+      expect send(caller, "CONFIRM") == "OK run 2 day {today("09:09", "09:24")}"
+    }
+
+    expect send(caller, "STATUS 2").lines()[1].starts_with("run 2 {caller} waiting ")
   })
 }

@@ -14,6 +14,7 @@ pub type Request =
   | solvents
   | experiments
   | tube(label: Label, solvent: Solvent)
+  | copy(id: RunId, label: Label, solvent: Solvent)
   | add(kind: Kind)
   | set(number: Int, parameter: Parameter, value: Int)
   | drop(number: Int)
@@ -37,6 +38,7 @@ pub table Command | arguments: Str           | purpose: Str {
   solvents        | ""                       | "list the solvents"
   experiments     | ""                       | "list the experiments and the parameters that each permits"
   tube            | "label solvent"          | "begin a draft for this tube"
+  copy            | "run label solvent"      | "begin a draft for this tube, as a copy of an earlier run"
   add             | "experiment"             | "add an experiment, after its preliminary scan"
   set             | "number parameter value" | "adjust one of the draft's experiments"
   drop            | "number"                 | "take an experiment out of the draft"
@@ -73,6 +75,8 @@ fn parse_request(command: Command, arguments: [Str], lab: Zone) -> Request {
     (:solvents, []) => :solvents
     (:experiments, []) => :experiments
     (:tube, [label, solvent]) => :tube(parse_label(label), parse_solvent(solvent))
+    (:copy, [id, label, solvent]) =>
+      :copy(RunId(parse_number(id)), parse_label(label), parse_solvent(solvent))
     (:add, [kind]) => :add(parse_kind(kind))
     (:set, [number, parameter, value]) =>
       :set(parse_number(number), parse_parameter(parameter), parse_number(value))

@@ -27,6 +27,11 @@ pub Sample is Bytes, Equal
 
 pub fn Sample.new(label: Label, solvent: Solvent) -> Sample { Sample { label, solvent } }
 
+// The same experiments and choice, for another tube.
+pub fn Sample.for_tube(self, label: Label, solvent: Solvent) -> Sample {
+  Sample { ..self, label, solvent }
+}
+
 pub fn Sample.choose(edit self, choice: Choice) { @choice = choice }
 
 // ## Choosing experiments

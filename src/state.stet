@@ -5,9 +5,10 @@ import time
 import zone { Zone }
 import server/saved_state
 import server/store
+import ./catalog { Solvent }
 import ./groups { Group }
 import ./refusal { Refusal }
-import ./samples { Sample }
+import ./samples { Label, Sample }
 import ./schedule { Schedule }
 import ./shifts { Minute }
 import ./timetable { Booking, Maintenance, MaintenanceId, Reason, Run, RunId, RunLength }
@@ -251,6 +252,13 @@ pub fn State.sample_for(self, caller: Group, run: Run) -> Sample? {
 
   if not groups.may_handle(caller, run.group) { return none }
   @samples.get(run.id) else panic("each booking has a sample")
+}
+
+// Returns a draft with the run's experiments and choice. It shows them, so it's only for a caller
+// who may see the run's tube.
+pub fn State.copy_run(self, caller: Group, id: RunId, label: Label, solvent: Solvent) -> Sample {
+  original = @sample_for(caller, @booking(id).run) else fail Refusal.foreign
+  original.for_tube(label, solvent)
 }
 
 pub fn State.cancel(edit self, caller: Group, id: RunId, now: Minute, lab: Zone) {
