@@ -1311,3 +1311,45 @@ test "only a run's group and the facility can copy it, and the copy is the calle
     expect send(caller, "STATUS 2").lines()[1].starts_with("run 2 {caller} waiting ")
   })
 }
+
+test "a run that has been forgotten can't be copied, though its copy can" {
+  with_server(() => {
+    _ = submit_original(["ADD noesy", "SET 2 mixing 300", "SET 2 increments 64", "SET 1 delay 100"])
+    draft = send("ames", "COPY 1 b cdcl3")
+    for id in 2..=4 {
+      move_clock(5 * 24h)
+      expect offer_and_confirm("ames").starts_with("OK run {id} ")
+      expect send("ames", "COPY {id} b cdcl3") == draft
+    }
+
+    expect outcome("ames", "COPY 1 b cdcl3") == "missing"
+  })
+}
+
+test "COPY works while nothing can be saved" {
+  with_server(() => {
+    _ = submit("ames", "proton")
+    set_disk_fault(:full)
+    expect outcome("ames", "COPY 1 b cdcl3") == "OK"
+    expect offer_and_confirm("ames").starts_with("ERR down ")
+  })
+}
+
+test "when members copy a run as it's canceled, each gets all of it or keeps the old draft" {
+  with_server(() => {
+    _ = submit_original(["ADD hsqc", "SET 2 scans 4", "WHEN either"])
+    copied = send("ames", "COPY 1 b dmso")
+    members = ["one", "two"]
+    for member in members { sign_in(member, "ames") }
+    drafts = members.map(member => send(member, "TUBE {member} cdcl3"))
+    requests = [("one", "COPY 1 b dmso"), ("two", "COPY 1 b dmso"), ("ames", "CANCEL 1")]
+    outcomes =
+      simulate(only: [], () => tasks.map(requests, ((caller, request)) => outcome(caller, request)))
+    for i, member in members {
+      after = (outcomes[i], send(member, "DRAFT"))
+      expect after == ("OK", copied) or after == ("missing", drafts[i])
+    }
+
+    expect outcomes[2] == "OK" and send("ames", "QUEUE") == "OK 0 lines"
+  })
+}

@@ -92,6 +92,13 @@ def check_rules(queue, maintenance):
     assert max(daytime.values()) <= 120
 
 
+def check_copies(caller, queue):
+    """A copy for the same tube is just what STATUS shows."""
+    for line in queue:
+        run, label = line.split()[1], line.split("tube=")[1]
+        assert caller.ok(f"COPY {run} {label} d2o") == caller.ok(f"STATUS {run}")[1:], line
+
+
 def timed(what, action, limit=float("inf")):
     began = time.monotonic()
     result = action()
@@ -126,7 +133,9 @@ try:
     server.kill()
     server.wait()
     server = timed("a restart", start_server)
-    assert Caller("facility").ok("QUEUE") == queue
+    facility = Caller("facility")
+    timed("copying every run", lambda: check_copies(facility, queue))
+    assert facility.ok("QUEUE") == queue
     server.terminate()
     assert server.wait(timeout=10) == 0
 finally:
