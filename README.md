@@ -93,16 +93,17 @@ A run has *begun* once the machine's clock has reached its start, and the proofs
 - **Taking turns.** In each plan, no group goes a second time in a line since yours last went there if your next run in that line could have gone in its place. No run goes in a line ahead of an older one of its group that's waiting there. The day, long and spare lines are counted apart. A turn counts until its run is forgotten, and older ones are only tested.
 - **Long runs first.** In each plan, no short run starts at night when some group's next long run could have started in its place.
 - **Your choice.** TUBE begins a draft as `day`, and WHEN gives it the choice that's named and withdraws any offer. That other edits keep the choice is only tested.
+- **Copying.** COPY gives you a draft with your label and solvent, and exactly the experiments, values and choice that the named run was confirmed with. It withdraws any offer, and works for as long as the run is kept, whatever the clock says. Neither COPY nor an edit to the draft saves anything. If the run is missing or isn't yours to copy, your draft and your offer stay as they were. That they also do after a mistyped COPY is only tested, as is the order of its errors.
 - **Your run is kept.** CONFIRM books your draft once, for your group and with the draft's choice, under a new number. No command loses a run that isn't long over, except that CANCEL removes the one that it names, with its sample. No saved change of any kind books a run twice, alters its group, confirmed length, choice or sample, or changes it once it has begun, apart from aborting it.
 - **Aborting.** ABORT ends the run that it names with the current minute, only while it's running, and closes the instrument from then. That never moves the run's start or makes it longer, and no other run that has begun changes. An aborted run is never planned again, and the line that shows it says `aborted`, whatever the clock says.
 - **A wrong date.** Every saved change records its minute. Once the clock is more than 10,080 minutes past that, there are no offers, and nothing saved can alter a run, a sample or a period. Only a DATE with the laboratory's date by that clock ends the gap, and it alters nothing else.
 - **Time to confirm.** An offer starts at least 3 minutes after you ask for it.
 - **OK means done.** CONFIRM, CANCEL, CLOSE, REOPEN, ABORT and DATE only succeed if that change was made and the store accepted it.
-- **Who may do what.** Only its own group or the facility can cancel a run, and only the facility can abort one, or add or remove maintenance. Each of those requests is made as the group that signed in. Parsing a line and checking a token are only tested.
-- **Private tubes.** What's in a tube makes no difference to what another group, apart from the facility, gets from QUEUE, STATUS, OFFER, CONFIRM, CANCEL or ABORT, even in a refusal. A run's group and times are public, and so its length is too. Its choice isn't covered, since the times depend on it, and it's only tested that others don't get the `when` line. The proof doesn't cover how long a reply takes, or the other commands, none of which reads a saved tube.
+- **Who may do what.** Only its own group or the facility can copy or cancel a run, and only the facility can abort one, or add or remove maintenance. Each of those requests is made as the group that signed in. Parsing a line and checking a token are only tested.
+- **Private tubes.** What's in a tube makes no difference to what another group, apart from the facility, gets from QUEUE, STATUS, COPY, OFFER, CONFIRM, CANCEL or ABORT, even in a refusal. A run's group and times are public, and so its length is too. Its choice isn't covered, since the times depend on it, and it's only tested that others don't get the `when` line. The proof doesn't cover how long a reply takes, or the other commands, none of which reads a saved tube.
 - **Valid requests work,** unless there's such a gap. A waiting run can be canceled, and a period that isn't over can be removed. A period with sound times is only refused if there are too many or a run that has begun is in the way. The same goes for aborting a running run, which isn't in its own way. The schedule only refuses a run if too many are waiting.
 
-The proofs cover the calls that return, so they don't show that planning ends. They assume that the store's tables work as documented. Those about samples, numbers, offers, canceling and privacy rely on each run having a number and a sample of its own. That's proved of an empty store and of every change, but isn't checked of data as it's loaded.
+The proofs cover the calls that return, so they don't show that planning ends. They assume that the store's tables work as documented. Those about samples, numbers, offers, copying, canceling and privacy rely on each run having a number and a sample of its own. That's proved of an empty store and of every change, but isn't checked of data as it's loaded.
 
 ## What's checked as it runs
 - The finish that CONFIRM reports is never later than the offer that it was given. That's checked on every call, and the request is refused otherwise.

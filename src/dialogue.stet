@@ -87,6 +87,25 @@ pub fn Session.respond(edit self, request: Request, lab: Zone) -> Text {
 
   claim if request is :tube(_, _) { @draft?.choice == :day }
 
+  // **COPY makes the named run's copy the draft,** and withdraws any offer. If it's refused, the
+  // draft and the offer stay as they were.
+  claim before State.copy_run(caller: caller, id: id, label: label, solvent: solvent) {
+    caller == old @group and request == :copy(id, label, solvent)
+  }
+
+  claim if request is :copy(_, _, _) {
+    if succeeds {
+      last State.copy_run returned copied and @draft == copied and @offer is none
+    } else {
+      State.copy_run called and State.copy_run never returned _ and identical(self, old self)
+    }
+  }
+
+  // **Copying a run, or editing a draft, saves nothing.**
+  claim if request is :copy(_, _, _) | :add(_) | :set(_, _, _) | :drop(_) | :when(_) {
+    saved_state.Database.change never called
+  }
+
   // A second CONFIRM can't book the run again, even if the first seemed to fail.
   claim if request is :confirm and old @draft is not none { @offer is none }
 

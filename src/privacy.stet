@@ -61,6 +61,18 @@ pub fn status_hides_sample(
   is_blind(state, snoop, world => replies.status(world, snoop.caller, id, now, lab))
 }
 
+pub fn copy_hides_sample(
+  state: State,
+  snoop: Snoop,
+  id: RunId,
+  label: Label,
+  solvent: Solvent,
+) -> ProofOnly<Bool> fails nothing {
+  claim result
+
+  is_blind(state, snoop, world => world.copy_run(snoop.caller, id, label, solvent))
+}
+
 pub fn offer_hides_sample(
   state: State,
   snoop: Snoop,

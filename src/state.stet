@@ -257,6 +257,23 @@ pub fn State.sample_for(self, caller: Group, run: Run) -> Sample? {
 // Returns a draft with the run's experiments and choice. It shows them, so it's only for a caller
 // who may see the run's tube.
 pub fn State.copy_run(self, caller: Group, id: RunId, label: Label, solvent: Solvent) -> Sample {
+  // **A copy has exactly the experiments, values and choice that were confirmed.**
+  claim if succeeds {
+    @samples.row(id) is some(confirmed)
+      and result.experiments == confirmed.experiments
+      and result.choice == confirmed.choice
+      and result.label == label
+      and result.solvent == solvent
+  }
+
+  // **Only its own group or the facility can copy a run,** and they can for as long as it's kept.
+  claim if not @schedule.timetable.bookings.any(booking => booking.run.id == id) { fails :missing }
+  claim every run: Run {
+    if @is_valid() and @schedule.timetable.is_booked(run) and run.id == id {
+      if caller == run.group or caller == "facility" { succeeds } else { fails :foreign }
+    }
+  }
+
   original = @sample_for(caller, @booking(id).run) else fail Refusal.foreign
   original.for_tube(label, solvent)
 }
