@@ -83,27 +83,32 @@ The server can't tell a wrong clock from a long holiday. So while its clock is m
 A smaller error, or a wrong date that somebody vouches for, is still believed. A change that's made then can fix waiting runs as begun, lose runs and maintenance, and block the queue until that date.
 
 ## What's proved
-A run has *begun* once the machine's clock has reached its start, and the proofs take that clock to be right. A run or a period is *long over* if it ended a week or more before the latest run began. Only those are ever forgotten.
+The proofs are about what happens to drafts and the queue. For every rule below, the steps before and after that are only tested:
+- reading your line, and knowing your group from your latest LOGIN;
+- passing on your request with the current time and the saved queue, and not refusing it on the way;
+- answering with the right `OK` or `ERR`, and the right times, runs and minutes.
+
+The proofs take the machine's clock to be right. A run has *begun* once that clock has reached its start. A run or a period is *long over* if it ended a week or more before the latest run began. Only those are ever forgotten.
 
 - **No overlap.** No booking overlaps another or a listed maintenance period. CLOSE and ABORT add just their period, REOPEN removes just the one that it names, and CONFIRM and CANCEL keep every period that isn't long over.
 - **Setup counts.** A run is confirmed with time for its setup and all its experiments. The formulas for those times are only tested.
 - **Preliminary scans.** An experiment that needs a preliminary scan always comes after that scan on its tube, and a parameter can only be set to a value that the catalog permits. What the catalog says is only tested.
-- **Days and nights.** Each change to the queue or maintenance plans every waiting run for a time that's still to come, either between 08:00 and 20:00 of one date or within a night. A long run is only planned at night, and a short one only when its choice allows. That's by the time zone that the request is given. Reading that from TZ is only tested. So is turning a date and an hour into an instant, which is tried in every real zone.
-- **The allowance.** Whatever its choice, a run is only planned by day if it and its group's earlier day runs in those hours are within the allowance. That counts runs that were booked by day in another time zone too, and an aborted run up to its new finish.
-- **Taking turns.** In each plan, no group goes a second time in a line since yours last went there if your next run in that line could have gone in its place. No run goes in a line ahead of an older one of its group that's waiting there. The day, long and spare lines are counted apart. A turn counts until its run is forgotten, and older ones are only tested.
+- **Days and nights.** Each change to the queue or maintenance plans every waiting run for a time that's still to come, either between 08:00 and 20:00 of one date or within a night. A long run is only planned at night, and a short one only when its choice allows. After a restart in another time zone, waiting runs keep their old times until the next change. Reading the zone from TZ, and finding when 08:00 and 20:00 fall in it, are only tested.
+- **The allowance.** Whatever its choice, a run is only planned by day if it fits in its group's allowance, along with the group's earlier day runs on that day. An aborted run counts up to its new finish. After a change of time zone, days whose hours overlap share one allowance, so a change of 12 hours or more can give a group a second one.
+- **Taking turns.** In each plan, no group gets a second turn in a line since your group's last turn there, if your next run could have gone in its place. Within a line, a group's runs go in the order confirmed. The day, long and spare lines are counted apart. That a turn still counts once its run is forgotten is only tested.
 - **Long runs first.** In each plan, no short run starts at night when some group's next long run could have started in its place.
-- **Your choice.** TUBE begins a draft as `day`, and WHEN gives it the choice that's named and withdraws any offer. That other edits keep the choice is only tested.
+- **Your choice.** TUBE begins a draft as `day`, and WHEN gives it the choice that's named and withdraws any offer. That the draft keeps its choice until you confirm is only tested.
 - **Copying.** COPY gives you a draft with your label and solvent, and exactly the experiments, values and choice that the named run was confirmed with. It withdraws any offer, and works for as long as the run is kept, whatever the clock says. Neither COPY nor an edit to the draft saves anything. If the run is missing or isn't yours to copy, your draft and your offer stay as they were. That they also do after a mistyped COPY is only tested, as is the order of its errors.
-- **Your run is kept.** CONFIRM books your draft once, for your group and with the draft's choice, under a new number. No command loses a run that isn't long over, except that CANCEL removes the one that it names, with its sample. No saved change of any kind books a run twice, alters its group, confirmed length, choice or sample, or changes it once it has begun, apart from aborting it.
+- **Your run is kept.** CONFIRM books your draft once, for your group and with the draft's choice, under a new number. No command loses a run that isn't long over, except that CANCEL removes the one that it names. A run is never booked twice, and its group, tube, choice and confirmed length never change. Once it has begun, only ABORT can change it.
 - **Aborting.** ABORT ends the run that it names with the current minute, only while it's running, and closes the instrument from then. That never moves the run's start or makes it longer, and no other run that has begun changes. An aborted run is never planned again, and the line that shows it says `aborted`, whatever the clock says.
-- **A wrong date.** Every saved change records its minute. Once the clock is more than 10,080 minutes past that, there are no offers, and nothing saved can alter a run, a sample or a period. Only a DATE with the laboratory's date by that clock ends the gap, and it alters nothing else.
+- **A wrong date.** Once the clock is more than a week past the last saved change, there are no offers, and no run, tube or period can change. Only a DATE that agrees with that clock lets work go on, and it alters nothing else. A clock that's ahead by less, or behind by any amount, is believed. REVIEWS.md shows the harm that this can do.
 - **Time to confirm.** An offer starts at least 3 minutes after you ask for it.
-- **OK means done.** CONFIRM, CANCEL, CLOSE, REOPEN, ABORT and DATE only succeed if that change was made and the store accepted it.
-- **Who may do what.** Only its own group or the facility can copy or cancel a run, and only the facility can abort one, or add or remove maintenance. Each of those requests is made as the group that signed in. Parsing a line and checking a token are only tested.
-- **Private tubes.** What's in a tube makes no difference to what another group, apart from the facility, gets from QUEUE, STATUS, COPY, OFFER, CONFIRM, CANCEL or ABORT, even in a refusal. A run's group and times are public, and so its length is too. Its choice isn't covered, since the times depend on it, and it's only tested that others don't get the `when` line. The proof doesn't cover how long a reply takes, or the other commands, none of which reads a saved tube.
-- **Valid requests work,** unless there's such a gap. A waiting run can be canceled, and a period that isn't over can be removed. A period with sound times is only refused if there are too many or a run that has begun is in the way. The same goes for aborting a running run, which isn't in its own way. The schedule only refuses a run if too many are waiting.
+- **Success means saved.** CONFIRM, CANCEL, CLOSE, REOPEN, ABORT and DATE only succeed if that change was made and the store accepted it. That a failed save gets `ERR down`, and never `OK`, is only tested.
+- **Who may do what.** Only its own group or the facility can copy or cancel a run, and only the facility can abort one, or add or remove maintenance. Each of those requests is made as the group that's signed in.
+- **Private tubes.** A run's group, times and length are public. Nothing else about its tube affects what another group, apart from the facility, gets from QUEUE, STATUS, COPY, OFFER, CONFIRM, CANCEL or ABORT, even in a refusal. The exception is the run's choice, which the times can give away. That others don't get the `when` line is only tested. The proof doesn't cover how long a reply takes, or the other commands, none of which reads a saved tube.
+- **The queue accepts valid changes,** unless it's waiting for a DATE or can't save. A waiting run can be canceled, and a period that isn't over can be removed. CLOSE or ABORT with sound times is only refused if there are too many periods, or a run that has begun, other than the one to abort, is in the way. The planner finds a place for a new run unless too many are waiting, but that OFFER and CONFIRM accept a sound draft is only tested.
 
-The proofs cover the calls that return, so they don't show that planning ends. They assume that the store's tables work as documented. Those about samples, numbers, offers, copying, canceling and privacy rely on each run having a number and a sample of its own. That's proved of an empty store and of every change, but isn't checked of data as it's loaded.
+The proofs don't show that planning always ends, and they assume that the store's tables work as documented. Several rely on each run having a number and a tube of its own. That's proved of an empty store and of every change, but isn't checked of data as it's loaded.
 
 ## What's checked as it runs
 - The finish that CONFIRM reports is never later than the offer that it was given. That's checked on every call, and the request is refused otherwise.
@@ -114,8 +119,8 @@ The proofs cover the calls that return, so they don't show that planning ends. T
 - Exactly who goes next, that each run starts as early as the rules allow, and that old runs do get forgotten. Those are compared with a minute-by-minute model, in several time zones and through changes of the clocks.
 - That a short run at night uses no allowance, even after a change of time zone.
 - That planning 2,000 waiting runs takes under a second.
-- That an offer can be confirmed until its start, if nothing else changes.
+- That ADD, SET and DROP make the edit that you asked for and withdraw any offer, and that commands such as DRAFT and QUEUE leave your draft alone.
+- That an offer can be confirmed until its start, if nothing else changes. That can fail after a restart in another time zone, as REVIEWS.md shows.
 - The numbers themselves, such as the hours, the 30 minutes, the allowance and the week for which a run is kept, since the claims read them from the code.
-- That a request is given the current time, and that a reply shows the times, runs and minutes that are in the schedule.
 - That an aborted run leaves QUEUE.
 - The wording of replies, how long a silent connection lasts, requests that race, and that confirmed runs survive crashes and disk faults.
