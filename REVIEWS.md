@@ -22,3 +22,28 @@ README.md or NOTES.md names the first four, and each was seen. The worst comes f
 3. **A clock that's less than a week ahead blocks the queue, and the facility can't undo it.** Two runs were confirmed, five minutes apart, with the clock six days ahead. With the clock right again, offers were for January 13. The runs showed as `waiting`, but CANCEL got `ERR begun`, ABORT got `ERR state`, and a CLOSE over them got `ERR running`.
 4. **A change of time zone doesn't move waiting runs until the next change.** With the bug's input above, the run of 10½ hours began at 19:00, by day.
 5. **A store file that's cut short after a kill opens without its later runs.** 3 of 10 confirmed runs were left, and the only warning was a line in the log. That's the store library's way of recovering. After a clean stop, such a file is refused.
+
+## 2027-01-07, second review, at 6f1702a
+This looked where the first didn't. It found one minor bug, and none in the booking rules. The code hasn't changed, so the first review's findings still stand.
+
+### What was tried, through the built server, with no fault found
+- **Upgrades:** stores from five earlier versions, stopped or killed, kept their runs, tubes, turns and maintenance, and every run copied exactly. An old version refused a store that it couldn't keep.
+- **Drafts:** 50,000 random ADD, SET, DROP and WHEN commands, mostly with values at the catalog's limits, agreed with a model in their errors, lengths and offered lengths.
+- **Time zones:** in 312 zones, day and 12-hour offers at each change of the clocks for nearly five years agreed with Python's times.
+- **Sixty days of use,** with about 2,000 runs, 100 aborts and 90 restarts. Nothing overlapped, passed an allowance or was forgotten early, and each offer was confirmed as given, 5 minutes later or in its last minute.
+- **Load:** 40 stops and kills among 12 busy callers lost no confirmed run. Floods of OFFER, QUEUE and DATE, and 100 callers that never read, held up another caller by at most 15 ms. A store of 4,000 runs opened in 0.2 s.
+
+### Bug: a token with a space is accepted at startup, but can never sign in
+- **Input.** Start with `TOKENS='ames:correct horse battery staple'`, and send `LOGIN correct horse battery staple`.
+- **Right answer.** `OK group ames`, since README.md says that TOKENS gives each group its token. Or else the server refuses to start, as it does for a group's name that it can't use.
+- **What it did.** It started with no warning about the token. LOGIN got `ERR usage`, with or without quotes, and the connection was closed.
+
+### Gaps for the owner to decide
+Each was seen, and all but the last follow from README.md or NOTES.md. The worst comes first.
+
+1. **A run can begin days early, with seconds of notice.** bose's run was confirmed for the night of January 8. ames canceled the run before it at 19:59:55 on the 7th, and at 20:00 bose's CANCEL got `ERR begun`. Likewise, after a REOPEN, an offer for January 11 was confirmed to start in ten seconds, on the 7th. A tube that isn't in the changer yet loses its turn, and is shown as done.
+2. **A fault that's found late can't be recorded.** Three runs filled the night until 04:51. At 08:00, ABORT got `ERR state`, and a CLOSE from the evening before got `ERR period`. So if the probe failed at 20:10, all three chemists are still told `done`.
+3. **Correcting a period can let a tube in during the repair.** To shorten a closure, the facility sent REOPEN at 10:00:50, and a new CLOSE 15 seconds later. That got `ERR running`, since a waiting run had begun at 10:01. README.md doesn't say to send the CLOSE first.
+4. **One group can hold back everyone's `night` runs, and padding gets around it.** bose's ten 12-hour runs moved ames's 6-minute `night` proton from January 7 to the 17th. A 31-minute run that ames confirmed after them got the 8th.
+5. **A long run that doesn't fit holds up its whole group.** With maintenance from 07:00 to 07:15 each day until January 31, ames confirmed a run of 11½ hours. Its next run, of 65 minutes, got February 1, though 24 nights were empty.
+6. **A backup that's restored under a running server isn't noticed at once.** Just after the files were overwritten with `cp`, two CONFIRMs got `OK`. After a restart, those runs were gone, or the store was refused as damaged. From two seconds after the overwrite, CONFIRM got `ERR down`. That check is the store library's, and README.md doesn't say to stop the server first.
