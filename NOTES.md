@@ -1,9 +1,7 @@
 # Notes
 
 ## Open questions
-The tickets leave this open, so it was decided here. The owner may want another answer.
-
-- **Whose runs can I copy?** Only my own group's, since a copy shows what's in the tube (rule 8). Another group's run gets `ERR foreign`, as with CANCEL, after COPY's other errors. The facility can see every tube, so it can copy any run, and the copy is then its own.
+There are none.
 
 ## Rules that must always hold
 1. My run never overlaps another run or maintenance, and that includes its tube change and tuning.
@@ -44,7 +42,8 @@ The owner has settled these:
 - DATE plans nothing, and counts as a change only for the week's limit. Elsewhere here, a change means one to the queue or the maintenance.
 - COPY begins a draft from a run that's waiting, running, done or aborted, with TUBE's rules for the label and the solvent. It replaces any draft and withdraws any offer. An aborted run is copied in full. Setup and total are for the new solvent, so a short run's copy may be long.
 - A copy is an ordinary draft, and canceling the original doesn't affect it. COPY saves nothing, so it works while OFFER gets `ERR clock`, and doesn't count as a change for the week's limit.
-- COPY's errors come in the order `usage`, `label`, `solvent`, and `missing` for a run that never existed or was canceled or forgotten.
+- I can copy only my own group's runs, since a copy shows what's in the tube (rule 8). The facility can see every tube, so it can copy any run, and the copy is then its own.
+- COPY's errors come in the order `usage`, `label`, `solvent`, `missing` for a run that never existed or was canceled or forgotten, and `foreign` for another group's.
 
 These were decided here:
 - A tube's experiments are one run, and are never split between day and night. Its length is rounded up to a whole minute.
