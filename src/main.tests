@@ -697,6 +697,34 @@ test "giving a wrong date loses nothing by itself, and is undone by the next cha
   })
 }
 
+test "a clock that's years behind books and cancels nothing, and work goes on once it's right" {
+  with_server_at_nine(() => {
+    expect submit("ames", "proton") == "OK run 1 day {today("09:04", "09:10")}"
+    close("ames")
+    power_loss()
+    set_clock("2000-01-01T09:00")
+    start([])
+    expect get_offer("bose", "proton").starts_with("ERR clock ")
+    sign_in("ames", "ames")
+    expect outcome("ames", "CANCEL 1") == "clock" and outcome("ames", "DATE 2027-01-07") == "clock"
+
+    set_clock("2027-01-07T09:01")
+    expect submit("bose", "proton") == "OK run 2 day {today("09:10", "09:16")}"
+  })
+}
+
+test "a clock that's five minutes behind is believed, and one that's six behind needs the date" {
+  with_server_at_nine(() => {
+    expect submit_carbon("ames", 11_000) == "OK run 1 {whole_night}"
+    set_clock("2027-01-07T08:55")
+    expect get_offer("bose", "proton") == "OK offer day {today("08:59", "09:05")}"
+    set_clock("2027-01-07T08:54")
+    expect outcome("bose", "CONFIRM") == "clock"
+    send_all("bose", ["DATE 2027-01-07"])
+    expect offer_and_confirm("bose") == "OK run 2 day {today("08:58", "09:04")}"
+  })
+}
+
 // ## Aborting a run
 
 // It's then 20:10, and ames's run has been running for ten minutes, with bose's waiting.
