@@ -51,12 +51,12 @@ pub State is saved_state.Stored {
   }
 }
 
-// Whether the clock is more than a week past the last change.
+// Whether the clock is more than five minutes before the last change, or more than a week past it.
 pub spec fn State.has_gap(self, now: Minute) -> Bool {
-  @last_change is some(last) and now - last > 10_080
+  @last_change is some(last) and (last - now > 5 or now - last > 10_080)
 }
 
-// **A clock that has jumped ahead alters no run, sample or period.** Every change records its
+// **A clock that has jumped either way alters no run, sample or period.** Every change records its
 // minute, and after a gap that's all that one may do.
 spec fn distrusts_jumps(before: State, after: State, now: Minute) -> Bool {
   after.last_change == now
@@ -139,6 +139,9 @@ pub fn State.accept_date(edit self, date: time.Date, now: Minute, lab: Zone) {
 pub fn State.offer(self, group: Group, sample: Sample, now: Minute, lab: Zone) -> Booking {
   claim if succeeds { result.run.group == group }
   claim if @has_gap(now) { fails :clock }
+
+  // **Whatever the clock says, no run is offered a finish before the last change.**
+  claim if succeeds and @is_valid() and @last_change is some(last) { last <= result.end() }
 
   // **There's time to confirm,** at whatever moment of this minute the chemist asked.
   claim every asked: Moment {
