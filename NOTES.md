@@ -13,7 +13,7 @@ There are none.
 7. Confirming never books me a later finish than the one that I was offered.
 8. Only my group and the facility can see what's in my tube, or cancel my run.
 9. Only the facility changes maintenance, and a period stays listed until it's over or the facility removes it.
-10. A clock more than a week past the last change alters nothing saved until somebody gives that date.
+10. A clock more than five minutes before the last change, or more than a week past it, alters nothing saved until somebody gives that date.
 11. An aborted run is never shown as done.
 12. A short run never starts at night when some group's next long run could have started in its place.
 13. A copy begins with exactly the experiments, values and choice that the run was confirmed with.
@@ -39,9 +39,9 @@ The owner has settled these:
 - ABORT stops a run at the end of the current minute, and closes the instrument from then, in one change. CLOSE is still refused if it would overlap a run that has begun.
 - An aborted run leaves QUEUE at once, isn't queued again, and is kept as long as a finished one, with its experiments as confirmed. It stays a day or a night run, and counts as its group's turn in that line. A day run uses only the minutes up to its new finish from the allowance.
 - ABORT is refused, as CLOSE is, when 200 maintenance periods are to come. The facility has to remove one first.
-- DATE plans nothing, and counts as a change only for the week's limit. Elsewhere here, a change means one to the queue or the maintenance.
+- DATE plans nothing, and counts as a change only for the limits on the clock. Elsewhere here, a change means one to the queue or the maintenance.
 - COPY begins a draft from a run that's waiting, running, done or aborted, with TUBE's rules for the label and the solvent. It replaces any draft and withdraws any offer. An aborted run is copied in full. Setup and total are for the new solvent, so a short run's copy may be long.
-- A copy is an ordinary draft, and canceling the original doesn't affect it. COPY saves nothing, so it works while OFFER gets `ERR clock`, and doesn't count as a change for the week's limit.
+- A copy is an ordinary draft, and canceling the original doesn't affect it. COPY saves nothing, so it works while OFFER gets `ERR clock`, and doesn't count as a change for the limits on the clock.
 - I can copy only my own group's runs, since a copy shows what's in the tube (rule 8). The facility can see every tube, so it can copy any run, and the copy is then its own.
 - COPY's errors come in the order `usage`, `label`, `solvent`, `missing` for a run that never existed or was canceled or forgotten, and `foreign` for another group's.
 
@@ -61,7 +61,7 @@ These were decided here:
 - A time that the clocks skip or show twice needs an offset, as in `2027-10-31T02:30+01:00`.
 - The limits are 32 experiments on a tube, 100 waiting runs for a group, 2,000 in all, and 200 maintenance periods to come.
 - Once a change has been made after a run began, setting the clock back doesn't move that run, and nothing is booked before its end.
-- The week is counted from the change that was saved last, even if the clock was set back before it. A clock that's behind is never refused.
+- The five minutes and the week are counted from the change that was saved last, even if the clock was set back before it. So once a wrong date has been vouched for, putting the clock right may need another DATE.
 - A CONFIRM that gets `ERR clock` uses up its offer and keeps the draft, so DATE is followed by a new OFFER.
 - ABORT takes a run to be running just when STATUS does. An aborted run stays aborted if the clock is set back.
 - After a restart with another time zone, waiting runs keep their times until the next change, even if that puts a `day` run at night, or a `night` or long one by day. A run that was booked by day counts toward the allowance of each new day whose hours overlap those of the day that it was booked in.

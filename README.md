@@ -78,9 +78,9 @@ An `either` run goes in whichever line takes it first, and until it begins, any 
 A choice other than `day` is shown with the tube's experiments, as `when night` or `when either`. Other groups don't see that line, but they can often tell the choice from the run's times.
 
 ### A wrong date
-The server can't tell a wrong clock from a long holiday. So while its clock is more than a week (10,080 minutes) past the last saved change, OFFER and every change to the queue or maintenance get `ERR clock`, even after a restart. Check the machine's clock, and send `DATE 2027-01-14` with the real date. Any group may, at any time. If that's today in the laboratory by the server's clock, it counts as a saved change, and work goes on. A new store, or one from before this rule, has no such gap until its first change.
+The server can't tell a wrong clock from a long holiday. So while its clock's minute is more than 5 before that of the last saved change, or more than a week (10,080 minutes) past it, OFFER and every change to the queue or maintenance get `ERR clock`, even after a restart. Check the machine's clock, and send `DATE 2027-01-14` with the real date. Any group may, at any time. If that's today in the laboratory by the server's clock, it counts as a saved change, and work goes on. Work also goes on, with no DATE, if the clock comes back within range. A new store, or one from before this rule, has no such gap until its first change.
 
-A smaller error, or a wrong date that somebody vouches for, is still believed. A change that's made then can fix waiting runs as begun, lose runs and maintenance, and block the queue until that date.
+A wrong clock within that range is believed. So is one that somebody vouches for, and DATE checks only the day, not the time. A change that's made then can book a run in the past, where it's shown as `done` without having run. It can also fix waiting runs as begun, lose runs and maintenance, and block the queue until that date.
 
 ## What's proved
 The proofs are about what happens to drafts and the queue. For every rule below, the steps before and after that are only tested:
@@ -101,7 +101,7 @@ The proofs take the machine's clock to be right. A run has *begun* once that clo
 - **Copying.** COPY gives you a draft with your label and solvent, and exactly the experiments, values and choice that the named run was confirmed with. It withdraws any offer, and works for as long as the run is kept, whatever the clock says. Neither COPY nor an edit to the draft saves anything. If the run is missing or isn't yours to copy, your draft and your offer stay as they were. That they also do after a mistyped COPY is only tested, as is the order of its errors.
 - **Your run is kept.** CONFIRM books your draft once, for your group and with the draft's choice, under a new number. No command loses a run that isn't long over, except that CANCEL removes the one that it names. A run is never booked twice, and its group, tube, choice and confirmed length never change. Once it has begun, only ABORT can change it.
 - **Aborting.** ABORT ends the run that it names with the current minute, only while it's running, and closes the instrument from then. That never moves the run's start or makes it longer, and no other run that has begun changes. An aborted run is never planned again, and the line that shows it says `aborted`, whatever the clock says.
-- **A wrong date.** Once the clock is more than a week past the last saved change, there are no offers, and no run, tube or period can change. Only a DATE that agrees with that clock lets work go on, and it alters nothing else. A clock that's ahead by less, or behind by any amount, is believed. REVIEWS.md shows the harm that this can do.
+- **A wrong date.** While the clock is more than 5 minutes before the last saved change, or more than a week past it, there are no offers, and no run, tube or period can change. Only a DATE that agrees with that clock lets work go on by it, and that alters nothing else. No run is offered a finish before the minute of the last saved change. A wrong clock within that range is believed. REVIEWS.md shows the harm that this can do.
 - **Time to confirm.** An offer starts at least 3 minutes after you ask for it.
 - **Success means saved.** CONFIRM, CANCEL, CLOSE, REOPEN, ABORT and DATE only succeed if that change was made and the store accepted it. That a failed save gets `ERR down`, and never `OK`, is only tested.
 - **Who may do what.** Only its own group or the facility can copy or cancel a run, and only the facility can abort one, or add or remove maintenance. Each of those requests is made as the group that's signed in.

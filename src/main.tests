@@ -685,12 +685,14 @@ test "DATE takes only today's date in the laboratory, from a group that has sign
   })
 }
 
-test "giving a wrong date loses nothing by itself, and is undone by the next change" {
+test "giving a wrong date loses nothing by itself, and is undone by giving the right one" {
   with_server(() => {
     _ = submit_carbon("ames", 11_000)
     set_clock("2028-01-07T09:00")
     send_all("ames", ["DATE 2028-01-07"])
     set_clock("2027-01-07T09:10")
+    expect outcome("ames", "CANCEL 1") == "clock"
+    send_all("ames", ["DATE 2027-01-07"])
     expect submit("bose", "proton") == "OK run 2 day {today("09:14", "09:20")}"
     set_clock("2028-01-07T09:00")
     expect outcome("ames", "CANCEL 1") == "clock"
@@ -843,6 +845,7 @@ test "an aborted run stays aborted whatever the clock says, until it's forgotten
     send_all("facility", ["ABORT 1 2027-01-07T22:00 probe fault"])
     for time in ["07T19:00", "07T20:05", "08T07:00", "14T19:00", "15T09:00"] {
       set_clock("2027-01-{time}")
+      send_all("ames", ["DATE 2027-01-{time[..2]}"])
       expect submit("ames", "proton").starts_with("OK run ")
       expect send("bose", "STATUS 1") == night_after_abort()[0]
       expect not send("bose", "QUEUE").contains("run 1 ")

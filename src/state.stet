@@ -19,8 +19,9 @@ const minutes_to_confirm = 3
 // A mistyped year mustn't put off every run for centuries.
 const furthest_maintenance = 5 * 366 * 24 * 60
 
-// A clock that's further than this past the last change may be wrong.
-const longest_gap = 7 * 24 * 60
+// A clock that's further than this from the last change may be wrong.
+const furthest_behind = 5
+const furthest_ahead = 7 * 24 * 60
 
 pub type State {
   pub readonly schedule: Schedule = Schedule.new(),
@@ -110,7 +111,8 @@ spec fn keeps_samples(before: State, after: State) -> Bool {
 // ## The clock
 
 fn State.check_clock(self, now: Minute) {
-  if @last_change is some(last) and now > last + longest_gap { fail Refusal.clock }
+  last = @last_change else return
+  if not last - furthest_behind <= now <= last + furthest_ahead { fail Refusal.clock }
 }
 
 // Every change to the queue or the maintenance begins with this.
