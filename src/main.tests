@@ -1384,3 +1384,47 @@ test "when members copy a run as it's canceled, each gets all of it or keeps the
     expect outcomes[2] == "OK" and send("ames", "QUEUE") == "OK 0 lines"
   })
 }
+
+// ## Correcting a period
+
+test "a period that's reopened can be closed again before a tube goes in" {
+  with_server_at_nine(() => {
+    sign_in("facility", "facility")
+    send_all("facility", ["CLOSE 2027-01-07T09:00 2027-01-07T16:00 repair"])
+    expect submit("ames", "proton") == "OK run 1 day {today("16:00", "16:06")}"
+
+    set_clock("2027-01-07T10:00")
+    move_clock(50s)
+    expect send("facility", "REOPEN 1") == "OK reopened"
+    first = "period 1 start=2027-01-07T09:00+01:00 end=2027-01-07T10:04+01:00 repair"
+    expect send("ames", "STATUS 1").lines()[1] == "run 1 ames waiting day {today("10:04", "10:10")}"
+    expect send("ames", "MAINTENANCE") == "OK 1 line\n{first}"
+
+    set_clock("2027-01-07T10:01")
+    move_clock(5s)
+    expect send("facility", "CLOSE 2027-01-07T10:01 2027-01-07T12:00 repair") == "OK period 2"
+    second = "period 2 start=2027-01-07T10:01+01:00 end=2027-01-07T12:00+01:00 repair"
+    expect planned() == ["1 day 07T12:00-12:06"]
+
+    set_clock("2027-01-07T10:02")
+    expect send("facility", "REOPEN 1") == "OK reopened"
+    expect send("ames", "MAINTENANCE") == "OK 2 lines\n{first}\n{second}"
+
+    set_clock("2027-01-07T10:04")
+    expect outcome("facility", "REOPEN 1") == "missing"
+    expect send("ames", "MAINTENANCE") == "OK 1 line\n{second}"
+  })
+}
+
+test "REOPEN removes a period that starts in the fourth minute, and cuts one that starts sooner" {
+  with_server_at_nine(() => {
+    sign_in("facility", "facility")
+    for start in ["09:03", "09:04"] {
+      send_all("facility", ["CLOSE 2027-01-07T{start} 2027-01-07T10:00 fill"])
+    }
+
+    send_all("facility", ["REOPEN 1", "REOPEN 2"])
+    expect send("facility", "MAINTENANCE")
+      == "OK 1 line\nperiod 1 start=2027-01-07T09:03+01:00 end=2027-01-07T09:04+01:00 fill"
+  })
+}
