@@ -48,6 +48,7 @@ pub State is saved_state.Stored {
       proved require keeps_rules(before, after, shifts.minute_of(tx.now))
         or keeps_rules_but_aborts(before, after, shifts.minute_of(tx.now))
       proved require distrusts_jumps(before, after, shifts.minute_of(tx.now))
+      proved require gives_notice(before, after, shifts.minute_of(tx.now))
     }
   }
 }
@@ -62,6 +63,16 @@ pub spec fn State.has_gap(self, now: Minute) -> Bool {
 spec fn distrusts_jumps(before: State, after: State, now: Minute) -> Bool {
   after.last_change == now
     and if before.has_gap(now) { identical(after, State { ..before, last_change: now }) }
+}
+
+// **No change frees a closed minute that's less than three minutes away,** even from the very end
+// of the current one. A period that's long over may be forgotten.
+spec fn gives_notice(before: State, after: State, now: Minute) -> Bool {
+  every minute: Int {
+    if before.schedule.timetable.is_closed(minute) and minute - (now + 1) < 3 {
+      after.schedule.timetable.is_closed(minute) or after.schedule.is_long_over(minute + 1)
+    }
+  }
 }
 
 // A run that has begun stays as it is.
@@ -358,6 +369,12 @@ pub fn State.reopen(edit self, caller: Group, id: MaintenanceId, now: Minute, la
   claim if succeeds {
     @schedule.timetable.maintenance
       == (old @schedule.timetable.maintenance).filter(period => period.id != id)
+  }
+
+  // **There's time to close the instrument again, and no open minute is closed.**
+  claim gives_notice(old self, self, now)
+  claim every minute: Int {
+    if @schedule.timetable.is_closed(minute) { (old @schedule.timetable).is_closed(minute) }
   }
 
   // **Only the facility can remove maintenance,** and it can until the period is over.

@@ -182,6 +182,10 @@ pub fn Timetable.release_after(edit self, count: Size) -> List<Run> {
 
 // ## Maintenance
 
+pub spec fn Timetable.is_closed(self, minute: Int) -> Bool {
+  any period in @maintenance { period.start <= minute < period.end }
+}
+
 fn overlaps(booking: Booking, period: Maintenance) -> Bool {
   booking.start < period.end and period.start < booking.end()
 }
