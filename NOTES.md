@@ -19,6 +19,7 @@ There are none.
 13. A copy begins with exactly the experiments, values and choice that the run was confirmed with.
 14. Copying a run, or editing the copy, never changes the run or the queue.
 15. A refused COPY leaves my draft and my offer as they were.
+16. REOPEN never frees a closed minute that's less than three minutes away, and never closes an open one.
 
 ## Other rules
 The owner has settled these:
@@ -38,7 +39,7 @@ The owner has settled these:
 - After a change of time zone, days whose hours overlap share one allowance. After a change of 12 hours or more they may not overlap, and a group can get a second allowance for the same date.
 - ABORT stops a run at the end of the current minute, and closes the instrument from then, in one change. CLOSE is still refused if it would overlap a run that has begun.
 - An aborted run leaves QUEUE at once, isn't queued again, and is kept as long as a finished one, with its experiments as confirmed. It stays a day or a night run, and counts as its group's turn in that line. A day run uses only the minutes up to its new finish from the allowance.
-- ABORT is refused, as CLOSE is, when 200 maintenance periods are to come. The facility has to remove one first.
+- ABORT is refused, as CLOSE is, when 200 maintenance periods are to come. The facility has to remove one first. One that REOPEN only cuts short still counts until it's over.
 - DATE plans nothing, and counts as a change only for the limits on the clock. Elsewhere here, a change means one to the queue or the maintenance.
 - COPY begins a draft from a run that's waiting, running, done or aborted, with TUBE's rules for the label and the solvent. It replaces any draft and withdraws any offer. An aborted run is copied in full. Setup and total are for the new solvent, so a short run's copy may be long.
 - A copy is an ordinary draft, and canceling the original doesn't affect it. COPY saves nothing, so it works while OFFER gets `ERR clock`, and doesn't count as a change for the limits on the clock.
@@ -57,7 +58,7 @@ These were decided here:
 - A draft is lost when its connection ends or signs in again. A connection is closed after 15 silent minutes, a line that takes longer than that or is over 1,024 bytes, `ERR down`, or any error before it has signed in.
 - Commands and the catalog's names can be in either case. The same label may be submitted more than once.
 - A canceled run is forgotten at once. A finished one is kept for at least a week. Numbers are never used again.
-- Maintenance can't start before the current minute, and has to end within five years of 366 days. Periods may overlap each other. REOPEN also ends one that's under way.
+- Maintenance can't start before the current minute, and has to end within five years of 366 days. Periods may overlap each other.
 - A time that the clocks skip or show twice needs an offset, as in `2027-10-31T02:30+01:00`.
 - The limits are 32 experiments on a tube, 100 waiting runs for a group, 2,000 in all, and 200 maintenance periods to come.
 - Once a change has been made after a run began, setting the clock back doesn't move that run, and nothing is booked before its end.

@@ -51,7 +51,7 @@ Connect with any line-based client, such as `nc 127.0.0.1 7400`. Here, `>` marks
 | `CANCEL run` | Withdraws a run that hasn't begun. |
 | `ALLOWANCE` | Shows your group's booked minutes for today, or at night for the coming day. |
 | `MAINTENANCE` | Lists the maintenance periods that aren't over. |
-| `CLOSE start end reason`, `REOPEN period` | Add or remove a period, as in `CLOSE 2027-03-01T09:00 2027-03-01T11:00 helium fill`. |
+| `CLOSE start end reason`, `REOPEN period` | Add a period, as in `CLOSE 2027-03-01T09:00 2027-03-01T11:00 helium fill`, or call one off from the fourth minute after this one. |
 | `ABORT run end reason` | Stops a running run at the end of this minute, and closes the instrument from then until `end`. The reply is CLOSE's. |
 | `DATE yyyy-mm-dd` | Gives today's date, to show that the server's clock is right. |
 
@@ -77,6 +77,11 @@ An `either` run goes in whichever line takes it first, and until it begins, any 
 
 A choice other than `day` is shown with the tube's experiments, as `when night` or `when either`. Other groups don't see that line, but they can often tell the choice from the run's times.
 
+### Correcting a maintenance period
+Send the new CLOSE first, and then REOPEN the old period. Periods may overlap, so the instrument is never open in between. In the other order, a waiting run can begin and be in the way.
+
+REOPEN frees nothing before the fourth minute after the current one, which is 10:04 if it's sent at 10:00:50. A period that starts then or later is removed. Any other is cut to end then, unless it ends sooner, and stays listed with its number, start and reason until it's over.
+
 ### A wrong date
 The server can't tell a wrong clock from a long holiday. So while its clock's minute is more than 5 before that of the last saved change, or more than a week (10,080 minutes) past it, OFFER and every change to the queue or maintenance get `ERR clock`, even after a restart. Check the machine's clock, and send `DATE 2027-01-14` with the real date. Any group may, at any time. If that's today in the laboratory by the server's clock, it counts as a saved change, and work goes on. Work also goes on, with no DATE, if the clock comes back within range. A new store, or one from before this rule, has no such gap until its first change.
 
@@ -90,7 +95,8 @@ The proofs are about what happens to drafts and the queue. For every rule below,
 
 The proofs take the machine's clock to be right. A run has *begun* once that clock has reached its start. A run or a period is *long over* if it ended a week or more before the latest run began. Only those are ever forgotten.
 
-- **No overlap.** No booking overlaps another or a listed maintenance period. CLOSE and ABORT add just their period, REOPEN removes just the one that it names, and CONFIRM and CANCEL keep every period that isn't long over.
+- **No overlap.** No booking overlaps another or a listed maintenance period. CLOSE and ABORT add just their period, REOPEN cuts or removes just the one that it names, and CONFIRM and CANCEL keep every period that isn't long over.
+- **Time to correct a period.** REOPEN never frees a closed minute that's less than three minutes away, and never closes an open one. No other change frees such a minute either, unless it's long over.
 - **Setup counts.** A run is confirmed with time for its setup and all its experiments. The formulas for those times are only tested.
 - **Preliminary scans.** An experiment that needs a preliminary scan always comes after that scan on its tube, and a parameter can only be set to a value that the catalog permits. What the catalog says is only tested.
 - **Days and nights.** Each change to the queue or maintenance plans every waiting run for a time that's still to come, either between 08:00 and 20:00 of one date or within a night. A long run is only planned at night, and a short one only when its choice allows. After a restart in another time zone, waiting runs keep their old times until the next change. Reading the zone from TZ, and finding when 08:00 and 20:00 fall in it, are only tested.
@@ -106,7 +112,7 @@ The proofs take the machine's clock to be right. A run has *begun* once that clo
 - **Success means saved.** CONFIRM, CANCEL, CLOSE, REOPEN, ABORT and DATE only succeed if that change was made and the store accepted it. That a failed save gets `ERR down`, and never `OK`, is only tested.
 - **Who may do what.** Only its own group or the facility can copy or cancel a run, and only the facility can abort one, or add or remove maintenance. Each of those requests is made as the group that's signed in.
 - **Private tubes.** A run's group, times and length are public. Nothing else about its tube affects what another group, apart from the facility, gets from QUEUE, STATUS, COPY, OFFER, CONFIRM, CANCEL or ABORT, even in a refusal. The exception is the run's choice, which the times can give away. That others don't get the `when` line is only tested. The proof doesn't cover how long a reply takes, or the other commands, none of which reads a saved tube.
-- **The queue accepts valid changes,** unless it's waiting for a DATE or can't save. A waiting run can be canceled, and a period that isn't over can be removed. CLOSE or ABORT with sound times is only refused if there are too many periods, or a run that has begun, other than the one to abort, is in the way. The planner finds a place for a new run unless too many are waiting, but that OFFER and CONFIRM accept a sound draft is only tested.
+- **The queue accepts valid changes,** unless it's waiting for a DATE or can't save. A waiting run can be canceled, and a period that isn't over can be reopened. CLOSE or ABORT with sound times is only refused if there are too many periods, or a run that has begun, other than the one to abort, is in the way. The planner finds a place for a new run unless too many are waiting, but that OFFER and CONFIRM accept a sound draft is only tested.
 
 The proofs don't show that planning always ends, and they assume that the store's tables work as documented. Several rely on each run having a number and a tube of its own. That's proved of an empty store and of every change, but isn't checked of data as it's loaded.
 

@@ -392,8 +392,9 @@ test "waiting runs make way for maintenance, and come back if it ends early" {
     move_clock(1h)
     expect outcome("bose", "REOPEN 1") == "facility"
     expect send("facility", "REOPEN 1") == "OK reopened"
+    expect send("bose", "STATUS 2").contains(today("10:08", "10:14"))
+    move_clock(4m)
     expect outcome("facility", "REOPEN 1") == "missing"
-    expect send("bose", "STATUS 2").contains(today("10:05", "10:11"))
   })
 }
 
@@ -770,7 +771,7 @@ test "the facility aborts a run and closes the instrument, and later reopens it"
     set_clock("2027-01-07T20:30")
     expect outcome("facility", "ABORT 1 2027-01-07T23:00 again") == "state"
     send_all("facility", ["REOPEN 1"])
-    expect send("ames", "QUEUE") == "OK 1 line\nrun 2 bose waiting night {today("20:31", "21:36")}"
+    expect send("ames", "QUEUE") == "OK 1 line\nrun 2 bose waiting night {today("20:34", "21:39")}"
     expect send("bose", "STATUS 1") == "OK 1 line\nrun 1 ames {aborted}"
     expect send("ames", "ALLOWANCE") == "OK allowance 2027-01-08 booked=0 limit=120"
   })

@@ -212,7 +212,11 @@ fn take_step(
       if coming.is_empty() { return }
       target = sim.one_of(coming).id
       draft.reopen(MaintenanceId(target), now, lab)
-      model.closures.retain(closure => closure.id != target)
+      for edit closure in model.closures {
+        if closure.id == target and closure.end > now + 4 { closure.end = now + 4 }
+      }
+
+      model.closures.retain(closure => closure.start < closure.end)
     }
     :wait => for _ in 0..some_wait() { model.tick() }
     :holiday => for _ in 0..week + some_wait() { model.tick() }

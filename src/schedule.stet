@@ -19,6 +19,9 @@ const max_coming_maintenance = 200
 
 const minutes_remembered = 7 * 24 * 60
 
+// After reopening, the facility has at least this long to close the instrument again.
+const minutes_to_correct = 3
+
 // The first `begun` bookings had begun by the latest change. That's saved so that setting the clock
 // back can't make them run again.
 pub type Schedule {
@@ -308,15 +311,16 @@ pub fn Schedule.reopen(edit self, id: MaintenanceId, now: Minute, lab: Zone) {
   }
 
   claim if succeeds {
-    @timetable.maintenance == (old @timetable.maintenance).filter(period => period.id != id)
+    timetable.only_cuts_period(old @timetable, @timetable, id, now + 4)
   }
 
-  // Any period that isn't over can be removed, and no other.
+  // Any period that isn't over can be reopened, and no other.
   claim succeeds == (old @timetable.maintenance).any(period => period.id == id and now < period.end)
 
   if not @timetable.coming_maintenance(now).any(period => period.id == id) { fail Refusal.missing }
   waiting = @release_waiting(now)
-  @timetable.remove_maintenance(id)
+  cutoff = now + 1 + minutes_to_correct  // The current minute may be all but over.
+  @timetable.cut_maintenance(id, cutoff)
   @plan(waiting, now, lab)
 }
 

@@ -367,14 +367,17 @@ pub fn State.reopen(edit self, caller: Group, id: MaintenanceId, now: Minute, la
 
   claim if succeeds { has_same_runs(old self, self) }
   claim if succeeds {
-    @schedule.timetable.maintenance
-      == (old @schedule.timetable.maintenance).filter(period => period.id != id)
+    timetable.only_cuts_period(old @schedule.timetable, @schedule.timetable, id, now + 4)
   }
 
-  // **There's time to close the instrument again, and no open minute is closed.**
-  claim gives_notice(old self, self, now)
+  // **No minute that's less than three minutes away is freed, and no open one is closed.**
+  spec before = old @schedule.timetable
   claim every minute: Int {
-    if @schedule.timetable.is_closed(minute) { (old @schedule.timetable).is_closed(minute) }
+    if before.is_closed(minute) and minute - (now + 1) < 3 { @schedule.timetable.is_closed(minute) }
+  }
+
+  claim every minute: Int {
+    if @schedule.timetable.is_closed(minute) { before.is_closed(minute) }
   }
 
   // **Only the facility can remove maintenance,** and it can until the period is over.

@@ -197,8 +197,31 @@ pub fn Timetable.add_maintenance(edit self, period: Maintenance) -> Bool {
   true
 }
 
-pub fn Timetable.remove_maintenance(edit self, id: MaintenanceId) {
-  @maintenance.retain(period => period.id != id)
+// Whether the period with this number has lost its minutes from the cutoff on, and nothing else has
+// changed.
+pub spec fn only_cuts_period(
+  before: Timetable,
+  after: Timetable,
+  id: MaintenanceId,
+  cutoff: Int,
+) -> Bool {
+  kept = before.maintenance.filter(period => period.id != id or period.start < cutoff)
+  after.maintenance.size == kept.size and every i, period in after.maintenance {
+    period.id == kept[i].id
+      and period.start == kept[i].start
+      and period.reason == kept[i].reason
+      and period.end == if period.id == id { min(kept[i].end, cutoff) } else { kept[i].end }
+  }
+}
+
+// Ends the period by the cutoff, or removes it if that leaves nothing of it.
+pub fn Timetable.cut_maintenance(edit self, id: MaintenanceId, cutoff: Minute) {
+  claim only_cuts_period(old self, self, id, cutoff)
+
+  kept = @maintenance.filter(period => period.id != id or period.start < cutoff)
+  @maintenance = kept.map(period => {
+    if period.id == id { Maintenance { ..period, end: min(period.end, cutoff) } } else { period }
+  })
 }
 
 // The periods that aren't over, in order of their starts.
