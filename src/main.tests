@@ -1,7 +1,8 @@
 // These tests run the real main on a simulated network, disk and clock.
 import tasks
 import server/scenarios {
-  checkpoint, close, move_clock, power_loss, send_sigterm, set_disk_fault, start, wait, write_bytes,
+  checkpoint, close, kill, move_clock, power_loss, send_sigterm, set_disk_fault, start, wait,
+  write_bytes,
 }
 import ./helpers { berlin_rule, utc }
 import ./shifts
@@ -1427,5 +1428,68 @@ test "REOPEN removes a period that starts in the fourth minute, and cuts one tha
     send_all("facility", ["REOPEN 1", "REOPEN 2"])
     expect send("facility", "MAINTENANCE")
       == "OK 1 line\nperiod 1 start=2027-01-07T09:03+01:00 end=2027-01-07T09:04+01:00 fill"
+  })
+}
+
+// ## Another time zone
+
+// Kills the server, and starts it in this zone. The time is in UTC.
+fn restart_in(lab: Str, time: Str) {
+  kill()
+  move_clock(shifts.moment_of(utc(time)) - Clock.now())
+  start(["TZ={lab}"])
+}
+
+fn shown_queue() -> Text {
+  sign_in("onlooker", "ames-2")
+  queue = send("onlooker", "QUEUE")
+  close("onlooker")
+  queue
+}
+
+// The long run, as it's planned in UTC, and as its plan from Berlin looks there.
+const night_in_utc: Str = "night start=2027-01-07T20:00+00:00 finish=2027-01-08T06:30+00:00"
+const night_from_berlin: Str = "night start=2027-01-07T19:00+00:00 finish=2027-01-08T05:30+00:00"
+
+test "after a restart in another time zone, a long run waits for the night and an offer holds" {
+  with_server_at_nine(() => {
+    expect submit_carbon("ames", 11_000) == "OK run 1 {whole_night}"
+    restart_in("UTC0", "2027-01-07T18:58")
+    expect shown_queue() == "OK 1 line\nrun 1 ames waiting {night_in_utc}"
+    times = "day start=2027-01-07T19:02+00:00 finish=2027-01-07T19:08+00:00"
+    expect get_offer("bose", "proton") == "OK offer {times}"
+    move_clock(2m)
+    expect send("bose", "CONFIRM") == "OK run 2 {times}"
+  })
+}
+
+test "a new time zone's plan is saved though nobody connects, and moves no run that has begun" {
+  starts_in_time = each(true, false)
+  with_server_at_nine(() => {
+    _ = submit_carbon("ames", 11_000)
+    if starts_in_time { restart_in("UTC0", "2027-01-07T18:58") }
+    restart_in("UTC0", "2027-01-07T19:05")
+    run = if starts_in_time { "waiting {night_in_utc}" } else { "running {night_from_berlin}" }
+    expect shown_queue() == "OK 1 line\nrun 1 ames {run}"
+  })
+}
+
+test "a restart only counts as a change if a waiting run's day or night has other hours" {
+  (lab, time, is_change) = each(
+    (berlin_rule, "17:00", false),
+    ("WAT-1", "17:00", false),  // This only differs from Berlin in summer.
+    ("UTC0", "18:59", true),
+    ("UTC0", "19:00", false),
+    ("EET-2", "17:00", true),  // The run's old start is still at night here.
+  )
+  with_server_at_nine(() => {
+    _ = submit_carbon("ames", 11_000)
+    restart_in(lab, "2027-01-07T{time}")
+    if lab == berlin_rule {
+      expect shown_queue() == "OK 1 line\nrun 1 ames waiting {whole_night}"
+    }
+
+    set_clock("2027-01-14T09:01")
+    expect get_offer("bose", "proton").starts_with(if is_change { "OK " } else { "ERR clock " })
   })
 }
