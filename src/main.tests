@@ -1493,3 +1493,64 @@ test "a restart only counts as a change if a waiting run's day or night has othe
     expect get_offer("bose", "proton").starts_with(if is_change { "OK " } else { "ERR clock " })
   })
 }
+
+data ShownRun { id: Text, progress: Text, period: Text, start: Int, finish: Int }
+
+// Reads QUEUE. The times are as the laboratory's clock shows them, in minutes.
+fn shown_runs() -> List<ShownRun> {
+  queue = shown_queue()
+  queue.lines()[1..].map(line => {
+    ["run", id, _, progress, period, start, finish] =
+      line.words().list() else panic("it's a run's line")
+    ShownRun {
+      id,
+      progress,
+      period,
+      start: utc(start.trim_prefix("start=")[..16]),
+      finish: utc(finish.trim_prefix("finish=")[..16]),
+    }
+  })
+}
+
+table TubeLength | minutes: Int {
+  brief          | 6
+  longest_short  | 30
+  long           | 65
+}
+
+type Tubes = List<(TubeLength, shifts.Choice)> where 1 <= it.size <= 6
+type QuarterHours = Int where -52 <= it <= 52
+type Downtime = Int where 0 <= it <= 14 * 60
+
+test "in any new zone, runs wait for their own hours, none is lost or moved once begun, and offers hold" (
+  tubes: Tubes,
+  east_of_berlin: QuarterHours,
+  minutes_down: Downtime,
+) {
+  jump = 15 * east_of_berlin
+  ahead = 60 + jump
+  lab = "LAB{if ahead < 0 { "+" } else { "-" }}{ahead.abs() / 60}:{(ahead.abs() % 60).zero_pad(2)}"
+  with_server_at_nine(() => {
+    for i, (length, choice) in tubes { submit_when(all_groups[i % 2], length.minutes, choice.name) }
+    move_clock(minutes_down * 1m)
+    before = shown_runs()
+    kill()
+    start(["TZ={lab}"])
+
+    after = shown_runs()
+    expect after.map(run => run.id).sorted() == before.map(run => run.id).sorted()
+    for run in before.filter(run => run.progress == "running") {
+      expect after.has(ShownRun { ..run, start: run.start + jump, finish: run.finish + jump })
+    }
+
+    for run in after.filter(run => run.progress == "waiting") {
+      opens = if run.period == "day" { 8 * 60 } else { 20 * 60 }
+      expect (run.start - opens) % (24 * 60) + run.finish - run.start <= 12 * 60
+    }
+
+    offered = get_offer("cori", "proton").strip_prefix("OK offer ") else panic("there's an offer")
+    starts = utc(offered.words().list()[1].trim_prefix("start=")[..16]) - ahead
+    move_clock(shifts.moment_of(starts - 1) - Clock.now())
+    expect send("cori", "CONFIRM") == "OK run {tubes.size + 1} {offered}"
+  })
+}
