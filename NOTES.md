@@ -20,6 +20,7 @@ There are none.
 14. Copying a run, or editing the copy, never changes the run or the queue.
 15. A refused COPY leaves my draft and my offer as they were.
 16. REOPEN never frees a closed minute that's less than three minutes away, and never closes an open one.
+17. A restart never loses a confirmed run, or moves one that has begun.
 
 ## Other rules
 The owner has settled these:
@@ -65,4 +66,4 @@ These were decided here:
 - The five minutes and the week are counted from the change that was saved last, even if the clock was set back before it. So once a wrong date has been vouched for, putting the clock right may need another DATE.
 - A CONFIRM that gets `ERR clock` uses up its offer and keeps the draft, so DATE is followed by a new OFFER.
 - ABORT takes a run to be running just when STATUS does. An aborted run stays aborted if the clock is set back.
-- After a restart with another time zone, waiting runs keep their times until the next change, even if that puts a `day` run at night, or a `night` or long one by day. A run that was booked by day counts toward the allowance of each new day whose hours overlap those of the day that it was booked in.
+- After a change of time zone, a run that was booked by day counts toward the allowance of each new day whose hours overlap those of the day that it was booked in.

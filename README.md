@@ -14,6 +14,11 @@ A TCP server through which chemists queue tubes for a shared magnetic resonance 
 
 TOKENS gives each group its token. Make real ones from 16 random bytes. The group named `facility` sets maintenance, aborts runs, and can see, copy and cancel anyone's runs. TZ is the laboratory's time zone, and defaults to the machine's. Nothing is encrypted, so keep the server on a network that you trust.
 
+### Changing the time zone
+Restart with the new TZ. If that gives any waiting run's day or night other hours than it was planned in, the waiting runs are planned again before anyone is answered. That's a saved change like any other, and runs that have begun stay as they are. If it can't be saved, the server exits with code 1. No other restart saves anything.
+
+Nor does a restart under `ERR clock`. Waiting runs then keep their times until the next change to the queue or maintenance, even after DATE, so a long run may go by day.
+
 ## The dialogue
 Connect with any line-based client, such as `nc 127.0.0.1 7400`. Here, `>` marks what you type.
 
@@ -99,7 +104,8 @@ The proofs take the machine's clock to be right. A run has *begun* once that clo
 - **Time to correct a period.** REOPEN never frees a closed minute that's less than three minutes away, and never closes an open one. No other change frees such a minute either, unless it's long over.
 - **Setup counts.** A run is confirmed with time for its setup and all its experiments. The formulas for those times are only tested.
 - **Preliminary scans.** An experiment that needs a preliminary scan always comes after that scan on its tube, and a parameter can only be set to a value that the catalog permits. What the catalog says is only tested.
-- **Days and nights.** Each change to the queue or maintenance plans every waiting run for a time that's still to come, either between 08:00 and 20:00 of one date or within a night. A long run is only planned at night, and a short one only when its choice allows. After a restart in another time zone, waiting runs keep their old times until the next change. Reading the zone from TZ, and finding when 08:00 and 20:00 fall in it, are only tested.
+- **Days and nights.** Each change to the queue or maintenance plans every waiting run for a time that's still to come, either between 08:00 and 20:00 of one date or within a night. A long run is only planned at night, and a short one only when its choice allows. Reading the zone from TZ, and finding when 08:00 and 20:00 fall in it, are only tested.
+- **Restarts.** Starting the server saves nothing unless a waiting run's day or night has other hours in its time zone, and the clock is within range. If none has other hours, every waiting run is already within its day or night. Planning again then loses no run or period, and moves no run that has begun. That it does happen when it's needed, and that the store gives back what was saved, are only tested.
 - **The allowance.** Whatever its choice, a run is only planned by day if it fits in its group's allowance, along with the group's earlier day runs on that day. An aborted run counts up to its new finish. After a change of time zone, days whose hours overlap share one allowance, so a change of 12 hours or more can give a group a second one.
 - **Taking turns.** In each plan, no group gets a second turn in a line since your group's last turn there, if your next run could have gone in its place. Within a line, a group's runs go in the order confirmed. The day, long and spare lines are counted apart. That a turn still counts once its run is forgotten is only tested.
 - **Long runs first.** In each plan, no short run starts at night when some group's next long run could have started in its place.
@@ -126,7 +132,7 @@ The proofs don't show that planning always ends, and they assume that the store'
 - That a short run at night uses no allowance, even after a change of time zone.
 - That planning 2,000 waiting runs takes under a second.
 - That ADD, SET and DROP make the edit that you asked for and withdraw any offer, and that commands such as DRAFT and QUEUE leave your draft alone.
-- That an offer can be confirmed until its start, if nothing else changes. That can fail after a restart in another time zone, as REVIEWS.md shows.
+- That an offer can be confirmed until its start, if nothing else changes. That can fail after a restart in another time zone that didn't plan the waiting runs again.
 - The numbers themselves, such as the hours, the 30 minutes, the allowance and the week for which a run is kept, since the claims read them from the code.
 - That an aborted run leaves QUEUE.
 - The wording of replies, how long a silent connection lasts, requests that race, and that confirmed runs survive crashes and disk faults.

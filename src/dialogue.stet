@@ -9,6 +9,7 @@ import ./protocol { Request }
 import ./refusal { Refusal }
 import ./replies
 import ./samples { Sample }
+import ./schedule
 import ./shifts { Minute }
 import ./state { database, State }
 import ./timetable { Booking }
@@ -179,6 +180,19 @@ fn Session.confirm(edit self, lab: Zone) -> Text {
 }
 
 // ## Saving
+
+// Plans the waiting runs again at startup, if they were planned for another time zone's hours.
+pub fn adopt_zone(lab: Zone) {
+  // **Nothing else is saved at startup,** and this checks the clock like any other change.
+  claim never uses saved_state.Database.change except [change]
+  claim before save(_) { schedule.Schedule.has_other_hours returned true }
+  claim before planner.plan(lab: used) { identical(used, lab) }
+
+  if not database.state().schedule.has_other_hours(shifts.minute_of(Clock.now()), lab) { return }
+  change((state, now) => state.plan_again(now, lab)) catch Refusal(why) {
+    Log.line("waiting runs keep another time zone's hours until the next change: {why.explanation}")
+  }
+}
 
 fn give_date(date: time.Date, lab: Zone) -> Text {
   save((state, now) => state.accept_date(date, now, lab))

@@ -22,7 +22,18 @@ claim never uses schedule.Schedule.cancel except [state.State.cancel]
 claim never uses timetable.Timetable.abort except [state.State.abort]
 claim never uses schedule.Schedule.close except [state.State.close]
 claim never uses schedule.Schedule.reopen except [state.State.reopen]
-claim never uses saved_state.Database.change except [dialogue.Session.respond]
+
+// Startup may plan the waiting runs again. Any other change comes from a session.
+claim never uses saved_state.Database.change except [dialogue.Session.respond, dialogue.adopt_zone]
+claim never uses state.State.confirm except [dialogue.Session.respond]
+claim never uses state.State.cancel except [dialogue.Session.respond]
+claim never uses state.State.abort except [dialogue.Session.respond]
+claim never uses state.State.close except [dialogue.Session.respond]
+claim never uses state.State.reopen except [dialogue.Session.respond]
+claim never uses state.State.accept_date except [dialogue.Session.respond]
+
+// Nobody is answered until the laboratory's time zone has been adopted.
+claim before run_listener(_, settings) { dialogue.adopt_zone(settings.lab) returned _ }
 
 // A session is only made for the group that its token has just named.
 claim before dialogue.Session.new(group) inside talk.respond {
@@ -64,6 +75,9 @@ fn main() {
   settings = talk.Settings { tokens: read_tokens(), lab }
   data: Path = options.data?.path() else "data"
   with saved_state.Store = database.open_in(data, saved_state.Options {}) {
-    database.upkeep().run(() => run_listener(options.listen, settings))
+    database.upkeep().run(() => {
+      dialogue.adopt_zone(settings.lab)
+      run_listener(options.listen, settings)
+    })
   }
 }

@@ -1494,6 +1494,54 @@ test "a restart only counts as a change if a waiting run's day or night has othe
   })
 }
 
+test "a restart in another time zone plans nothing while the clock may be wrong, and nor does DATE" {
+  time = each("2000-01-01T08:00", "2027-01-07T07:54", "2027-01-14T08:01")
+  with_server_at_nine(() => {
+    sign_in("facility", "facility")
+    send_all("facility", ["CLOSE 2027-01-07T09:00 2027-01-20T09:00 repairs"])
+    _ = submit_carbon("ames", 11_000)
+    restart_in("UTC0", time)
+    expect get_offer("bose", "proton").starts_with("ERR clock ")
+    expect planned() == ["1 night 20T19:00-05:30"]
+
+    set_clock("2027-01-15T09:00")
+    send_all("bose", ["DATE 2027-01-15"])
+    expect planned() == ["1 night 20T19:00-05:30"]
+    _ = offer_and_confirm("bose")
+    expect planned() == ["2 day 20T08:00-08:06", "1 night 20T20:00-06:30"]
+  })
+}
+
+test "the server doesn't start if it can't save a new time zone's plan" {
+  with_server_at_nine(() => {
+    _ = submit_carbon("ames", 11_000)
+    send_sigterm()
+    set_disk_fault(:full)
+    since = checkpoint()
+    start(["TZ=UTC0"])
+    expect since.exit_codes() == [1]
+
+    set_disk_fault(:ok)
+    start([])
+    expect shown_queue() == "OK 1 line\nrun 1 ames waiting {night_in_utc}"
+  })
+}
+
+test "whatever fails during a start in another time zone, no run is lost or moved once begun" {
+  with_server_at_nine(() => {
+    _ = submit_carbon("ames", 11_000)
+    _ = submit("bose", "proton")
+    kill()
+    set_clock("2027-01-07T09:05")
+    simulate(() => start(["TZ=UTC0"]))
+    expect shown_queue() == """
+      OK 2 lines
+      run 2 bose running day start=2027-01-07T08:04+00:00 finish=2027-01-07T08:10+00:00
+      run 1 ames waiting {night_in_utc}
+      """
+  })
+}
+
 data ShownRun { id: Text, progress: Text, period: Text, start: Int, finish: Int }
 
 // Reads QUEUE. The times are as the laboratory's clock shows them, in minutes.

@@ -67,7 +67,7 @@ pub spec fn Schedule.keeps(self, booking: Booking) -> Bool {
 }
 
 // Whether each booking that had begun by now is still exactly as it was.
-spec fn keeps_begun(before: Schedule, after: Schedule, now: Minute) -> Bool {
+pub spec fn keeps_begun(before: Schedule, after: Schedule, now: Minute) -> Bool {
   every i, booking in before.timetable.bookings {
     if i < before.begun or booking.start <= now { after.timetable.bookings.get(i) == booking }
   }
@@ -325,6 +325,26 @@ pub fn Schedule.reopen(edit self, id: MaintenanceId, now: Minute, lab: Zone) {
 }
 
 // ## Planning again
+
+// Whether this zone gives a waiting run's day or night other hours than it was planned in.
+pub fn Schedule.has_other_hours(self, now: Minute, lab: Zone) -> Bool {
+  // **If it doesn't, every waiting run goes when it's allowed to.**
+  claim result or every booking in @waiting(now) { daytime.is_in_its_hours(booking, lab) }
+
+  @timetable.bookings[@begun..].any(booking => {
+    now < booking.start and booking.shift != shifts.shift_at(booking.start, lab)
+  })
+}
+
+pub fn Schedule.plan_again(edit self, now: Minute, lab: Zone) {
+  claim keeps_begun(old self, self, now)
+  claim is_planned_again(old self, self, now, lab)
+  claim every run: Run { gained(old self, self, run) == 0 }
+  claim @timetable.maintenance == old @timetable.maintenance
+
+  waiting = @release_waiting(now)
+  @plan(waiting, now, lab)
+}
 
 fn Schedule.mark_begun(edit self, now: Minute) {
   claim marks_begun(old self, self, now) and identical(@timetable, old @timetable)

@@ -146,6 +146,16 @@ pub fn State.accept_date(edit self, date: time.Date, now: Minute, lab: Zone) {
   @last_change = now
 }
 
+pub fn State.plan_again(edit self, now: Minute, lab: Zone) {
+  claim keeps_rules(old self, self, now)
+
+  // **No run or period is lost, and no run that has begun moves.**
+  claim has_same_runs(old self, self) and schedule.keeps_begun(old @schedule, @schedule, now)
+  claim @schedule.timetable.maintenance == old @schedule.timetable.maintenance
+
+  @schedule.plan_again(now, lab)
+}
+
 // ## Submitting
 
 // Returns the booking that the sample would get. Nothing is reserved.
