@@ -1602,3 +1602,29 @@ test "in any new zone, runs wait for their own hours, none is lost or moved once
     expect send("cori", "CONFIRM") == "OK run {tubes.size + 1} {offered}"
   })
 }
+
+// ## Tokens
+
+test "a token can have spaces in it, which have to match exactly" {
+  (line, reply) = each(
+    ("LOGIN correct horse battery staple", "OK group ames"),
+    ("LOGIN  correct horse battery staple ", "OK group ames"),
+    ("LOGIN correct  horse battery staple", "ERR token that isn't a group's token"),
+    ("LOGIN correct horse", "ERR token that isn't a group's token"),
+    ("LOGIN", "ERR usage the command has the wrong arguments, which HELP lists"),
+    ("LOGIN \t ", "ERR usage the command has the wrong arguments, which HELP lists"),
+  )
+  with_server(() => {
+    start(["TOKENS=ames:correct horse battery staple"])
+    expect send("chemist", line) == reply
+  })
+}
+
+test "a token of 1,018 bytes fits in a line, and a longer one doesn't" {
+  (size, word) = each((1_018, "OK"), (1_019, "line"))
+  ending = each("", "\r")
+  with_server(() => {
+    start(["TOKENS=ames:{"x".repeat(size)}"])
+    expect outcome("chemist", "LOGIN {"x".repeat(size)}{ending}") == word
+  })
+}
