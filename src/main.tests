@@ -1628,3 +1628,40 @@ test "a token of 1,018 bytes fits in a line, and a longer one doesn't" {
     expect outcome("chemist", "LOGIN {"x".repeat(size)}{ending}") == word
   })
 }
+
+table Blank  | text: Str {
+  space      | " "
+  two_spaces | "  "
+  tab        | "\t"
+  form_feed  | "\u{c}"
+}
+
+table TokenWord | text: Str {
+  lower         | "horse"
+  upper         | "Horse"
+  command       | "LOGIN"
+  symbols       | "#:=\\/+'"
+  unicode       | "é\u{a0}"
+}
+
+data Token { first: TokenWord, rest: List<(Blank, TokenWord)> } where rest.size <= 5
+
+fn Token.spelling(self) -> Text {
+  "{@first.text}{@rest.map(((blank, word)) => "{blank.text}{word.text}").join("")}"
+}
+
+test "any token signs in, whatever blanks are around it, and nothing else does" (
+  token: Token,
+  guess: Token,
+  indent: Blank?,
+  gap: Blank,
+  trail: Blank?,
+) {
+  with_server(() => {
+    start(["TOKENS=ames:{token.spelling()}"])
+    for typed in [token, guess] {
+      line = "{indent?.text else ""}login{gap.text}{typed.spelling()}{trail?.text else ""}"
+      expect outcome("chemist", line) == if typed == token { "OK" } else { "token" }
+    }
+  })
+}
