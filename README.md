@@ -14,6 +14,8 @@ A TCP server through which chemists queue tubes for a shared magnetic resonance 
 
 TOKENS gives each group its token. Make real ones from 16 random bytes. The group named `facility` sets maintenance, aborts runs, and can see, copy and cancel anyone's runs. TZ is the laboratory's time zone, and defaults to the machine's. Nothing is encrypted, so keep the server on a network that you trust.
 
+LOGIN takes the rest of its line as the token, without the blanks around it. Spaces within it have to match exactly. A token over 1,018 bytes doesn't fit in a line, so it can never sign in. The server won't start with a tab or a line break in one.
+
 ### Changing the time zone
 Restart with the new TZ. If that gives any waiting run's day or night other hours than it was planned in, the waiting runs are planned again before anyone is answered. That's a saved change like any other, and runs that have begun stay as they are. If it can't be saved, the server exits with code 1. No other restart saves anything.
 

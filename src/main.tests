@@ -1629,6 +1629,16 @@ test "a token of 1,018 bytes fits in a line, and a longer one doesn't" {
   })
 }
 
+test "the server doesn't start with a token that has a tab or a line break in it" {
+  blank = each("\t", "\n", "\r", "\u{c}")
+  with_server(() => {
+    send_sigterm()
+    since = checkpoint()
+    start(["TOKENS=ames:Horse{blank}LOGIN"])
+    expect since.exit_codes() == [2]
+  })
+}
+
 table Blank  | text: Str {
   space      | " "
   two_spaces | "  "
@@ -1644,7 +1654,9 @@ table TokenWord | text: Str {
   unicode       | "é\u{a0}"
 }
 
-data Token { first: TokenWord, rest: List<(Blank, TokenWord)> } where rest.size <= 5
+// The server won't start with any other blank in a token.
+data Token { first: TokenWord, rest: List<(Blank, TokenWord)> }
+  where rest.size <= 5 and rest.all(((blank, _)) => blank is :space | :two_spaces)
 
 fn Token.spelling(self) -> Text {
   "{@first.text}{@rest.map(((blank, word)) => "{blank.text}{word.text}").join("")}"

@@ -59,13 +59,14 @@ pub table Command | arguments: Str           | purpose: Str {
 }
 
 pub fn parse(line: [u8], lab: Zone) -> Message {
-  words = (line.utf8() else fail Refusal.unknown).words().list()
+  text = line.utf8() else fail Refusal.unknown
+  words = text.words().list()
   verb = words.first() else fail Refusal.unknown
   command = Command.from_name(verb.lower_ascii()) else fail Refusal.unknown
   match (command, words[1..]) {
     (:help, []) => :help
     (:quit, []) => :quit
-    (:login, [token]) => :login(token)
+    (:login, [_, ..]) => :login(text.trim_start().trim_prefix(verb).trim())
     (_, arguments) => :request(parse_request(command, arguments, lab))
   }
 }
