@@ -58,7 +58,7 @@ These were decided here:
 - A preliminary scan can't be dropped while a later experiment depends on it.
 - A draft is lost when its connection ends or signs in again. A connection is closed after 15 silent minutes, a line that takes longer than that or is over 1,024 bytes, `ERR down`, or any error before it has signed in.
 - Commands and the catalog's names can be in either case. The same label may be submitted more than once.
-- A canceled run is forgotten at once. A finished one is kept for at least a week. Numbers are never used again.
+- A canceled run is forgotten at once. A finished one is kept for at least a week. Numbers are never used again, unless a backup is restored or the data is cut short.
 - Maintenance can't start before the current minute, and has to end within five years of 366 days. Periods may overlap each other.
 - A time that the clocks skip or show twice needs an offset, as in `2027-10-31T02:30+01:00`.
 - The limits are 32 experiments on a tube, 100 waiting runs for a group, 2,000 in all, and 200 maintenance periods to come.

@@ -21,6 +21,24 @@ Restart with the new TZ. If that gives any waiting run's day or night other hour
 
 Nor does a restart under `ERR clock`. Waiting runs then keep their times until the next change to the queue or maintenance, even after DATE, so a long run may go by day.
 
+### Backing up and restoring
+Only do either with the server stopped. If its files are replaced as it runs, CONFIRM can answer `OK` for runs that are then lost, and the next start can refuse the data as damaged.
+
+To back up:
+1. Stop the server with SIGTERM, and wait until it has exited.
+2. Copy the whole data folder to a new one, as in `cp -a data backup-2027-01-07`.
+3. Start the server.
+
+To restore:
+1. Stop the server with SIGTERM, and wait until it has exited.
+2. Move the data folder aside, as in `mv data data-before-restore`, so that none of its files are mixed with the backup's.
+3. Copy the backup into its place, as in `cp -a backup-2027-01-07 data`.
+4. Start the server, and look at QUEUE and MAINTENANCE. If the backup's last change was over a week ago, send DATE.
+
+A restore loses every run that was confirmed after the backup, and gives out their numbers again, so tell the groups. Later cancellations, aborts and changes to maintenance are undone too, and a run whose time has passed is shown as `done`.
+
+Data that's cut short, as by a partial copy after a kill, may open without its later runs. The only warning is a line in the log.
+
 ## The dialogue
 Connect with any line-based client, such as `nc 127.0.0.1 7400`. Here, `>` marks what you type.
 
