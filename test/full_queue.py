@@ -1,7 +1,8 @@
 #!/usr/bin/env python3
 """Fills the built server to its limits over real sockets, with several groups submitting at once.
 
-It then checks the rules against the listing alone, and that a kill loses nothing.
+It then checks the rules against the listing alone, that a kill loses nothing, that a start in
+another time zone plans it all again, and that README.md's steps restore a backup.
 """
 import collections
 import os
@@ -22,15 +23,20 @@ def token(group):
     return f"{group}-0123456789abcdef"
 
 
-def start_server():
+def start_server(zone="UTC"):
     tokens = ",".join(f"{group}:{token(group)}" for group in GROUPS + ["facility"])
     server = subprocess.Popen(
         [os.environ["PROGRAM"], "--listen", f"127.0.0.1:{PORT}"],
-        env={**os.environ, "TOKENS": tokens, "TZ": "UTC"},
+        env={**os.environ, "TOKENS": tokens, "TZ": zone},
         stdout=subprocess.PIPE,
     )
     assert server.stdout.readline().startswith(b"listening")
     return server
+
+
+def stop(server):
+    server.terminate()
+    assert server.wait(timeout=10) == 0
 
 
 class Caller:
@@ -71,7 +77,8 @@ def submit_runs(group):
 
 
 def span(line):
-    return [datetime.fromisoformat(word.split("=")[1]) for word in line.split() if "+00:00" in word]
+    times = [word for word in line.split() if word.startswith(("start=", "finish=", "end="))]
+    return [datetime.fromisoformat(word.split("=")[1]) for word in times]
 
 
 def check_rules(queue, maintenance):
@@ -136,7 +143,18 @@ try:
     facility = Caller("facility")
     timed("copying every run", lambda: check_copies(facility, queue))
     assert facility.ok("QUEUE") == queue
-    server.terminate()
-    assert server.wait(timeout=10) == 0
+    stop(server)
+    subprocess.run("cp -a data backup", shell=True, check=True)
+
+    server = timed("a start in another time zone", lambda: start_server("LAB-5:45"))
+    facility = Caller("facility")
+    check_rules(facility.ok("QUEUE"), facility.ok("MAINTENANCE"))
+    timed("one reopening", lambda: facility.ok("REOPEN 1"))
+    stop(server)
+
+    subprocess.run("mv data data-before-restore && cp -a backup data", shell=True, check=True)
+    server = start_server()
+    assert Caller("facility").ok("QUEUE") == queue
+    stop(server)
 finally:
     server.kill()
