@@ -17,7 +17,7 @@ TOKENS gives each group its token. Make real ones from 16 random bytes. The grou
 LOGIN takes the rest of its line as the token, without the blanks around it. Spaces within it have to match exactly. A token over 1,018 bytes doesn't fit in a line, so it can never sign in. The server won't start with a tab or a line break in one.
 
 ### Changing the time zone
-Restart with the new TZ. If that gives any waiting run's day or night other hours than it was planned in, the waiting runs are planned again before anyone is answered. That's a saved change like any other, and runs that have begun stay as they are. If it can't be saved, the server exits with code 1. No other restart saves anything.
+Restart with the new TZ. If that gives any waiting run's day or night other hours than it was planned in, the waiting runs are planned again before anyone is answered. That's a saved change like any other, and runs that have begun stay as they are. If it can't be saved, the server exits with code 1. No other restart saves a change.
 
 Nor does a restart under `ERR clock`. Waiting runs then keep their times until the next change to the queue or maintenance, even after DATE, so a long run may go by day.
 
@@ -125,7 +125,7 @@ The proofs take the machine's clock to be right. A run has *begun* once that clo
 - **Setup counts.** A run is confirmed with time for its setup and all its experiments. The formulas for those times are only tested.
 - **Preliminary scans.** An experiment that needs a preliminary scan always comes after that scan on its tube, and a parameter can only be set to a value that the catalog permits. What the catalog says is only tested.
 - **Days and nights.** Each change to the queue or maintenance plans every waiting run for a time that's still to come, either between 08:00 and 20:00 of one date or within a night. A long run is only planned at night, and a short one only when its choice allows. Reading the zone from TZ, and finding when 08:00 and 20:00 fall in it, are only tested.
-- **Restarts.** Starting the server saves nothing unless a waiting run's day or night has other hours in its time zone, and the clock is within range. If none has other hours, every waiting run is already within its day or night. Planning again then loses no run or period, and moves no run that has begun. That it does happen when it's needed, and that the store gives back what was saved, are only tested.
+- **Restarts.** The only change that starting the server can save is to plan the waiting runs again, with the clock within range. That loses no run or period, and moves no run that has begun. If it finds no need to, every waiting run is already within its day or night. Exactly which restarts plan again, and that the store gives back what was saved, are only tested.
 - **The allowance.** Whatever its choice, a run is only planned by day if it fits in its group's allowance, along with the group's earlier day runs on that day. An aborted run counts up to its new finish. After a change of time zone, days whose hours overlap share one allowance, so a change of 12 hours or more can give a group a second one.
 - **Taking turns.** In each plan, no group gets a second turn in a line since your group's last turn there, if your next run could have gone in its place. Within a line, a group's runs go in the order confirmed. The day, long and spare lines are counted apart. That a turn still counts once its run is forgotten is only tested.
 - **Long runs first.** In each plan, no short run starts at night when some group's next long run could have started in its place.
@@ -133,7 +133,7 @@ The proofs take the machine's clock to be right. A run has *begun* once that clo
 - **Copying.** COPY gives you a draft with your label and solvent, and exactly the experiments, values and choice that the named run was confirmed with. It withdraws any offer, and works for as long as the run is kept, whatever the clock says. Neither COPY nor an edit to the draft saves anything. If the run is missing or isn't yours to copy, your draft and your offer stay as they were. That they also do after a mistyped COPY is only tested, as is the order of its errors.
 - **Your run is kept.** CONFIRM books your draft once, for your group and with the draft's choice, under a new number. No command loses a run that isn't long over, except that CANCEL removes the one that it names. A run is never booked twice, and its group, tube, choice and confirmed length never change. Once it has begun, only ABORT can change it.
 - **Aborting.** ABORT ends the run that it names with the current minute, only while it's running, and closes the instrument from then. That never moves the run's start or makes it longer, and no other run that has begun changes. An aborted run is never planned again, and the line that shows it says `aborted`, whatever the clock says.
-- **A wrong date.** While the clock is more than 5 minutes before the last saved change, or more than a week past it, there are no offers, and no run, tube or period can change. Only a DATE that agrees with that clock lets work go on by it, and that alters nothing else. No run is offered a finish before the minute of the last saved change. A wrong clock within that range is believed. REVIEWS.md shows the harm that this can do.
+- **A wrong date.** While the clock is more than 5 minutes before the last saved change, or more than a week past it, there are no offers, and no run, tube or period can change. The only change that's saved then is a DATE that agrees with that clock, which lets work go on and alters nothing else. No run is offered a finish before the minute of the last saved change. A wrong clock within that range is believed. REVIEWS.md shows the harm that this can do.
 - **Time to confirm.** An offer starts at least 3 minutes after you ask for it.
 - **Success means saved.** CONFIRM, CANCEL, CLOSE, REOPEN, ABORT and DATE only succeed if that change was made and the store accepted it. That a failed save gets `ERR down`, and never `OK`, is only tested.
 - **Who may do what.** Only its own group or the facility can copy or cancel a run, and only the facility can abort one, or add or remove maintenance. Each of those requests is made as the group that's signed in.

@@ -146,6 +146,7 @@ pub fn State.accept_date(edit self, date: time.Date, now: Minute, lab: Zone) {
   @last_change = now
 }
 
+// Fits the waiting runs to this time zone's days and nights.
 pub fn State.plan_again(edit self, now: Minute, lab: Zone) {
   claim keeps_rules(old self, self, now)
 
