@@ -88,16 +88,47 @@ test "a refused request is told why, and leaves the draft as it was" {
   })
 }
 
-// Signs in on a connection that's named after the group, and gets an offer for one experiment.
-fn get_offer(group: Str, experiment: Str) -> Text {
+// These three are the edits for `get_offer` and `submit` that tests use most.
+const proton: List<Text> = ["ADD proton"]
+
+fn carbon(scans: Int) -> List<Text> { ["ADD carbon", "SET 1 scans {scans}"] }
+
+fn lasting(minutes: Int, choice: Str) -> List<Text> {
+  experiments: List<Text> = match minutes {
+    6 => proton
+    15 => ["ADD hsqc"]
+    30 => carbon(416)
+    65 => carbon(1_024)
+    else => panic("there's no tube of that length")
+  }
+
+  ["WHEN {choice}"] + experiments
+}
+
+// Signs in on a connection that's named after the group, and drafts a tube such as `ames-tube`.
+fn begin_draft(group: Str, edits: [Text]) {
   sign_in(group, group)
-  send_all(group, ["TUBE {group}-tube cdcl3", "ADD {experiment}"])
+  send_all(group, ["TUBE {group}-tube cdcl3"])
+  send_all(group, edits)
+}
+
+fn get_offer(group: Str, edits: [Text]) -> Text {
+  begin_draft(group, edits)
   send(group, "OFFER")
 }
 
-fn submit(group: Str, experiment: Str) -> Text {
-  _ = get_offer(group, experiment)
-  send(group, "CONFIRM")
+// Expects the connection's draft to be booked just as it's offered. Returns CONFIRM's reply.
+fn offer_and_confirm(connection: Str) -> Text {
+  offer = send(connection, "OFFER")
+  expect offer.starts_with("OK offer ")
+  confirmed = send(connection, "CONFIRM")
+  expect confirmed.ends_with(offer.trim_prefix("OK offer "))
+  confirmed
+}
+
+fn submit(group: Str, edits: [Text]) -> Text {
+  begin_draft(group, edits)
+  offer_and_confirm(group)
 }
 
 // Both times are on the first day.
@@ -107,11 +138,11 @@ fn today(start: Str, finish: Str) -> Text {
 
 test "a short run is offered a time by day, and a long one a time at night" {
   with_server(() => {
-    expect get_offer("ames", "proton") == "OK offer day {today("09:03", "09:09")}"
+    expect get_offer("ames", proton) == "OK offer day {today("09:03", "09:09")}"
     wait(3m)
     expect send("ames", "CONFIRM") == "OK run 1 day {today("09:03", "09:09")}"
     expect outcome("ames", "CONFIRM") == "draft"
-    expect submit("ames", "noesy") == "OK run 2 night {today("20:00", "21:24")}"
+    expect submit("ames", ["ADD noesy"]) == "OK run 2 night {today("20:00", "21:24")}"
   })
 }
 
@@ -132,7 +163,7 @@ test "only a draft that can run gets an offer, and changing it withdraws the off
 
 test "an offer that has gone stale isn't confirmed" {
   with_server(() => {
-    _ = get_offer("ames", "proton")
+    _ = get_offer("ames", proton)
     wait(4m)
     expect outcome("ames", "CONFIRM") == "changed"
     send_all("ames", ["OFFER"])
@@ -143,7 +174,7 @@ test "an offer that has gone stale isn't confirmed" {
 test "an offer that's made late in a minute still leaves three minutes to confirm it" {
   with_server(() => {
     wait(55s)
-    _ = get_offer("ames", "proton")
+    _ = get_offer("ames", proton)
     wait(179s)
     expect outcome("ames", "CONFIRM") == "OK"
   })
@@ -152,7 +183,7 @@ test "an offer that's made late in a minute still leaves three minutes to confir
 test "when three groups confirm the same time at once, only one gets it" {
   with_server(() => {
     groups = ["ames", "bose", "cori"]
-    for group in groups { _ = get_offer(group, "proton") }
+    for group in groups { _ = get_offer(group, proton) }
     outcomes = simulate(only: [], () => tasks.map(groups, group => outcome(group, "CONFIRM")))
     expect outcomes.sorted() == ["OK", "changed", "changed"]
   })
@@ -160,10 +191,10 @@ test "when three groups confirm the same time at once, only one gets it" {
 
 test "a confirmed run survives a power failure" {
   with_server(() => {
-    expect submit("ames", "proton") == "OK run 1 day {today("09:03", "09:09")}"
+    expect submit("ames", proton) == "OK run 1 day {today("09:03", "09:09")}"
     power_loss()
     start([])
-    expect submit("bose", "proton") == "OK run 2 day {today("09:09", "09:15")}"
+    expect submit("bose", proton) == "OK run 2 day {today("09:09", "09:15")}"
   })
 }
 
@@ -171,8 +202,8 @@ test "a confirmed run survives a power failure" {
 // full disk or a failed sync, at each write and sync in turn.
 test "whatever fails, a run is booked once or not at all, and a confirmed one is kept" {
   with_server(() => {
-    _ = submit("ames", "noesy")
-    _ = get_offer("bose", "noesy")
+    _ = submit("ames", ["ADD noesy"])
+    _ = get_offer("bose", ["ADD noesy"])
     confirmed = simulate(() => outcome("bose", "CONFIRM"))
 
     sign_in("reader", "facility")
@@ -187,14 +218,14 @@ test "whatever fails, a run is booked once or not at all, and a confirmed one is
 
 test "a run that can't be saved doesn't appear in the queue" {
   with_server(() => {
-    _ = get_offer("ames", "proton")
+    _ = get_offer("ames", proton)
     sign_in("bose", "bose")
     set_disk_fault(:full)
     expect outcome("ames", "CONFIRM") == "down"
     expect send("bose", "QUEUE") == "OK 0 lines"
 
     set_disk_fault(:ok)
-    expect submit("bose", "proton") == "OK run 1 day {today("09:03", "09:09")}"
+    expect submit("bose", proton) == "OK run 1 day {today("09:03", "09:09")}"
   })
 }
 
@@ -220,9 +251,9 @@ test "a group's members can't share out the last of its allowance by confirming 
 
 test "the queue shows groups taking turns, and only the caller's own tubes" {
   with_server(() => {
-    for group in ["ames", "ames", "ames"] { _ = submit(group, "proton") }
+    for group in ["ames", "ames", "ames"] { _ = submit(group, proton) }
     wait(5m)
-    _ = submit("bose", "proton")
+    _ = submit("bose", proton)
     expect send("bose", "QUEUE") == """
       OK 4 lines
       run 1 ames running day {today("09:03", "09:09")}
@@ -241,7 +272,7 @@ test "the queue shows groups taking turns, and only the caller's own tubes" {
 
 test "a waiting run can be canceled by its own group or the facility, and the rest move up" {
   with_server(() => {
-    for group in ["ames", "ames", "ames", "ames"] { _ = submit(group, "proton") }
+    for group in ["ames", "ames", "ames", "ames"] { _ = submit(group, proton) }
     for group in ["bose", "facility"] { sign_in(group, group) }
     wait(5m)
     expect outcome("bose", "CANCEL 2") == "foreign"
@@ -258,7 +289,7 @@ test "for every two groups, only the owner and the facility can see a tube or ca
   (owner, caller) = (each(all_groups), each(all_groups))
   is_allowed = caller == owner or caller == "facility"
   with_server(() => {
-    _ = submit(owner, "proton")
+    _ = submit(owner, proton)
     sign_in("caller", caller)
     run = "run 1 {owner} waiting day {today("09:03", "09:09")}"
     if is_allowed {
@@ -297,7 +328,7 @@ test "a group gets the same replies whatever is in another's tube" {
       expect send("bose", request) == reply
     }
 
-    expect get_offer("bose", "proton") == "OK offer day {mine}"
+    expect get_offer("bose", proton) == "OK offer day {mine}"
     expect send("bose", "CONFIRM") == "OK run 2 day {mine}"
     expect send("bose", "QUEUE")
       == "OK 2 lines\n{theirs}\nrun 2 bose waiting day {mine} tube=bose-tube"
@@ -309,7 +340,7 @@ test "a group gets the same replies whatever is in another's tube" {
 
 test "signing in again leaves nothing of the earlier group's rights or draft" {
   with_server(() => {
-    _ = submit("facility", "proton")
+    _ = submit("facility", proton)
     send_all("facility", ["TUBE b cdcl3", "ADD proton", "OFFER"])
     sign_in("facility", "ames")
     expect outcome("facility", "CONFIRM") == "draft"
@@ -321,7 +352,7 @@ test "signing in again leaves nothing of the earlier group's rights or draft" {
 
 test "when its group and the facility cancel a run at once, just that run goes" {
   with_server(() => {
-    for _ in 0..2 { _ = submit("ames", "proton") }
+    for _ in 0..2 { _ = submit("ames", proton) }
     callers = ["ames", "facility", "bose"]
     for group in callers { sign_in(group, group) }
     outcomes = simulate(only: [], () => tasks.map(callers, group => outcome(group, "CANCEL 1")))
@@ -334,17 +365,15 @@ test "when its group and the facility cancel a run at once, just that run goes" 
 
 test "many small submissions don't get a group past its allowance, even across a restart" {
   with_server(() => {
-    for _ in 0..20 {
-      expect submit("ames", "proton").contains(" start=2027-01-07T")
-    }
+    for _ in 0..20 { expect submit("ames", proton).contains(" start=2027-01-07T") }
 
     move_clock(4h)
     close("ames")
     power_loss()
     start([])
-    expect submit("ames", "proton").contains(" start=2027-01-08T08:00+01:00 ")
+    expect submit("ames", proton).contains(" start=2027-01-08T08:00+01:00 ")
     expect send("ames", "ALLOWANCE") == "OK allowance 2027-01-07 booked=120 limit=120"
-    expect submit("bose", "proton") == "OK run 22 day {today("13:03", "13:09")}"
+    expect submit("bose", proton) == "OK run 22 day {today("13:03", "13:09")}"
     move_clock(8h)
     expect send("ames", "ALLOWANCE") == "OK allowance 2027-01-08 booked=6 limit=120"
   })
@@ -354,34 +383,34 @@ test "a restart in another time zone doesn't renew the day's allowance" {
   // The day now starts an hour later, two hours later (after the first runs) or an hour earlier.
   lab = each("UTC0", "CVT1", "EET-2")
   with_server(() => {
-    for _ in 0..20 { _ = submit("ames", "proton") }
+    for _ in 0..20 { _ = submit("ames", proton) }
     move_clock(4h)
     close("ames")
     send_sigterm()
     start(["TZ={lab}"])
-    expect submit("ames", "proton").contains(" start=2027-01-08T08:00")
+    expect submit("ames", proton).contains(" start=2027-01-08T08:00")
     expect send("ames", "ALLOWANCE") == "OK allowance 2027-01-07 booked=120 limit=120"
-    expect submit("bose", "proton").contains(" start=2027-01-07T")
+    expect submit("bose", proton).contains(" start=2027-01-07T")
   })
 }
 
 test "a run is remembered for a week, and its number isn't used again" {
   with_server(() => {
-    _ = submit("ames", "proton")
+    _ = submit("ames", proton)
     move_clock(7 * 24h)
-    _ = submit("ames", "proton")
+    _ = submit("ames", proton)
     move_clock(24h)
-    _ = submit("ames", "proton")
+    _ = submit("ames", proton)
     expect outcome("ames", "STATUS 1") == "OK"
     move_clock(1h)
-    expect submit("ames", "proton").starts_with("OK run 4 ")
+    expect submit("ames", proton).starts_with("OK run 4 ")
     expect outcome("ames", "STATUS 1") == "missing" and outcome("ames", "STATUS 2") == "OK"
   })
 }
 
 test "waiting runs make way for maintenance, and come back if it ends early" {
   with_server(() => {
-    for group in ["ames", "bose"] { _ = submit(group, "proton") }
+    for group in ["ames", "bose"] { _ = submit(group, proton) }
     sign_in("facility", "facility")
     wait(5m)
     expect outcome("facility", "CLOSE 2027-01-07T09:08 2027-01-07T11:00 too soon") == "running"
@@ -431,7 +460,7 @@ test "no other group can add or remove a period, and the facility changes only t
     word = if caller == "facility" { "OK" } else { "facility" }
     expect outcome("caller", "CLOSE 2027-01-08T12:00 2027-01-08T12:30 fill") == word
     expect outcome("caller", "REOPEN 1") == word
-    _ = submit(caller, "proton")
+    _ = submit(caller, proton)
     send_all(caller, ["CANCEL 1"])
 
     left = if caller == "facility" { [2, 3] } else { [1, 2] }
@@ -445,7 +474,7 @@ test "no other group can add or remove a period, and the facility changes only t
 
 test "a run that's confirmed as maintenance is added never overlaps it" {
   with_server(() => {
-    _ = get_offer("ames", "proton")
+    _ = get_offer("ames", proton)
     sign_in("facility", "facility")
     (confirmed, closed) = simulate(
       only: [],
@@ -555,24 +584,18 @@ test "a shutdown doesn't wait for an idle caller" {
 // Takes a time in Berlin's winter, such as "2027-01-07T09:00".
 fn set_clock(time: Str) { move_clock(shifts.moment_of(utc(time) - 60) - Clock.now()) }
 
-fn submit_carbon(group: Str, scans: Int) -> Text {
-  sign_in(group, group)
-  send_all(group, ["TUBE {group}-tube cdcl3", "ADD carbon", "SET 1 scans {scans}", "OFFER"])
-  send(group, "CONFIRM")
-}
-
 const whole_night: Str = "night start=2027-01-07T20:00+01:00 finish=2027-01-08T06:30+01:00"
 
 test "a clock that's a year ahead for a while loses no run or maintenance, and blocks nothing" {
   with_server(() => {
     set_clock("2027-01-07T09:00")
-    expect submit_carbon("ames", 11_000) == "OK run 1 {whole_night}"
+    expect submit("ames", carbon(11_000)) == "OK run 1 {whole_night}"
     sign_in("facility", "facility")
     send_all("facility", ["CLOSE 2027-03-01T09:00 2027-03-01T11:00 helium fill"])
 
     for time in ["2028-01-07T09:00", "2028-01-07T09:05"] {
       set_clock(time)
-      expect get_offer("bose", "proton")
+      expect get_offer("bose", proton)
         == "ERR clock check the server's clock, and then send DATE with today's date"
       expect outcome("bose", "CONFIRM") == "offer"
     }
@@ -584,7 +607,7 @@ test "a clock that's a year ahead for a while loses no run or maintenance, and b
     expect send("bose", "STATUS 1") == "OK 1 line\nrun 1 ames waiting {whole_night}"
     expect send("bose", "MAINTENANCE")
       == "OK 1 line\nperiod 1 start=2027-03-01T09:00+01:00 end=2027-03-01T11:00+01:00 helium fill"
-    expect get_offer("bose", "proton") == "OK offer day {today("09:14", "09:20")}"
+    expect get_offer("bose", proton) == "OK offer day {today("09:14", "09:20")}"
   })
 }
 
@@ -598,21 +621,21 @@ fn restart(connections: [Str]) {
 test "after a quiet week, nothing is offered or confirmed until somebody gives the date" {
   with_server(() => {
     set_clock("2027-01-07T09:00")
-    _ = submit("ames", "proton")
+    _ = submit("ames", proton)
     set_clock("2027-01-14T09:00")
-    expect get_offer("bose", "proton")
+    expect get_offer("bose", proton)
       == "OK offer day start=2027-01-14T09:04+01:00 finish=2027-01-14T09:10+01:00"
     set_clock("2027-01-14T09:01")
     expect outcome("bose", "CONFIRM") == "clock"
 
     restart(["bose"])
-    expect get_offer("bose", "proton").starts_with("ERR clock ")
+    expect get_offer("bose", proton).starts_with("ERR clock ")
     expect send("bose", "STATUS 1") == "OK 1 line\nrun 1 ames done day {today("09:04", "09:10")}"
     expect outcome("bose", "DATE 2027-02-30") == "usage"
     expect send("bose", "DATE 2027-01-14") == "OK date"
 
     restart(["bose"])
-    expect get_offer("bose", "proton")
+    expect get_offer("bose", proton)
       == "OK offer day start=2027-01-14T09:05+01:00 finish=2027-01-14T09:11+01:00"
   })
 }
@@ -624,8 +647,8 @@ test "each change works for a week after the last, to the minute, and starts ano
     // This keeps the runs waiting, and the offer good.
     sign_in("facility", "facility")
     send_all("facility", ["CLOSE 2027-01-07T09:00 2027-02-01T09:00 repairs"])
-    _ = submit("facility", "proton")
-    _ = get_offer("facility", "proton")
+    _ = submit("facility", proton)
+    _ = get_offer("facility", proton)
     before = ["QUEUE", "MAINTENANCE"].map(listing => send("facility", listing))
 
     set_clock("2027-01-14T08:59")
@@ -633,22 +656,22 @@ test "each change works for a week after the last, to the minute, and starts ano
     if is_in_time {
       expect outcome("facility", request) == "OK"
       set_clock("2027-01-21T08:59")
-      expect get_offer("ames", "proton").starts_with("OK ")
+      expect get_offer("ames", proton).starts_with("OK ")
       set_clock("2027-01-21T09:00")
     } else {
       expect outcome("facility", request) == "clock"
       expect ["QUEUE", "MAINTENANCE"].map(listing => send("facility", listing)) == before
     }
 
-    expect get_offer("ames", "proton").starts_with("ERR clock ")
+    expect get_offer("ames", proton).starts_with("ERR clock ")
   })
 }
 
 test "a request that's refused, or that changes nothing, doesn't start another week" {
   with_server(() => {
-    _ = submit("ames", "proton")
+    _ = submit("ames", proton)
     set_clock("2027-01-13T09:00")
-    _ = get_offer("ames", "proton")
+    _ = get_offer("ames", proton)
     expect outcome("ames", "CANCEL 1") == "begun" and outcome("ames", "DATE 2027-01-12") == "clock"
     set_clock("2027-01-14T09:00")
     send_all("ames", ["HELP", "SOLVENTS", "DRAFT", "QUEUE", "STATUS 1", "ALLOWANCE", "MAINTENANCE"])
@@ -659,7 +682,7 @@ test "a request that's refused, or that changes nothing, doesn't start another w
 test "a new store has no gap until its first change, which may be DATE" {
   with_server(() => {
     set_clock("2028-01-07T09:00")
-    expect get_offer("ames", "proton").starts_with("OK ")
+    expect get_offer("ames", proton).starts_with("OK ")
     send_all("ames", ["DATE 2028-01-07"])
     set_clock("2028-01-14T09:01")
     expect outcome("ames", "OFFER") == "clock"
@@ -689,13 +712,13 @@ test "DATE takes only today's date in the laboratory, from a group that has sign
 
 test "giving a wrong date loses nothing by itself, and is undone by giving the right one" {
   with_server(() => {
-    _ = submit_carbon("ames", 11_000)
+    _ = submit("ames", carbon(11_000))
     set_clock("2028-01-07T09:00")
     send_all("ames", ["DATE 2028-01-07"])
     set_clock("2027-01-07T09:10")
     expect outcome("ames", "CANCEL 1") == "clock"
     send_all("ames", ["DATE 2027-01-07"])
-    expect submit("bose", "proton") == "OK run 2 day {today("09:14", "09:20")}"
+    expect submit("bose", proton) == "OK run 2 day {today("09:14", "09:20")}"
     set_clock("2028-01-07T09:00")
     expect outcome("ames", "CANCEL 1") == "clock"
   })
@@ -703,25 +726,25 @@ test "giving a wrong date loses nothing by itself, and is undone by giving the r
 
 test "a clock that's years behind books and cancels nothing, and work goes on once it's right" {
   with_server_at_nine(() => {
-    expect submit("ames", "proton") == "OK run 1 day {today("09:04", "09:10")}"
+    expect submit("ames", proton) == "OK run 1 day {today("09:04", "09:10")}"
     close("ames")
     power_loss()
     set_clock("2000-01-01T09:00")
     start([])
-    expect get_offer("bose", "proton").starts_with("ERR clock ")
+    expect get_offer("bose", proton).starts_with("ERR clock ")
     sign_in("ames", "ames")
     expect outcome("ames", "CANCEL 1") == "clock" and outcome("ames", "DATE 2027-01-07") == "clock"
 
     set_clock("2027-01-07T09:01")
-    expect submit("bose", "proton") == "OK run 2 day {today("09:10", "09:16")}"
+    expect submit("bose", proton) == "OK run 2 day {today("09:10", "09:16")}"
   })
 }
 
 test "a clock that's five minutes behind is believed, and one that's six behind needs the date" {
   with_server_at_nine(() => {
-    expect submit_carbon("ames", 11_000) == "OK run 1 {whole_night}"
+    expect submit("ames", carbon(11_000)) == "OK run 1 {whole_night}"
     set_clock("2027-01-07T08:55")
-    expect get_offer("bose", "proton") == "OK offer day {today("08:59", "09:05")}"
+    expect get_offer("bose", proton) == "OK offer day {today("08:59", "09:05")}"
     set_clock("2027-01-07T08:54")
     expect outcome("bose", "CONFIRM") == "clock"
     send_all("bose", ["DATE 2027-01-07"])
@@ -734,8 +757,8 @@ test "a clock that's five minutes behind is believed, and one that's six behind 
 // It's then 20:10, and ames's run has been running for ten minutes, with bose's waiting.
 fn begin_the_night() {
   set_clock("2027-01-07T09:00")
-  expect submit_carbon("ames", 11_000) == "OK run 1 {whole_night}"
-  expect submit_carbon("bose", 1_024)
+  expect submit("ames", carbon(11_000)) == "OK run 1 {whole_night}"
+  expect submit("bose", carbon(1_024))
     == "OK run 2 night start=2027-01-08T06:30+01:00 finish=2027-01-08T07:35+01:00"
   sign_in("facility", "facility")
   set_clock("2027-01-07T20:10")
@@ -788,7 +811,7 @@ test "a day run can be aborted from its first minute to its last, and uses only 
   )
   with_server(() => {
     set_clock("2027-01-07T09:00")
-    expect submit("ames", "hsqc") == "OK run 1 day {today("09:04", "09:19")}"
+    expect submit("ames", ["ADD hsqc"]) == "OK run 1 day {today("09:04", "09:19")}"
     sign_in("facility", "facility")
     set_clock("2027-01-07T{time}")
     expect outcome("facility", "ABORT 1 2027-01-07T09:30 cracked tube") == word
@@ -848,13 +871,13 @@ test "an aborted run stays aborted whatever the clock says, until it's forgotten
     for time in ["07T19:00", "07T20:05", "08T07:00", "14T19:00", "15T09:00"] {
       set_clock("2027-01-{time}")
       send_all("ames", ["DATE 2027-01-{time[..2]}"])
-      expect submit("ames", "proton").starts_with("OK run ")
+      expect submit("ames", proton).starts_with("OK run ")
       expect send("bose", "STATUS 1") == night_after_abort()[0]
       expect not send("bose", "QUEUE").contains("run 1 ")
     }
 
     move_clock(1h)
-    _ = submit("ames", "proton")
+    _ = submit("ames", proton)
     expect outcome("bose", "STATUS 1") == "missing"
   })
 }
@@ -863,7 +886,7 @@ test "a run isn't aborted after a gap until somebody gives the date" {
   with_server(() => {
     sign_in("facility", "facility")
     send_all("facility", ["CLOSE 2027-01-07T09:00 2027-02-01T09:00 repairs"])
-    _ = submit("ames", "proton")
+    _ = submit("ames", proton)
     set_clock("2027-02-01T09:02")
     expect outcome("facility", "ABORT 1 2027-02-01T10:00 x") == "clock"
     send_all("ames", ["DATE 2027-02-01"])
@@ -957,7 +980,7 @@ test "WHEN withdraws an offer even if the choice is the same, but not if it's re
     ("WHEN day night", "usage", "OK"),
   )
   with_server(() => {
-    _ = get_offer("ames", "proton")
+    _ = get_offer("ames", proton)
     expect outcome("ames", request) == word
     expect outcome("ames", "CONFIRM") == confirmed
   })
@@ -966,27 +989,11 @@ test "WHEN withdraws an offer even if the choice is the same, but not if it's re
 test "a long run keeps and shows its choice, but goes at night whatever that is" {
   choice = each("night", "either")
   with_server(() => {
-    _ = get_offer("ames", "noesy")
+    _ = get_offer("ames", ["ADD noesy"])
     send_all("ames", ["WHEN {choice}", "OFFER"])
     expect send("ames", "CONFIRM") == "OK run 1 night {today("20:00", "21:24")}"
     expect send("ames", "STATUS 1").ends_with("\nwhen {choice}\ntotal 1:24:00")
   })
-}
-
-// Confirms a run of 6, 15, 30 or 65 minutes, and expects it to be booked as it was offered.
-fn submit_when(group: Str, minutes: Int, choice: Str) {
-  experiments: List<Text> = match minutes {
-    6 => ["ADD proton"]
-    15 => ["ADD hsqc"]
-    30 => ["ADD carbon", "SET 1 scans 416"]
-    65 => ["ADD carbon", "SET 1 scans 1024"]
-    else => panic("there's no tube of that length")
-  }
-
-  sign_in(group, group)
-  for request in ["TUBE t cdcl3", "WHEN {choice}"] + experiments { send_all(group, [request]) }
-  offered = send(group, "OFFER").strip_prefix("OK offer ") else panic("there's an offer")
-  expect send(group, "CONFIRM").ends_with(offered)
 }
 
 // The queue in brief. Run 1, by day on January 7, is "1 day 07T09:04-09:10".
@@ -1005,9 +1012,9 @@ fn has_booked(group: Str, minutes: Int) -> Bool {
 
 test "`either` runs beyond the allowance go at night, and move to the day if it's freed" {
   with_server_at_nine(() => {
-    for _ in 0..6 { submit_when("ames", 30, "either") }
+    for _ in 0..6 { _ = submit("ames", lasting(30, "either")) }
     expect has_booked("ames", 120)
-    submit_when("ames", 6, "day")
+    _ = submit("ames", lasting(6, "day"))
     expect planned() == [
       "1 day 07T09:04-09:34",
       "2 day 07T09:34-10:04",
@@ -1032,13 +1039,13 @@ test "`either` runs beyond the allowance go at night, and move to the day if it'
 
 test "spare runs take turns, after the long ones" {
   with_server_at_nine(() => {
-    for _ in 0..2 { submit_when("ames", 6, "night") }
-    submit_when("bose", 15, "night")
+    for _ in 0..2 { _ = submit("ames", lasting(6, "night")) }
+    _ = submit("bose", lasting(15, "night"))
     expect planned()
       == ["1 night 07T20:00-20:06", "3 night 07T20:06-20:21", "2 night 07T20:21-20:27"]
 
-    submit_when("cori", 65, "day")
-    submit_when("ames", 65, "night")
+    _ = submit("cori", lasting(65, "day"))
+    _ = submit("ames", lasting(65, "night"))
     expect planned() == [
       "4 night 07T20:00-21:05",
       "5 night 07T21:05-22:10",
@@ -1053,10 +1060,10 @@ test "spare runs fill the gaps that no long run fits, before maintenance and bef
   with_server_at_nine(() => {
     sign_in("facility", "facility")
     send_all("facility", ["CLOSE 2027-01-07T20:40 2027-01-07T21:00 fill"])
-    expect submit_carbon("bose", 11_000)
+    expect submit("bose", carbon(11_000))
       == "OK run 1 night start=2027-01-07T21:00+01:00 finish=2027-01-08T07:30+01:00"
     for (group, minutes) in [("ames", 30), ("ames", 15), ("ames", 6), ("cori", 6), ("ames", 15)] {
-      submit_when(group, minutes, "night")
+      _ = submit(group, lasting(minutes, "night"))
     }
 
     expect planned() == [
@@ -1074,7 +1081,7 @@ test "an `either` run that doesn't fit before the evening goes at night, with th
   with_server(() => {
     set_clock("2027-01-07T19:50")
     for (group, minutes) in [("ames", 15), ("ames", 6), ("bose", 6)] {
-      submit_when(group, minutes, "either")
+      _ = submit(group, lasting(minutes, "either"))
     }
 
     expect planned() == ["3 day 07T19:54-20:00", "1 night 07T20:00-20:15", "2 night 07T20:15-20:21"]
@@ -1085,9 +1092,9 @@ test "an `either` run that doesn't fit before the evening goes at night, with th
 test "a run that doesn't fit before morning goes by day if it may, and otherwise the next night" {
   with_server(() => {
     set_clock("2027-01-08T07:50")
-    submit_when("ames", 15, "either")
-    submit_when("bose", 15, "night")
-    submit_when("cori", 6, "night")
+    _ = submit("ames", lasting(15, "either"))
+    _ = submit("bose", lasting(15, "night"))
+    _ = submit("cori", lasting(6, "night"))
     expect planned() == ["3 night 08T07:54-08:00", "1 day 08T08:00-08:15", "2 night 08T20:00-20:15"]
   })
 }
@@ -1095,7 +1102,7 @@ test "a run that doesn't fit before morning goes by day if it may, and otherwise
 test "maintenance moves an `either` run to the night, and it comes back if that's called off" {
   with_server_at_nine(() => {
     for (group, choice) in [("ames", "either"), ("bose", "night"), ("ames", "night")] {
-      submit_when(group, 6, choice)
+      _ = submit(group, lasting(6, choice))
     }
 
     at_first = planned()
@@ -1116,7 +1123,7 @@ test "an aborted spare run stays a night run, and counts as a spare turn and not
   restarts_first = each(false, true)
   with_server_at_nine(() => {
     for (group, minutes) in [("ames", 15), ("ames", 6), ("bose", 6)] {
-      submit_when(group, minutes, "night")
+      _ = submit(group, lasting(minutes, "night"))
     }
 
     set_clock("2027-01-07T20:04")
@@ -1127,7 +1134,7 @@ test "an aborted spare run stays a night run, and counts as a spare turn and not
     expect planned() == ["3 night 07T21:00-21:06", "2 night 07T21:06-21:12"]
 
     if restarts_first { restart(["ames", "reader"]) }
-    for group in ["ames", "cori"] { submit_when(group, 65, "day") }
+    for group in ["ames", "cori"] { _ = submit(group, lasting(65, "day")) }
     plan = planned()
     expect plan == [
       "4 night 07T21:00-22:05",
@@ -1144,9 +1151,9 @@ test "an aborted spare run stays a night run, and counts as a spare turn and not
 test "a long run goes before a spare one that's ready in the same minute" {
   with_server(() => {
     set_clock("2027-01-07T21:00")
-    submit_when("ames", 15, "night")
+    _ = submit("ames", lasting(15, "night"))
     expect planned() == ["1 night 07T21:04-21:19"]
-    submit_when("bose", 65, "day")
+    _ = submit("bose", lasting(65, "day"))
     expect planned() == ["2 night 07T21:04-22:09", "1 night 07T22:09-22:24"]
   })
 }
@@ -1154,7 +1161,7 @@ test "a long run goes before a spare one that's ready in the same minute" {
 test "the instrument isn't held idle for a long run, whose offer is good until its start" {
   with_server(() => {
     set_clock("2027-01-07T21:00")
-    submit_when("ames", 15, "night")
+    _ = submit("ames", lasting(15, "night"))
     set_clock("2027-01-07T21:01")
     sign_in("bose", "bose")
     send_all("bose", ["TUBE t cdcl3", "ADD carbon", "SET 1 scans 1024"])
@@ -1167,12 +1174,12 @@ test "the instrument isn't held idle for a long run, whose offer is good until i
 test "a short run that went at night uses no allowance, even if a new time zone makes that day" {
   with_server(() => {
     set_clock("2027-01-07T20:00")
-    for _ in 0..4 { submit_when("ames", 30, "night") }
+    for _ in 0..4 { _ = submit("ames", lasting(30, "night")) }
     set_clock("2027-01-07T23:00")
     close("ames")
     send_sigterm()
     start(["TZ=EST5"])  // Those runs were from 14:04 to 16:04 there, and it's now 17:00.
-    expect submit("ames", "proton").starts_with("OK run 5 day start=2027-01-07T17:04-05:00 ")
+    expect submit("ames", proton).starts_with("OK run 5 day start=2027-01-07T17:04-05:00 ")
     expect has_booked("ames", 6)
     expect send("ames", "STATUS 1").contains("run 1 ames done night start=2027-01-07T14:04-05:00 ")
   })
@@ -1180,7 +1187,7 @@ test "a short run that went at night uses no allowance, even if a new time zone 
 
 test "when members confirm `either` runs at once, one gets the last of the allowance" {
   with_server_at_nine(() => {
-    for _ in 0..3 { submit_when("ames", 30, "day") }
+    for _ in 0..3 { _ = submit("ames", lasting(30, "day")) }
     members = ["one", "two"]
     for member in members {
       sign_in(member, "ames")
@@ -1195,22 +1202,9 @@ test "when members confirm `either` runs at once, one gets the last of the allow
 
 // ## Copying a run
 
-// ames confirms a run on tube `a`.
-fn submit_original(edits: [Str]) -> Text {
-  sign_in("ames", "ames")
-  send_all("ames", ["TUBE a cdcl3"])
-  send_all("ames", edits)
-  offer_and_confirm("ames")
-}
-
-fn offer_and_confirm(connection: Str) -> Text {
-  send_all(connection, ["OFFER"])
-  send(connection, "CONFIRM")
-}
-
 test "COPY drafts a run's experiments, values and choice for another tube" {
   with_server_at_nine(() => {
-    expect submit_original(["ADD hsqc", "SET 2 scans 4", "WHEN either"])
+    expect submit("ames", ["ADD hsqc", "SET 2 scans 4", "WHEN either"])
       == "OK run 1 day {today("09:04", "09:26")}"
     original = send("ames", "STATUS 1")
     expect send("ames", "HELP").contains("\nCOPY run label solvent ")
@@ -1230,11 +1224,11 @@ test "COPY drafts a run's experiments, values and choice for another tube" {
 
 test "an aborted run is copied in full, and stays aborted" {
   with_server_at_nine(() => {
-    expect submit_original(["ADD carbon", "SET 1 scans 11000"]) == "OK run 1 {whole_night}"
+    expect submit("ames", ["ADD carbon", "SET 1 scans 11000"]) == "OK run 1 {whole_night}"
     set_clock("2027-01-07T20:10")
     sign_in("facility", "facility")
     send_all("facility", ["ABORT 1 2027-01-07T21:00 probe fault"])
-    expect send("ames", "COPY 1 a cdcl3").ends_with("\ntotal 10:30:00")
+    expect send("ames", "COPY 1 ames-tube cdcl3").ends_with("\ntotal 10:30:00")
     expect offer_and_confirm("ames")
       == "OK run 2 night start=2027-01-07T21:00+01:00 finish=2027-01-08T07:30+01:00"
     expect send("ames", "STATUS 1").lines()[1]
@@ -1244,7 +1238,7 @@ test "an aborted run is copied in full, and stays aborted" {
 
 test "a copy's length is for its own solvent, and COPY withdraws an offer" {
   with_server_at_nine(() => {
-    expect submit_original(["ADD carbon", "SET 1 scans 416"])
+    expect submit("ames", ["ADD carbon", "SET 1 scans 416"])
       == "OK run 1 day {today("09:04", "09:34")}"
     set_clock("2027-01-07T09:10")
     draft = send("ames", "COPY 1 b d2o")
@@ -1258,7 +1252,7 @@ test "a copy's length is for its own solvent, and COPY withdraws an offer" {
 
 test "editing a copy leaves the run alone, and canceling the run leaves the copy alone" {
   with_server_at_nine(() => {
-    expect submit_original(["ADD proton", "ADD fluorine", "ADD proton", "SET 3 scans 64"])
+    expect submit("ames", ["ADD proton", "ADD fluorine", "ADD proton", "SET 3 scans 64"])
       == "OK run 1 day {today("09:04", "09:18")}"
     before = ["STATUS 1", "QUEUE"].map(request => send("ames", request))
     expect send("ames", "COPY 1 b cdcl3") == """
@@ -1284,7 +1278,7 @@ test "editing a copy leaves the run alone, and canceling the run leaves the copy
 
 test "a refused COPY is told why, and leaves the draft and the offer as they were" {
   with_server_at_nine(() => {
-    _ = submit_original(["ADD proton"])
+    _ = submit("ames", proton)
     send_all("ames", ["TUBE b cdcl3", "ADD hsqc"])
     expect send("ames", "OFFER") == "OK offer day {today("09:10", "09:25")}"
     draft = send("ames", "DRAFT")
@@ -1310,7 +1304,7 @@ test "a refused COPY is told why, and leaves the draft and the offer as they wer
 
 test "a finished run can be copied after a gap, which COPY doesn't end" {
   with_server_at_nine(() => {
-    expect submit_original(["ADD proton", "WHEN night"])
+    expect submit("ames", ["ADD proton", "WHEN night"])
       == "OK run 1 night {today("20:00", "20:06")}"
     set_clock("2027-01-14T10:00")
     restart(["ames"])
@@ -1328,8 +1322,8 @@ test "only a run's group and the facility can copy it, and the copy is the calle
   (owner, caller) = (each(all_groups), each(all_groups))
   is_allowed = caller == owner or caller == "facility"
   with_server(() => {
-    _ = submit(owner, "proton")
-    _ = get_offer(caller, "hsqc")
+    _ = submit(owner, proton)
+    _ = get_offer(caller, ["ADD hsqc"])
     draft = send(caller, "DRAFT")
     expect outcome(caller, "COPY 1 b water") == "solvent"
     if is_allowed {
@@ -1347,7 +1341,7 @@ test "only a run's group and the facility can copy it, and the copy is the calle
 
 test "a run that has been forgotten can't be copied, though its copy can" {
   with_server(() => {
-    _ = submit_original(["ADD noesy", "SET 2 mixing 300", "SET 2 increments 64", "SET 1 delay 100"])
+    _ = submit("ames", ["ADD noesy", "SET 2 mixing 300", "SET 2 increments 64", "SET 1 delay 100"])
     draft = send("ames", "COPY 1 b cdcl3")
     for id in 2..=4 {
       move_clock(5 * 24h)
@@ -1361,16 +1355,17 @@ test "a run that has been forgotten can't be copied, though its copy can" {
 
 test "COPY works while nothing can be saved" {
   with_server(() => {
-    _ = submit("ames", "proton")
+    _ = submit("ames", proton)
     set_disk_fault(:full)
     expect outcome("ames", "COPY 1 b cdcl3") == "OK"
-    expect offer_and_confirm("ames").starts_with("ERR down ")
+    send_all("ames", ["OFFER"])
+    expect send("ames", "CONFIRM").starts_with("ERR down ")
   })
 }
 
 test "when members copy a run as it's canceled, each gets all of it or keeps the old draft" {
   with_server(() => {
-    _ = submit_original(["ADD hsqc", "SET 2 scans 4", "WHEN either"])
+    _ = submit("ames", ["ADD hsqc", "SET 2 scans 4", "WHEN either"])
     copied = send("ames", "COPY 1 b dmso")
     members = ["one", "two"]
     for member in members { sign_in(member, "ames") }
@@ -1393,7 +1388,7 @@ test "a period that's reopened can be closed again before a tube goes in" {
   with_server_at_nine(() => {
     sign_in("facility", "facility")
     send_all("facility", ["CLOSE 2027-01-07T09:00 2027-01-07T16:00 repair"])
-    expect submit("ames", "proton") == "OK run 1 day {today("16:00", "16:06")}"
+    expect submit("ames", proton) == "OK run 1 day {today("16:00", "16:06")}"
 
     set_clock("2027-01-07T10:00")
     move_clock(50s)
@@ -1453,11 +1448,11 @@ const night_from_berlin: Str = "night start=2027-01-07T19:00+00:00 finish=2027-0
 
 test "after a restart in another time zone, a long run waits for the night and an offer holds" {
   with_server_at_nine(() => {
-    expect submit_carbon("ames", 11_000) == "OK run 1 {whole_night}"
+    expect submit("ames", carbon(11_000)) == "OK run 1 {whole_night}"
     restart_in("UTC0", "2027-01-07T18:58")
     expect shown_queue() == "OK 1 line\nrun 1 ames waiting {night_in_utc}"
     times = "day start=2027-01-07T19:02+00:00 finish=2027-01-07T19:08+00:00"
-    expect get_offer("bose", "proton") == "OK offer {times}"
+    expect get_offer("bose", proton) == "OK offer {times}"
     move_clock(2m)
     expect send("bose", "CONFIRM") == "OK run 2 {times}"
   })
@@ -1466,7 +1461,7 @@ test "after a restart in another time zone, a long run waits for the night and a
 test "a new time zone's plan is saved though nobody connects, and moves no run that has begun" {
   starts_in_time = each(true, false)
   with_server_at_nine(() => {
-    _ = submit_carbon("ames", 11_000)
+    _ = submit("ames", carbon(11_000))
     if starts_in_time { restart_in("UTC0", "2027-01-07T18:58") }
     restart_in("UTC0", "2027-01-07T19:05")
     run = if starts_in_time { "waiting {night_in_utc}" } else { "running {night_from_berlin}" }
@@ -1483,14 +1478,14 @@ test "a restart only counts as a change if a waiting run's day or night has othe
     ("EET-2", "17:00", true),  // The run's old start is still at night here.
   )
   with_server_at_nine(() => {
-    _ = submit_carbon("ames", 11_000)
+    _ = submit("ames", carbon(11_000))
     restart_in(lab, "2027-01-07T{time}")
     if lab == berlin_rule {
       expect shown_queue() == "OK 1 line\nrun 1 ames waiting {whole_night}"
     }
 
     set_clock("2027-01-14T09:01")
-    expect get_offer("bose", "proton").starts_with(if is_change { "OK " } else { "ERR clock " })
+    expect get_offer("bose", proton).starts_with(if is_change { "OK " } else { "ERR clock " })
   })
 }
 
@@ -1499,9 +1494,9 @@ test "a restart in another time zone plans nothing while the clock may be wrong,
   with_server_at_nine(() => {
     sign_in("facility", "facility")
     send_all("facility", ["CLOSE 2027-01-07T09:00 2027-01-20T09:00 repairs"])
-    _ = submit_carbon("ames", 11_000)
+    _ = submit("ames", carbon(11_000))
     restart_in("UTC0", time)
-    expect get_offer("bose", "proton").starts_with("ERR clock ")
+    expect get_offer("bose", proton).starts_with("ERR clock ")
     expect planned() == ["1 night 20T19:00-05:30"]
 
     set_clock("2027-01-15T09:00")
@@ -1514,7 +1509,7 @@ test "a restart in another time zone plans nothing while the clock may be wrong,
 
 test "the server doesn't start if it can't save a new time zone's plan" {
   with_server_at_nine(() => {
-    _ = submit_carbon("ames", 11_000)
+    _ = submit("ames", carbon(11_000))
     send_sigterm()
     set_disk_fault(:full)
     since = checkpoint()
@@ -1529,8 +1524,8 @@ test "the server doesn't start if it can't save a new time zone's plan" {
 
 test "whatever fails during a start in another time zone, no run is lost or moved once begun" {
   with_server_at_nine(() => {
-    _ = submit_carbon("ames", 11_000)
-    _ = submit("bose", "proton")
+    _ = submit("ames", carbon(11_000))
+    _ = submit("bose", proton)
     kill()
     set_clock("2027-01-07T09:05")
     simulate(() => start(["TZ=UTC0"]))
@@ -1579,7 +1574,10 @@ test "in any new zone, runs wait for their own hours, none is lost or moved once
   ahead = 60 + jump
   lab = "LAB{if ahead < 0 { "+" } else { "-" }}{ahead.abs() / 60}:{(ahead.abs() % 60).zero_pad(2)}"
   with_server_at_nine(() => {
-    for i, (length, choice) in tubes { submit_when(all_groups[i % 2], length.minutes, choice.name) }
+    for i, (length, choice) in tubes {
+      _ = submit(all_groups[i % 2], lasting(length.minutes, choice.name))
+    }
+
     move_clock(minutes_down * 1m)
     before = shown_runs()
     kill()
@@ -1596,7 +1594,7 @@ test "in any new zone, runs wait for their own hours, none is lost or moved once
       expect (run.start - opens) % (24 * 60) + run.finish - run.start <= 12 * 60
     }
 
-    offered = get_offer("cori", "proton").strip_prefix("OK offer ") else panic("there's an offer")
+    offered = get_offer("cori", proton).strip_prefix("OK offer ") else panic("there's an offer")
     starts = utc(offered.words().list()[1].trim_prefix("start=")[..16]) - ahead
     move_clock(shifts.moment_of(starts - 1) - Clock.now())
     expect send("cori", "CONFIRM") == "OK run {tubes.size + 1} {offered}"
