@@ -996,13 +996,36 @@ test "a long run keeps and shows its choice, but goes at night whatever that is"
   })
 }
 
+// Sends one request on a connection of its own, as a group that has no runs.
+fn ask_as_onlooker(request: Str) -> Text {
+  sign_in("onlooker", "ames-2")
+  reply = send("onlooker", request)
+  close("onlooker")
+  reply
+}
+
+// The times are as the laboratory's clock shows them, such as "2027-01-07T09:04".
+data ShownRun { id: Text, progress: Text, shift: Text, start: Text, finish: Text }
+
+fn shown_runs() -> List<ShownRun> {
+  queue = ask_as_onlooker("QUEUE")
+  queue.lines()[1..].map(line => {
+    ["run", id, _, progress, shift, start, finish] =
+      line.words().list() else panic("it's a run's line")
+    ShownRun {
+      id,
+      progress,
+      shift,
+      start: start.trim_prefix("start=")[..16],
+      finish: finish.trim_prefix("finish=")[..16],
+    }
+  })
+}
+
 // The queue in brief. Run 1, by day on January 7, is "1 day 07T09:04-09:10".
 fn planned() -> List<Text> {
-  sign_in("reader", "ames-2")
-  queue = send("reader", "QUEUE")
-  queue.lines()[1..].map(line => {
-    ["run", id, _, _, period, start, finish] = line.words().list() else panic("it's a run's line")
-    "{id} {period} {start.trim_prefix("start=2027-01-")[..8]}-{finish.last_bytes(11)[..5]}"
+  shown_runs().map(run => {
+    "{run.id} {run.shift} {run.start.trim_prefix("2027-01-")}-{run.finish.last_bytes(5)}"
   })
 }
 
@@ -1133,7 +1156,7 @@ test "an aborted spare run stays a night run, and counts as a spare turn and not
     expect send("bose", "STATUS 1") == aborted
     expect planned() == ["3 night 07T21:00-21:06", "2 night 07T21:06-21:12"]
 
-    if restarts_first { restart(["ames", "reader"]) }
+    if restarts_first { restart(["ames"]) }
     for group in ["ames", "cori"] { _ = submit(group, lasting(65, "day")) }
     plan = planned()
     expect plan == [
@@ -1143,8 +1166,8 @@ test "an aborted spare run stays a night run, and counts as a spare turn and not
       "2 night 07T23:16-23:22",
     ]
 
-    restart(["reader"])
-    expect planned() == plan and send("reader", "STATUS 1") == aborted
+    restart([])
+    expect planned() == plan and ask_as_onlooker("STATUS 1") == aborted
   })
 }
 
@@ -1435,13 +1458,6 @@ fn restart_in(lab: Str, time: Str) {
   start(["TZ={lab}"])
 }
 
-fn shown_queue() -> Text {
-  sign_in("onlooker", "ames-2")
-  queue = send("onlooker", "QUEUE")
-  close("onlooker")
-  queue
-}
-
 // The long run, as it's planned in UTC, and as its plan from Berlin looks there.
 const night_in_utc: Str = "night start=2027-01-07T20:00+00:00 finish=2027-01-08T06:30+00:00"
 const night_from_berlin: Str = "night start=2027-01-07T19:00+00:00 finish=2027-01-08T05:30+00:00"
@@ -1450,7 +1466,7 @@ test "after a restart in another time zone, a long run waits for the night and a
   with_server_at_nine(() => {
     expect submit("ames", carbon(11_000)) == "OK run 1 {whole_night}"
     restart_in("UTC0", "2027-01-07T18:58")
-    expect shown_queue() == "OK 1 line\nrun 1 ames waiting {night_in_utc}"
+    expect ask_as_onlooker("QUEUE") == "OK 1 line\nrun 1 ames waiting {night_in_utc}"
     times = "day start=2027-01-07T19:02+00:00 finish=2027-01-07T19:08+00:00"
     expect get_offer("bose", proton) == "OK offer {times}"
     move_clock(2m)
@@ -1465,7 +1481,7 @@ test "a new time zone's plan is saved though nobody connects, and moves no run t
     if starts_in_time { restart_in("UTC0", "2027-01-07T18:58") }
     restart_in("UTC0", "2027-01-07T19:05")
     run = if starts_in_time { "waiting {night_in_utc}" } else { "running {night_from_berlin}" }
-    expect shown_queue() == "OK 1 line\nrun 1 ames {run}"
+    expect ask_as_onlooker("QUEUE") == "OK 1 line\nrun 1 ames {run}"
   })
 }
 
@@ -1481,7 +1497,7 @@ test "a restart only counts as a change if a waiting run's day or night has othe
     _ = submit("ames", carbon(11_000))
     restart_in(lab, "2027-01-07T{time}")
     if lab == berlin_rule {
-      expect shown_queue() == "OK 1 line\nrun 1 ames waiting {whole_night}"
+      expect ask_as_onlooker("QUEUE") == "OK 1 line\nrun 1 ames waiting {whole_night}"
     }
 
     set_clock("2027-01-14T09:01")
@@ -1518,7 +1534,7 @@ test "the server doesn't start if it can't save a new time zone's plan" {
 
     set_disk_fault(:ok)
     start([])
-    expect shown_queue() == "OK 1 line\nrun 1 ames waiting {night_in_utc}"
+    expect ask_as_onlooker("QUEUE") == "OK 1 line\nrun 1 ames waiting {night_in_utc}"
   })
 }
 
@@ -1529,29 +1545,11 @@ test "whatever fails during a start in another time zone, no run is lost or move
     kill()
     set_clock("2027-01-07T09:05")
     simulate(() => start(["TZ=UTC0"]))
-    expect shown_queue() == """
+    expect ask_as_onlooker("QUEUE") == """
       OK 2 lines
       run 2 bose running day start=2027-01-07T08:04+00:00 finish=2027-01-07T08:10+00:00
       run 1 ames waiting {night_in_utc}
       """
-  })
-}
-
-data ShownRun { id: Text, progress: Text, period: Text, start: Int, finish: Int }
-
-// Reads QUEUE. The times are as the laboratory's clock shows them, in minutes.
-fn shown_runs() -> List<ShownRun> {
-  queue = shown_queue()
-  queue.lines()[1..].map(line => {
-    ["run", id, _, progress, period, start, finish] =
-      line.words().list() else panic("it's a run's line")
-    ShownRun {
-      id,
-      progress,
-      period,
-      start: utc(start.trim_prefix("start=")[..16]),
-      finish: utc(finish.trim_prefix("finish=")[..16]),
-    }
   })
 }
 
@@ -1586,12 +1584,15 @@ test "in any new zone, runs wait for their own hours, none is lost or moved once
     after = shown_runs()
     expect after.map(run => run.id).sorted() == before.map(run => run.id).sorted()
     for run in before.filter(run => run.progress == "running") {
-      expect after.has(ShownRun { ..run, start: run.start + jump, finish: run.finish + jump })
+      kept = after.first_where(other => other.id == run.id) else panic("no run was lost")
+      expect kept.progress == "running" and kept.shift == run.shift
+      expect utc(kept.start) == utc(run.start) + jump and utc(kept.finish) == utc(run.finish) + jump
     }
 
     for run in after.filter(run => run.progress == "waiting") {
-      opens = if run.period == "day" { 8 * 60 } else { 20 * 60 }
-      expect (run.start - opens) % (24 * 60) + run.finish - run.start <= 12 * 60
+      opens = if run.shift == "day" { 8 * 60 } else { 20 * 60 }
+      (begins, ends) = (utc(run.start), utc(run.finish))
+      expect (begins - opens) % (24 * 60) + ends - begins <= 12 * 60
     }
 
     offered = get_offer("cori", proton).strip_prefix("OK offer ") else panic("there's an offer")
