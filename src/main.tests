@@ -1,10 +1,11 @@
 // These tests run the real main on a simulated network, disk and clock.
 import tasks
+import zone
 import server/scenarios {
   checkpoint, close, kill, move_clock, power_loss, send_sigterm, set_disk_fault, start, wait,
   write_bytes,
 }
-import ./helpers { berlin_rule, utc }
+import ./helpers { berlin, berlin_rule, utc }
 import ./shifts
 
 with scenarios
@@ -14,14 +15,44 @@ fn token_of(group: Str) -> Text { "{group}-0123456789abcdef" }
 // The last two only look like another group.
 const all_groups: List<Text> = ["ames", "bose", "cori", "facility", "ames-2", "facility-2"]
 
-// The scenario begins at 08:59 on 7 January 2027, in Berlin, so the first offer is for 09:03.
-fn with_server(scenario: fn()) {
+// Every helper here takes its time by Berlin's clock, even if the server is in another zone.
+fn set_clock(time: Str) {
+  parsed = zone.parse("%Y-%m-%dT%H:%M", time) else panic("the time is valid")
+  :unique(moment) = parsed.moment_in(berlin()) else panic("the clocks show that time just once")
+  move_clock(moment - Clock.now())
+}
+
+const nine: Str = "2027-01-07T09:00"
+
+// Begins with a new store, in Berlin. The first offer is for 09:03, or at `nine` for 09:04.
+fn with_server(at: Str = "2027-01-07T08:59", scenario: fn()) {
   tokens = all_groups.map(group => "{group}:{token_of(group)}").join(",")
   settings = ["--listen", "127.0.0.1:8090", "TOKENS={tokens}", "TZ={berlin_rule}"]
   scenarios.run(main, settings: settings, () => {
-    move_clock(shifts.moment_of(utc("2027-01-07T07:59")) - Clock.now())
+    set_clock(at)
     scenario()
   })
+}
+
+type Stop = power_loss | kill | sigterm
+
+// Name the connections that are used again, which then have to sign in. The clock is set to `at`
+// while the server is down, and the settings also hold for later starts.
+fn restart(
+  connections: [Str] = [],
+  after: Stop = :power_loss,
+  at: Str? = none,
+  settings: [Text] = [],
+) {
+  for connection in connections { close(connection) }
+  match after {
+    :power_loss => power_loss()
+    :kill => kill()
+    :sigterm => send_sigterm()
+  }
+
+  if at is some(time) { set_clock(time) }
+  start(settings)
 }
 
 // Sends a request on the named connection, which stays open. Returns the reply, which is empty if
@@ -192,8 +223,7 @@ test "when three groups confirm the same time at once, only one gets it" {
 test "a confirmed run survives a power failure" {
   with_server(() => {
     expect submit("ames", proton) == "OK run 1 day {today("09:03", "09:09")}"
-    power_loss()
-    start([])
+    restart()
     expect submit("bose", proton) == "OK run 2 day {today("09:09", "09:15")}"
   })
 }
@@ -368,9 +398,7 @@ test "many small submissions don't get a group past its allowance, even across a
     for _ in 0..20 { expect submit("ames", proton).contains(" start=2027-01-07T") }
 
     move_clock(4h)
-    close("ames")
-    power_loss()
-    start([])
+    restart(["ames"])
     expect submit("ames", proton).contains(" start=2027-01-08T08:00+01:00 ")
     expect send("ames", "ALLOWANCE") == "OK allowance 2027-01-07 booked=120 limit=120"
     expect submit("bose", proton) == "OK run 22 day {today("13:03", "13:09")}"
@@ -385,9 +413,7 @@ test "a restart in another time zone doesn't renew the day's allowance" {
   with_server(() => {
     for _ in 0..20 { _ = submit("ames", proton) }
     move_clock(4h)
-    close("ames")
-    send_sigterm()
-    start(["TZ={lab}"])
+    restart(["ames"], after: :sigterm, settings: ["TZ={lab}"])
     expect submit("ames", proton).contains(" start=2027-01-08T08:00")
     expect send("ames", "ALLOWANCE") == "OK allowance 2027-01-07 booked=120 limit=120"
     expect submit("bose", proton).contains(" start=2027-01-07T")
@@ -528,10 +554,9 @@ test "a chemist's typing mistake leaves the connection open, until QUIT" {
 
 test "the server doesn't start with a group's name that a reply couldn't show" {
   with_server(() => {
-    send_sigterm()
     since = checkpoint()
-    start(["TOKENS=Ames Lab:{token_of("ames")}"])
-    expect since.exit_codes() == [2]
+    restart(after: :sigterm, settings: ["TOKENS=Ames Lab:{token_of("ames")}"])
+    expect since.exit_codes() == [0, 2]
   })
 }
 
@@ -581,14 +606,10 @@ test "a shutdown doesn't wait for an idle caller" {
 
 // ## A wrong date
 
-// Takes a time in Berlin's winter, such as "2027-01-07T09:00".
-fn set_clock(time: Str) { move_clock(shifts.moment_of(utc(time) - 60) - Clock.now()) }
-
 const whole_night: Str = "night start=2027-01-07T20:00+01:00 finish=2027-01-08T06:30+01:00"
 
 test "a clock that's a year ahead for a while loses no run or maintenance, and blocks nothing" {
-  with_server(() => {
-    set_clock("2027-01-07T09:00")
+  with_server(at: nine, () => {
     expect submit("ames", carbon(11_000)) == "OK run 1 {whole_night}"
     sign_in("facility", "facility")
     send_all("facility", ["CLOSE 2027-03-01T09:00 2027-03-01T11:00 helium fill"])
@@ -611,16 +632,8 @@ test "a clock that's a year ahead for a while loses no run or maintenance, and b
   })
 }
 
-// Name the connections that are used again, which then have to sign in.
-fn restart(connections: [Str]) {
-  for connection in connections { close(connection) }
-  power_loss()
-  start([])
-}
-
 test "after a quiet week, nothing is offered or confirmed until somebody gives the date" {
-  with_server(() => {
-    set_clock("2027-01-07T09:00")
+  with_server(at: nine, () => {
     _ = submit("ames", proton)
     set_clock("2027-01-14T09:00")
     expect get_offer("bose", proton)
@@ -680,8 +693,7 @@ test "a request that's refused, or that changes nothing, doesn't start another w
 }
 
 test "a new store has no gap until its first change, which may be DATE" {
-  with_server(() => {
-    set_clock("2028-01-07T09:00")
+  with_server(at: "2028-01-07T09:00", () => {
     expect get_offer("ames", proton).starts_with("OK ")
     send_all("ames", ["DATE 2028-01-07"])
     set_clock("2028-01-14T09:01")
@@ -725,12 +737,9 @@ test "giving a wrong date loses nothing by itself, and is undone by giving the r
 }
 
 test "a clock that's years behind books and cancels nothing, and work goes on once it's right" {
-  with_server_at_nine(() => {
+  with_server(at: nine, () => {
     expect submit("ames", proton) == "OK run 1 day {today("09:04", "09:10")}"
-    close("ames")
-    power_loss()
-    set_clock("2000-01-01T09:00")
-    start([])
+    restart(["ames"], at: "2000-01-01T09:00")
     expect get_offer("bose", proton).starts_with("ERR clock ")
     sign_in("ames", "ames")
     expect outcome("ames", "CANCEL 1") == "clock" and outcome("ames", "DATE 2027-01-07") == "clock"
@@ -741,7 +750,7 @@ test "a clock that's years behind books and cancels nothing, and work goes on on
 }
 
 test "a clock that's five minutes behind is believed, and one that's six behind needs the date" {
-  with_server_at_nine(() => {
+  with_server(at: nine, () => {
     expect submit("ames", carbon(11_000)) == "OK run 1 {whole_night}"
     set_clock("2027-01-07T08:55")
     expect get_offer("bose", proton) == "OK offer day {today("08:59", "09:05")}"
@@ -809,8 +818,7 @@ test "a day run can be aborted from its first minute to its last, and uses only 
     ("09:18", "OK", "aborted", "09:19", 15),
     ("09:19", "state", "done", "09:19", 15),
   )
-  with_server(() => {
-    set_clock("2027-01-07T09:00")
+  with_server(at: nine, () => {
     expect submit("ames", ["ADD hsqc"]) == "OK run 1 day {today("09:04", "09:19")}"
     sign_in("facility", "facility")
     set_clock("2027-01-07T{time}")
@@ -920,15 +928,8 @@ test "whatever fails, the run is aborted and the instrument closed together or n
 
 // ## Short runs at night
 
-fn with_server_at_nine(scenario: fn()) {
-  with_server(() => {
-    set_clock("2027-01-07T09:00")
-    scenario()
-  })
-}
-
 test "WHEN sets the draft's choice, which stays with the run and is shown only with its tube" {
-  with_server_at_nine(() => {
+  with_server(at: nine, () => {
     sign_in("ames", "ames")
     expect outcome("ames", "WHEN night") == "draft"
     send_all("ames", ["TUBE t cdcl3", "ADD proton"])
@@ -1034,7 +1035,7 @@ fn has_booked(group: Str, minutes: Int) -> Bool {
 }
 
 test "`either` runs beyond the allowance go at night, and move to the day if it's freed" {
-  with_server_at_nine(() => {
+  with_server(at: nine, () => {
     for _ in 0..6 { _ = submit("ames", lasting(30, "either")) }
     expect has_booked("ames", 120)
     _ = submit("ames", lasting(6, "day"))
@@ -1061,7 +1062,7 @@ test "`either` runs beyond the allowance go at night, and move to the day if it'
 }
 
 test "spare runs take turns, after the long ones" {
-  with_server_at_nine(() => {
+  with_server(at: nine, () => {
     for _ in 0..2 { _ = submit("ames", lasting(6, "night")) }
     _ = submit("bose", lasting(15, "night"))
     expect planned()
@@ -1080,7 +1081,7 @@ test "spare runs take turns, after the long ones" {
 }
 
 test "spare runs fill the gaps that no long run fits, before maintenance and before morning" {
-  with_server_at_nine(() => {
+  with_server(at: nine, () => {
     sign_in("facility", "facility")
     send_all("facility", ["CLOSE 2027-01-07T20:40 2027-01-07T21:00 fill"])
     expect submit("bose", carbon(11_000))
@@ -1101,8 +1102,7 @@ test "spare runs fill the gaps that no long run fits, before maintenance and bef
 }
 
 test "an `either` run that doesn't fit before the evening goes at night, with those behind it" {
-  with_server(() => {
-    set_clock("2027-01-07T19:50")
+  with_server(at: "2027-01-07T19:50", () => {
     for (group, minutes) in [("ames", 15), ("ames", 6), ("bose", 6)] {
       _ = submit(group, lasting(minutes, "either"))
     }
@@ -1113,8 +1113,7 @@ test "an `either` run that doesn't fit before the evening goes at night, with th
 }
 
 test "a run that doesn't fit before morning goes by day if it may, and otherwise the next night" {
-  with_server(() => {
-    set_clock("2027-01-08T07:50")
+  with_server(at: "2027-01-08T07:50", () => {
     _ = submit("ames", lasting(15, "either"))
     _ = submit("bose", lasting(15, "night"))
     _ = submit("cori", lasting(6, "night"))
@@ -1123,7 +1122,7 @@ test "a run that doesn't fit before morning goes by day if it may, and otherwise
 }
 
 test "maintenance moves an `either` run to the night, and it comes back if that's called off" {
-  with_server_at_nine(() => {
+  with_server(at: nine, () => {
     for (group, choice) in [("ames", "either"), ("bose", "night"), ("ames", "night")] {
       _ = submit(group, lasting(6, choice))
     }
@@ -1144,7 +1143,7 @@ test "maintenance moves an `either` run to the night, and it comes back if that'
 
 test "an aborted spare run stays a night run, and counts as a spare turn and not a long one" {
   restarts_first = each(false, true)
-  with_server_at_nine(() => {
+  with_server(at: nine, () => {
     for (group, minutes) in [("ames", 15), ("ames", 6), ("bose", 6)] {
       _ = submit(group, lasting(minutes, "night"))
     }
@@ -1166,14 +1165,13 @@ test "an aborted spare run stays a night run, and counts as a spare turn and not
       "2 night 07T23:16-23:22",
     ]
 
-    restart([])
+    restart()
     expect planned() == plan and ask_as_onlooker("STATUS 1") == aborted
   })
 }
 
 test "a long run goes before a spare one that's ready in the same minute" {
-  with_server(() => {
-    set_clock("2027-01-07T21:00")
+  with_server(at: "2027-01-07T21:00", () => {
     _ = submit("ames", lasting(15, "night"))
     expect planned() == ["1 night 07T21:04-21:19"]
     _ = submit("bose", lasting(65, "day"))
@@ -1182,8 +1180,7 @@ test "a long run goes before a spare one that's ready in the same minute" {
 }
 
 test "the instrument isn't held idle for a long run, whose offer is good until its start" {
-  with_server(() => {
-    set_clock("2027-01-07T21:00")
+  with_server(at: "2027-01-07T21:00", () => {
     _ = submit("ames", lasting(15, "night"))
     set_clock("2027-01-07T21:01")
     sign_in("bose", "bose")
@@ -1195,13 +1192,12 @@ test "the instrument isn't held idle for a long run, whose offer is good until i
 }
 
 test "a short run that went at night uses no allowance, even if a new time zone makes that day" {
-  with_server(() => {
-    set_clock("2027-01-07T20:00")
+  with_server(at: "2027-01-07T20:00", () => {
     for _ in 0..4 { _ = submit("ames", lasting(30, "night")) }
     set_clock("2027-01-07T23:00")
-    close("ames")
-    send_sigterm()
-    start(["TZ=EST5"])  // Those runs were from 14:04 to 16:04 there, and it's now 17:00.
+
+    // Those runs were from 14:04 to 16:04 there, and it's now 17:00.
+    restart(["ames"], after: :sigterm, settings: ["TZ=EST5"])
     expect submit("ames", proton).starts_with("OK run 5 day start=2027-01-07T17:04-05:00 ")
     expect has_booked("ames", 6)
     expect send("ames", "STATUS 1").contains("run 1 ames done night start=2027-01-07T14:04-05:00 ")
@@ -1209,7 +1205,7 @@ test "a short run that went at night uses no allowance, even if a new time zone 
 }
 
 test "when members confirm `either` runs at once, one gets the last of the allowance" {
-  with_server_at_nine(() => {
+  with_server(at: nine, () => {
     for _ in 0..3 { _ = submit("ames", lasting(30, "day")) }
     members = ["one", "two"]
     for member in members {
@@ -1226,7 +1222,7 @@ test "when members confirm `either` runs at once, one gets the last of the allow
 // ## Copying a run
 
 test "COPY drafts a run's experiments, values and choice for another tube" {
-  with_server_at_nine(() => {
+  with_server(at: nine, () => {
     expect submit("ames", ["ADD hsqc", "SET 2 scans 4", "WHEN either"])
       == "OK run 1 day {today("09:04", "09:26")}"
     original = send("ames", "STATUS 1")
@@ -1246,7 +1242,7 @@ test "COPY drafts a run's experiments, values and choice for another tube" {
 }
 
 test "an aborted run is copied in full, and stays aborted" {
-  with_server_at_nine(() => {
+  with_server(at: nine, () => {
     expect submit("ames", ["ADD carbon", "SET 1 scans 11000"]) == "OK run 1 {whole_night}"
     set_clock("2027-01-07T20:10")
     sign_in("facility", "facility")
@@ -1260,7 +1256,7 @@ test "an aborted run is copied in full, and stays aborted" {
 }
 
 test "a copy's length is for its own solvent, and COPY withdraws an offer" {
-  with_server_at_nine(() => {
+  with_server(at: nine, () => {
     expect submit("ames", ["ADD carbon", "SET 1 scans 416"])
       == "OK run 1 day {today("09:04", "09:34")}"
     set_clock("2027-01-07T09:10")
@@ -1274,7 +1270,7 @@ test "a copy's length is for its own solvent, and COPY withdraws an offer" {
 }
 
 test "editing a copy leaves the run alone, and canceling the run leaves the copy alone" {
-  with_server_at_nine(() => {
+  with_server(at: nine, () => {
     expect submit("ames", ["ADD proton", "ADD fluorine", "ADD proton", "SET 3 scans 64"])
       == "OK run 1 day {today("09:04", "09:18")}"
     before = ["STATUS 1", "QUEUE"].map(request => send("ames", request))
@@ -1300,7 +1296,7 @@ test "editing a copy leaves the run alone, and canceling the run leaves the copy
 }
 
 test "a refused COPY is told why, and leaves the draft and the offer as they were" {
-  with_server_at_nine(() => {
+  with_server(at: nine, () => {
     _ = submit("ames", proton)
     send_all("ames", ["TUBE b cdcl3", "ADD hsqc"])
     expect send("ames", "OFFER") == "OK offer day {today("09:10", "09:25")}"
@@ -1326,7 +1322,7 @@ test "a refused COPY is told why, and leaves the draft and the offer as they wer
 }
 
 test "a finished run can be copied after a gap, which COPY doesn't end" {
-  with_server_at_nine(() => {
+  with_server(at: nine, () => {
     expect submit("ames", ["ADD proton", "WHEN night"])
       == "OK run 1 night {today("20:00", "20:06")}"
     set_clock("2027-01-14T10:00")
@@ -1408,7 +1404,7 @@ test "when members copy a run as it's canceled, each gets all of it or keeps the
 // ## Correcting a period
 
 test "a period that's reopened can be closed again before a tube goes in" {
-  with_server_at_nine(() => {
+  with_server(at: nine, () => {
     sign_in("facility", "facility")
     send_all("facility", ["CLOSE 2027-01-07T09:00 2027-01-07T16:00 repair"])
     expect submit("ames", proton) == "OK run 1 day {today("16:00", "16:06")}"
@@ -1437,7 +1433,7 @@ test "a period that's reopened can be closed again before a tube goes in" {
 }
 
 test "REOPEN removes a period that starts in the fourth minute, and cuts one that starts sooner" {
-  with_server_at_nine(() => {
+  with_server(at: nine, () => {
     sign_in("facility", "facility")
     for start in ["09:03", "09:04"] {
       send_all("facility", ["CLOSE 2027-01-07T{start} 2027-01-07T10:00 fill"])
@@ -1451,21 +1447,14 @@ test "REOPEN removes a period that starts in the fourth minute, and cuts one tha
 
 // ## Another time zone
 
-// Kills the server, and starts it in this zone. The time is in UTC.
-fn restart_in(lab: Str, time: Str) {
-  kill()
-  move_clock(shifts.moment_of(utc(time)) - Clock.now())
-  start(["TZ={lab}"])
-}
-
 // The long run, as it's planned in UTC, and as its plan from Berlin looks there.
 const night_in_utc: Str = "night start=2027-01-07T20:00+00:00 finish=2027-01-08T06:30+00:00"
 const night_from_berlin: Str = "night start=2027-01-07T19:00+00:00 finish=2027-01-08T05:30+00:00"
 
 test "after a restart in another time zone, a long run waits for the night and an offer holds" {
-  with_server_at_nine(() => {
+  with_server(at: nine, () => {
     expect submit("ames", carbon(11_000)) == "OK run 1 {whole_night}"
-    restart_in("UTC0", "2027-01-07T18:58")
+    restart(after: :kill, at: "2027-01-07T19:58", settings: ["TZ=UTC0"])
     expect ask_as_onlooker("QUEUE") == "OK 1 line\nrun 1 ames waiting {night_in_utc}"
     times = "day start=2027-01-07T19:02+00:00 finish=2027-01-07T19:08+00:00"
     expect get_offer("bose", proton) == "OK offer {times}"
@@ -1476,10 +1465,13 @@ test "after a restart in another time zone, a long run waits for the night and a
 
 test "a new time zone's plan is saved though nobody connects, and moves no run that has begun" {
   starts_in_time = each(true, false)
-  with_server_at_nine(() => {
+  with_server(at: nine, () => {
     _ = submit("ames", carbon(11_000))
-    if starts_in_time { restart_in("UTC0", "2027-01-07T18:58") }
-    restart_in("UTC0", "2027-01-07T19:05")
+    if starts_in_time {
+      restart(after: :kill, at: "2027-01-07T19:58", settings: ["TZ=UTC0"])
+    }
+
+    restart(after: :kill, at: "2027-01-07T20:05", settings: ["TZ=UTC0"])
     run = if starts_in_time { "waiting {night_in_utc}" } else { "running {night_from_berlin}" }
     expect ask_as_onlooker("QUEUE") == "OK 1 line\nrun 1 ames {run}"
   })
@@ -1487,15 +1479,15 @@ test "a new time zone's plan is saved though nobody connects, and moves no run t
 
 test "a restart only counts as a change if a waiting run's day or night has other hours" {
   (lab, time, is_change) = each(
-    (berlin_rule, "17:00", false),
-    ("WAT-1", "17:00", false),  // This only differs from Berlin in summer.
-    ("UTC0", "18:59", true),
-    ("UTC0", "19:00", false),
-    ("EET-2", "17:00", true),  // The run's old start is still at night here.
+    (berlin_rule, "18:00", false),
+    ("WAT-1", "18:00", false),  // This only differs from Berlin in summer.
+    ("UTC0", "19:59", true),
+    ("UTC0", "20:00", false),
+    ("EET-2", "18:00", true),  // The run's old start is still at night here.
   )
-  with_server_at_nine(() => {
+  with_server(at: nine, () => {
     _ = submit("ames", carbon(11_000))
-    restart_in(lab, "2027-01-07T{time}")
+    restart(after: :kill, at: "2027-01-07T{time}", settings: ["TZ={lab}"])
     if lab == berlin_rule {
       expect ask_as_onlooker("QUEUE") == "OK 1 line\nrun 1 ames waiting {whole_night}"
     }
@@ -1506,12 +1498,12 @@ test "a restart only counts as a change if a waiting run's day or night has othe
 }
 
 test "a restart in another time zone plans nothing while the clock may be wrong, and nor does DATE" {
-  time = each("2000-01-01T08:00", "2027-01-07T07:54", "2027-01-14T08:01")
-  with_server_at_nine(() => {
+  time = each("2000-01-01T09:00", "2027-01-07T08:54", "2027-01-14T09:01")
+  with_server(at: nine, () => {
     sign_in("facility", "facility")
     send_all("facility", ["CLOSE 2027-01-07T09:00 2027-01-20T09:00 repairs"])
     _ = submit("ames", carbon(11_000))
-    restart_in("UTC0", time)
+    restart(after: :kill, at: time, settings: ["TZ=UTC0"])
     expect get_offer("bose", proton).starts_with("ERR clock ")
     expect planned() == ["1 night 20T19:00-05:30"]
 
@@ -1524,7 +1516,7 @@ test "a restart in another time zone plans nothing while the clock may be wrong,
 }
 
 test "the server doesn't start if it can't save a new time zone's plan" {
-  with_server_at_nine(() => {
+  with_server(at: nine, () => {
     _ = submit("ames", carbon(11_000))
     send_sigterm()
     set_disk_fault(:full)
@@ -1539,7 +1531,7 @@ test "the server doesn't start if it can't save a new time zone's plan" {
 }
 
 test "whatever fails during a start in another time zone, no run is lost or moved once begun" {
-  with_server_at_nine(() => {
+  with_server(at: nine, () => {
     _ = submit("ames", carbon(11_000))
     _ = submit("bose", proton)
     kill()
@@ -1571,15 +1563,14 @@ test "in any new zone, runs wait for their own hours, none is lost or moved once
   jump = 15 * east_of_berlin
   ahead = 60 + jump
   lab = "LAB{if ahead < 0 { "+" } else { "-" }}{ahead.abs() / 60}:{(ahead.abs() % 60).zero_pad(2)}"
-  with_server_at_nine(() => {
+  with_server(at: nine, () => {
     for i, (length, choice) in tubes {
       _ = submit(all_groups[i % 2], lasting(length.minutes, choice.name))
     }
 
     move_clock(minutes_down * 1m)
     before = shown_runs()
-    kill()
-    start(["TZ={lab}"])
+    restart(after: :kill, settings: ["TZ={lab}"])
 
     after = shown_runs()
     expect after.map(run => run.id).sorted() == before.map(run => run.id).sorted()
@@ -1614,7 +1605,7 @@ test "a token can have spaces in it, which have to match exactly" {
     ("LOGIN \t ", "ERR usage the command has the wrong arguments, which HELP lists"),
   )
   with_server(() => {
-    start(["TOKENS=ames:correct horse battery staple"])
+    restart(after: :sigterm, settings: ["TOKENS=ames:correct horse battery staple"])
     expect send("chemist", line) == reply
   })
 }
@@ -1623,7 +1614,7 @@ test "a token of 1,018 bytes fits in a line, and a longer one doesn't" {
   (size, word) = each((1_018, "OK"), (1_019, "line"))
   ending = each("", "\r")
   with_server(() => {
-    start(["TOKENS=ames:{"x".repeat(size)}"])
+    restart(after: :sigterm, settings: ["TOKENS=ames:{"x".repeat(size)}"])
     expect outcome("chemist", "LOGIN {"x".repeat(size)}{ending}") == word
   })
 }
@@ -1631,10 +1622,9 @@ test "a token of 1,018 bytes fits in a line, and a longer one doesn't" {
 test "the server doesn't start with a token that has a tab or a line break in it" {
   blank = each("\t", "\n", "\r", "\u{c}")
   with_server(() => {
-    send_sigterm()
     since = checkpoint()
-    start(["TOKENS=ames:Horse{blank}LOGIN"])
-    expect since.exit_codes() == [2]
+    restart(after: :sigterm, settings: ["TOKENS=ames:Horse{blank}LOGIN"])
+    expect since.exit_codes() == [0, 2]
   })
 }
 
@@ -1669,7 +1659,7 @@ test "any token signs in, whatever blanks are around it, and nothing else does" 
   trail: Blank?,
 ) {
   with_server(() => {
-    start(["TOKENS=ames:{token.spelling()}"])
+    restart(after: :sigterm, settings: ["TOKENS=ames:{token.spelling()}"])
     for typed in [token, guess] {
       line = "{indent?.text else ""}login{gap.text}{typed.spelling()}{trail?.text else ""}"
       expect outcome("chemist", line) == if typed == token { "OK" } else { "token" }
