@@ -1,82 +1,17 @@
 // These tests run the real main on a simulated network, disk and clock.
 import tasks
-import zone
 import server/scenarios {
-  checkpoint, close, kill, move_clock, power_loss, send_sigterm, set_disk_fault, start, wait,
-  write_bytes,
+  checkpoint, close, kill, move_clock, send_sigterm, set_disk_fault, start, wait, write_bytes,
 }
-import ./helpers { berlin, berlin_rule, utc }
+import ./helpers { berlin_rule, utc }
 import ./shifts
+import ./scenarios/steps {
+  all_groups, ask_as_onlooker, carbon, get_offer, has_booked, lasting, nine, offer_and_confirm,
+  outcome, planned, proton, restart, send, send_all, set_clock, shown_runs, sign_in, submit, today,
+  token_of, whole_night, with_server,
+}
 
 with scenarios
-
-fn token_of(group: Str) -> Text { "{group}-0123456789abcdef" }
-
-// The last two only look like another group.
-const all_groups: List<Text> = ["ames", "bose", "cori", "facility", "ames-2", "facility-2"]
-
-// Every helper here takes its time by Berlin's clock, even if the server is in another zone.
-fn set_clock(time: Str) {
-  parsed = zone.parse("%Y-%m-%dT%H:%M", time) else panic("the time is valid")
-  :unique(moment) = parsed.moment_in(berlin()) else panic("the clocks show that time just once")
-  move_clock(moment - Clock.now())
-}
-
-const nine: Str = "2027-01-07T09:00"
-
-// Begins with a new store, in Berlin. The first offer is for 09:03, or at `nine` for 09:04.
-fn with_server(at: Str = "2027-01-07T08:59", scenario: fn()) {
-  tokens = all_groups.map(group => "{group}:{token_of(group)}").join(",")
-  settings = ["--listen", "127.0.0.1:8090", "TOKENS={tokens}", "TZ={berlin_rule}"]
-  scenarios.run(main, settings: settings, () => {
-    set_clock(at)
-    scenario()
-  })
-}
-
-type Stop = power_loss | kill | sigterm
-
-// Name the connections that are used again, which then have to sign in. The clock is set to `at`
-// while the server is down, and the settings also hold for later starts.
-fn restart(
-  connections: [Str] = [],
-  after: Stop = :power_loss,
-  at: Str? = none,
-  settings: [Text] = [],
-) {
-  for connection in connections { close(connection) }
-  match after {
-    :power_loss => power_loss()
-    :kill => kill()
-    :sigterm => send_sigterm()
-  }
-
-  if at is some(time) { set_clock(time) }
-  start(settings)
-}
-
-// Sends a request on the named connection, which stays open. Returns the reply, which is empty if
-// there wasn't one.
-fn send(connection: Str, request: Str) -> Text {
-  write_bytes(connection, "{request}\n", 10s).bytes().utf8_lossy().trim_end()
-}
-
-fn sign_in(connection: Str, group: Str) {
-  expect send(connection, "LOGIN {token_of(group)}") == "OK group {group}"
-}
-
-// Returns "OK", or the word after "ERR".
-fn outcome(connection: Str, request: Str) -> Text {
-  match send(connection, request).words().list() {
-    ["OK", ..] => "OK"
-    ["ERR", word, ..] => word
-    else => "no reply"
-  }
-}
-
-fn send_all(connection: Str, requests: [Str]) {
-  for request in requests { expect outcome(connection, request) == "OK" }
-}
 
 test "a chemist builds a draft, and sees its length" {
   with_server(() => {
@@ -117,54 +52,6 @@ test "a refused request is told why, and leaves the draft as it was" {
 
     expect send("chemist", "DRAFT") == draft
   })
-}
-
-// These three are the edits for `get_offer` and `submit` that tests use most.
-const proton: List<Text> = ["ADD proton"]
-
-fn carbon(scans: Int) -> List<Text> { ["ADD carbon", "SET 1 scans {scans}"] }
-
-fn lasting(minutes: Int, choice: Str) -> List<Text> {
-  experiments: List<Text> = match minutes {
-    6 => proton
-    15 => ["ADD hsqc"]
-    30 => carbon(416)
-    65 => carbon(1_024)
-    else => panic("there's no tube of that length")
-  }
-
-  ["WHEN {choice}"] + experiments
-}
-
-// Signs in on a connection that's named after the group, and drafts a tube such as `ames-tube`.
-fn begin_draft(group: Str, edits: [Text]) {
-  sign_in(group, group)
-  send_all(group, ["TUBE {group}-tube cdcl3"])
-  send_all(group, edits)
-}
-
-fn get_offer(group: Str, edits: [Text]) -> Text {
-  begin_draft(group, edits)
-  send(group, "OFFER")
-}
-
-// Expects the connection's draft to be booked just as it's offered. Returns CONFIRM's reply.
-fn offer_and_confirm(connection: Str) -> Text {
-  offer = send(connection, "OFFER")
-  expect offer.starts_with("OK offer ")
-  confirmed = send(connection, "CONFIRM")
-  expect confirmed.ends_with(offer.trim_prefix("OK offer "))
-  confirmed
-}
-
-fn submit(group: Str, edits: [Text]) -> Text {
-  begin_draft(group, edits)
-  offer_and_confirm(group)
-}
-
-// Both times are on the first day.
-fn today(start: Str, finish: Str) -> Text {
-  "start=2027-01-07T{start}+01:00 finish=2027-01-07T{finish}+01:00"
 }
 
 test "a short run is offered a time by day, and a long one a time at night" {
@@ -606,8 +493,6 @@ test "a shutdown doesn't wait for an idle caller" {
 
 // ## A wrong date
 
-const whole_night: Str = "night start=2027-01-07T20:00+01:00 finish=2027-01-08T06:30+01:00"
-
 test "a clock that's a year ahead for a while loses no run or maintenance, and blocks nothing" {
   with_server(at: nine, () => {
     expect submit("ames", carbon(11_000)) == "OK run 1 {whole_night}"
@@ -995,43 +880,6 @@ test "a long run keeps and shows its choice, but goes at night whatever that is"
     expect send("ames", "CONFIRM") == "OK run 1 night {today("20:00", "21:24")}"
     expect send("ames", "STATUS 1").ends_with("\nwhen {choice}\ntotal 1:24:00")
   })
-}
-
-// Sends one request on a connection of its own, as a group that has no runs.
-fn ask_as_onlooker(request: Str) -> Text {
-  sign_in("onlooker", "ames-2")
-  reply = send("onlooker", request)
-  close("onlooker")
-  reply
-}
-
-// The times are as the laboratory's clock shows them, such as "2027-01-07T09:04".
-data ShownRun { id: Text, progress: Text, shift: Text, start: Text, finish: Text }
-
-fn shown_runs() -> List<ShownRun> {
-  queue = ask_as_onlooker("QUEUE")
-  queue.lines()[1..].map(line => {
-    ["run", id, _, progress, shift, start, finish] =
-      line.words().list() else panic("it's a run's line")
-    ShownRun {
-      id,
-      progress,
-      shift,
-      start: start.trim_prefix("start=")[..16],
-      finish: finish.trim_prefix("finish=")[..16],
-    }
-  })
-}
-
-// The queue in brief. Run 1, by day on January 7, is "1 day 07T09:04-09:10".
-fn planned() -> List<Text> {
-  shown_runs().map(run => {
-    "{run.id} {run.shift} {run.start.trim_prefix("2027-01-")}-{run.finish.last_bytes(5)}"
-  })
-}
-
-fn has_booked(group: Str, minutes: Int) -> Bool {
-  send(group, "ALLOWANCE").ends_with(" booked={minutes} limit=120")
 }
 
 test "`either` runs beyond the allowance go at night, and move to the day if it's freed" {
