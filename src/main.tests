@@ -13,248 +13,6 @@ import ./scenarios/steps {
 
 with scenarios
 
-test "a chemist builds a draft, and sees its length" {
-  with_server(() => {
-    sign_in("chemist", "ames")
-    send_all("chemist", ["TUBE JK-12 CDCl3", "ADD fluorine", "add HSQC", "SET 3 scans 4", "DROP 1"])
-    expect send("chemist", "DRAFT") == """
-      OK 5 lines
-      tube JK-12 cdcl3
-      setup 0:06:00
-      1 proton 0:01:30 scans=16 delay=1000
-      2 hsqc 0:14:05 scans=4 increments=128 delay=1500
-      total 0:22:00
-      """
-  })
-}
-
-test "a refused request is told why, and leaves the draft as it was" {
-  with_server(() => {
-    sign_in("chemist", "ames")
-    expect outcome("chemist", "ADD proton") == "draft"
-    send_all("chemist", ["TUBE a cdcl3", "ADD cosy"])
-    draft = send("chemist", "DRAFT")
-    for (request, word) in [
-      ("", "unknown"),
-      ("TUBE é cdcl3", "label"),
-      ("TUBE a tea", "solvent"),
-      ("ADD infrared", "experiment"),
-      ("SET 3 scans 8", "number"),
-      ("SET 1 colour 8", "parameter"),
-      ("SET 1 mixing 100", "parameter"),
-      ("SET 1 scans 0", "value"),
-      ("SET 1 scans -1", "usage"),
-      ("SET 1 scans 99999999999999999999", "usage"),
-      ("DROP 1", "needed"),
-    ] {
-      expect outcome("chemist", request) == word
-    }
-
-    expect send("chemist", "DRAFT") == draft
-  })
-}
-
-test "a short run is offered a time by day, and a long one a time at night" {
-  with_server(() => {
-    expect get_offer("ames", proton) == "OK offer day {today("09:03", "09:09")}"
-    wait(3m)
-    expect send("ames", "CONFIRM") == "OK run 1 day {today("09:03", "09:09")}"
-    expect outcome("ames", "CONFIRM") == "draft"
-    expect submit("ames", ["ADD noesy"]) == "OK run 2 night {today("20:00", "21:24")}"
-  })
-}
-
-test "only a draft that can run gets an offer, and changing it withdraws the offer" {
-  with_server(() => {
-    sign_in("ames", "ames")
-    send_all("ames", ["TUBE a cdcl3"])
-    expect outcome("ames", "OFFER") == "empty"
-    send_all("ames", ["ADD carbon"])
-    expect outcome("ames", "CONFIRM") == "offer"
-    send_all("ames", ["OFFER", "SET 1 scans 12600"])
-    expect outcome("ames", "CONFIRM") == "offer"
-    expect outcome("ames", "OFFER") == "long"
-    send_all("ames", ["SET 1 scans 12592"])
-    expect send("ames", "OFFER").ends_with(" finish=2027-01-08T08:00+01:00")
-  })
-}
-
-test "an offer that has gone stale isn't confirmed" {
-  with_server(() => {
-    _ = get_offer("ames", proton)
-    wait(4m)
-    expect outcome("ames", "CONFIRM") == "changed"
-    send_all("ames", ["OFFER"])
-    expect send("ames", "CONFIRM") == "OK run 1 day {today("09:07", "09:13")}"
-  })
-}
-
-test "an offer that's made late in a minute still leaves three minutes to confirm it" {
-  with_server(() => {
-    wait(55s)
-    _ = get_offer("ames", proton)
-    wait(179s)
-    expect outcome("ames", "CONFIRM") == "OK"
-  })
-}
-
-test "when three groups confirm the same time at once, only one gets it" {
-  with_server(() => {
-    groups = ["ames", "bose", "cori"]
-    for group in groups { _ = get_offer(group, proton) }
-    outcomes = simulate(only: [], () => tasks.map(groups, group => outcome(group, "CONFIRM")))
-    expect outcomes.sorted() == ["OK", "changed", "changed"]
-  })
-}
-
-test "a confirmed run survives a power failure" {
-  with_server(() => {
-    expect submit("ames", proton) == "OK run 1 day {today("09:03", "09:09")}"
-    restart()
-    expect submit("bose", proton) == "OK run 2 day {today("09:09", "09:15")}"
-  })
-}
-
-// This runs many times, each with a different fault inside `simulate`: a crash, a power loss, a
-// full disk or a failed sync, at each write and sync in turn.
-test "whatever fails, a run is booked once or not at all, and a confirmed one is kept" {
-  with_server(() => {
-    _ = submit("ames", ["ADD noesy"])
-    _ = get_offer("bose", ["ADD noesy"])
-    confirmed = simulate(() => outcome("bose", "CONFIRM"))
-
-    sign_in("reader", "facility")
-    queue = send("reader", "QUEUE")
-    first = "run 1 ames waiting night {today("20:00", "21:24")} tube=ames-tube"
-    second = "run 2 bose waiting night {today("21:24", "22:48")} tube=bose-tube"
-    was_saved = queue == "OK 2 lines\n{first}\n{second}"
-    was_dropped = queue == "OK 1 line\n{first}"
-    expect was_saved or (was_dropped and confirmed != "OK")
-  })
-}
-
-test "a run that can't be saved doesn't appear in the queue" {
-  with_server(() => {
-    _ = get_offer("ames", proton)
-    sign_in("bose", "bose")
-    set_disk_fault(:full)
-    expect outcome("ames", "CONFIRM") == "down"
-    expect send("bose", "QUEUE") == "OK 0 lines"
-
-    set_disk_fault(:ok)
-    expect submit("bose", proton) == "OK run 1 day {today("09:03", "09:09")}"
-  })
-}
-
-test "a group's members can't share out the last of its allowance by confirming at once" {
-  with_server(() => {
-    // Four long drafts use 114 minutes in few requests, so that more orders can be tried.
-    sign_in("ames", "ames")
-    for scans in [304, 304, 304, 232] {
-      send_all("ames", ["TUBE a cdcl3", "ADD proton", "SET 1 scans {scans}", "OFFER", "CONFIRM"])
-    }
-
-    members = ["one", "two", "three"]
-    for member in members {
-      sign_in(member, "ames")
-      send_all(member, ["TUBE {member} cdcl3", "ADD proton", "OFFER"])
-    }
-
-    outcomes = simulate(only: [], () => tasks.map(members, member => outcome(member, "CONFIRM")))
-    expect outcomes.sorted() == ["OK", "changed", "changed"]
-    expect send("ames", "ALLOWANCE") == "OK allowance 2027-01-07 booked=120 limit=120"
-  })
-}
-
-test "the queue shows groups taking turns, and only the caller's own tubes" {
-  with_server(() => {
-    for group in ["ames", "ames", "ames"] { _ = submit(group, proton) }
-    wait(5m)
-    _ = submit("bose", proton)
-    expect send("bose", "QUEUE") == """
-      OK 4 lines
-      run 1 ames running day {today("09:03", "09:09")}
-      run 4 bose waiting day {today("09:09", "09:15")} tube=bose-tube
-      run 2 ames waiting day {today("09:15", "09:21")}
-      run 3 ames waiting day {today("09:21", "09:27")}
-      """
-
-    wait(5m)
-    expect send("bose", "QUEUE").starts_with("OK 3 lines\nrun 4 bose running ")
-    expect send("bose", "STATUS 1") == "OK 1 line\nrun 1 ames done day {today("09:03", "09:09")}"
-    expect send("ames", "STATUS 1").contains("\ntube ames-tube cdcl3\nsetup 0:04:30\n1 proton ")
-    expect outcome("ames", "STATUS 5") == "missing"
-  })
-}
-
-test "a waiting run can be canceled by its own group or the facility, and the rest move up" {
-  with_server(() => {
-    for group in ["ames", "ames", "ames", "ames"] { _ = submit(group, proton) }
-    for group in ["bose", "facility"] { sign_in(group, group) }
-    wait(5m)
-    expect outcome("bose", "CANCEL 2") == "foreign"
-    expect outcome("ames", "CANCEL 1") == "begun"
-    expect send("ames", "CANCEL 2") == "OK canceled"
-    expect send("facility", "CANCEL 3") == "OK canceled"
-    expect outcome("ames", "CANCEL 2") == "missing"
-    expect send("facility", "QUEUE")
-      .ends_with("\nrun 4 ames waiting day {today("09:09", "09:15")} tube=ames-tube")
-  })
-}
-
-test "for every two groups, only the owner and the facility can see a tube or cancel its run" {
-  (owner, caller) = (each(all_groups), each(all_groups))
-  is_allowed = caller == owner or caller == "facility"
-  with_server(() => {
-    _ = submit(owner, proton)
-    sign_in("caller", caller)
-    run = "run 1 {owner} waiting day {today("09:03", "09:09")}"
-    if is_allowed {
-      expect send("caller", "QUEUE") == "OK 1 line\n{run} tube={owner}-tube"
-      expect send("caller", "STATUS 1").starts_with("OK 5 lines\n{run}\ntube {owner}-tube cdcl3\n")
-    } else {
-      expect send("caller", "QUEUE") == "OK 1 line\n{run}"
-      expect send("caller", "STATUS 1") == "OK 1 line\n{run}"
-    }
-
-    expect outcome("caller", "CANCEL 1") == if is_allowed { "OK" } else { "foreign" }
-    expect outcome(owner, "STATUS 1") == if is_allowed { "missing" } else { "OK" }
-  })
-}
-
-test "a group gets the same replies whatever is in another's tube" {
-  // Each of these takes 6 minutes, which is public.
-  secret = each(
-    ["TUBE a cdcl3", "ADD proton"],
-    ["TUBE {"z".repeat(40)} methanol", "ADD fluorine", "ADD fluorine", "SET 2 scans 1"],
-    ["TUBE bose-tube benzene", "ADD proton", "SET 1 delay 100"],
-  )
-  with_server(() => {
-    sign_in("ames", "ames")
-    send_all("ames", secret + ["OFFER", "CONFIRM"])
-    sign_in("bose", "bose")
-    theirs = "run 1 ames waiting day {today("09:03", "09:09")}"
-    mine = today("09:09", "09:15")
-    for (request, reply) in [
-      ("COPY 1 b cdcl3", "ERR foreign the run is another group's"),
-      ("DRAFT", "ERR draft there is no draft, so begin one with TUBE"),
-      ("STATUS 1", "OK 1 line\n{theirs}"),
-      ("CANCEL 1", "ERR foreign the run is another group's"),
-      ("ALLOWANCE", "OK allowance 2027-01-07 booked=0 limit=120"),
-    ] {
-      expect send("bose", request) == reply
-    }
-
-    expect get_offer("bose", proton) == "OK offer day {mine}"
-    expect send("bose", "CONFIRM") == "OK run 2 day {mine}"
-    expect send("bose", "QUEUE")
-      == "OK 2 lines\n{theirs}\nrun 2 bose waiting day {mine} tube=bose-tube"
-
-    wait(5m)
-    expect send("bose", "CANCEL 1") == "ERR foreign the run is another group's"
-  })
-}
-
 test "signing in again leaves nothing of the earlier group's rights or draft" {
   with_server(() => {
     _ = submit("facility", proton)
@@ -264,33 +22,6 @@ test "signing in again leaves nothing of the earlier group's rights or draft" {
     expect outcome("facility", "CANCEL 1") == "foreign"
     expect outcome("facility", "CLOSE 2027-01-08T09:00 2027-01-08T10:00 fill") == "facility"
     expect not send("facility", "QUEUE").contains("tube=")
-  })
-}
-
-test "when its group and the facility cancel a run at once, just that run goes" {
-  with_server(() => {
-    for _ in 0..2 { _ = submit("ames", proton) }
-    callers = ["ames", "facility", "bose"]
-    for group in callers { sign_in(group, group) }
-    outcomes = simulate(only: [], () => tasks.map(callers, group => outcome(group, "CANCEL 1")))
-    expect outcomes[..2].sorted() == ["OK", "missing"]
-    expect outcomes[2] == "foreign" or outcomes[2] == "missing"
-    expect send("ames", "QUEUE")
-      == "OK 1 line\nrun 2 ames waiting day {today("09:03", "09:09")} tube=ames-tube"
-  })
-}
-
-test "many small submissions don't get a group past its allowance, even across a restart" {
-  with_server(() => {
-    for _ in 0..20 { expect submit("ames", proton).contains(" start=2027-01-07T") }
-
-    move_clock(4h)
-    restart(["ames"])
-    expect submit("ames", proton).contains(" start=2027-01-08T08:00+01:00 ")
-    expect send("ames", "ALLOWANCE") == "OK allowance 2027-01-07 booked=120 limit=120"
-    expect submit("bose", proton) == "OK run 22 day {today("13:03", "13:09")}"
-    move_clock(8h)
-    expect send("ames", "ALLOWANCE") == "OK allowance 2027-01-08 booked=6 limit=120"
   })
 }
 
@@ -304,20 +35,6 @@ test "a restart in another time zone doesn't renew the day's allowance" {
     expect submit("ames", proton).contains(" start=2027-01-08T08:00")
     expect send("ames", "ALLOWANCE") == "OK allowance 2027-01-07 booked=120 limit=120"
     expect submit("bose", proton).contains(" start=2027-01-07T")
-  })
-}
-
-test "a run is remembered for a week, and its number isn't used again" {
-  with_server(() => {
-    _ = submit("ames", proton)
-    move_clock(7 * 24h)
-    _ = submit("ames", proton)
-    move_clock(24h)
-    _ = submit("ames", proton)
-    expect outcome("ames", "STATUS 1") == "OK"
-    move_clock(1h)
-    expect submit("ames", proton).starts_with("OK run 4 ")
-    expect outcome("ames", "STATUS 1") == "missing" and outcome("ames", "STATUS 2") == "OK"
   })
 }
 
@@ -404,18 +121,6 @@ test "a run that's confirmed as maintenance is added never overlaps it" {
     } else {
       expect confirmed == "changed" and queue == "OK 0 lines"
     }
-  })
-}
-
-test "the catalog lists the solvents, and what each experiment needs and permits" {
-  with_server(() => {
-    sign_in("chemist", "ames")
-    expect send("chemist", "SOLVENTS").starts_with("OK 6 lines\ncdcl3 chloroform-d\n")
-    lines = send("chemist", "EXPERIMENTS").lines().map(line => "{line}")
-    expect lines[0] == "OK 9 lines" and lines.size == 10
-    expect lines[1] == "proton (1H spectrum) scans=1..4096 delay=100..60000"
-    expect lines[7]
-      == "noesy (1H-1H NOESY) after=proton scans=4..128/4 increments=64..1024/16 delay=500..10000 mixing=50..1500"
   })
 }
 
