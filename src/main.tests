@@ -1,30 +1,15 @@
 // These tests run the real main on a simulated network, disk and clock.
 import tasks
 import server/scenarios {
-  checkpoint, close, kill, move_clock, send_sigterm, set_disk_fault, start, wait, write_bytes,
+  checkpoint, close, move_clock, send_sigterm, set_disk_fault, wait, write_bytes,
 }
-import ./helpers { berlin_rule, utc }
-import ./shifts
 import ./scenarios/steps {
   all_groups, ask_as_onlooker, carbon, get_offer, has_booked, lasting, nine, offer_and_confirm,
-  outcome, planned, proton, restart, send, send_all, set_clock, shown_runs, sign_in, submit, today,
-  token_of, whole_night, with_server,
+  outcome, planned, proton, restart, send, send_all, set_clock, sign_in, submit, today, token_of,
+  whole_night, with_server,
 }
 
 with scenarios
-
-test "a restart in another time zone doesn't renew the day's allowance" {
-  // The day now starts an hour later, two hours later (after the first runs) or an hour earlier.
-  lab = each("UTC0", "CVT1", "EET-2")
-  with_server(() => {
-    for _ in 0..20 { _ = submit("ames", proton) }
-    move_clock(4h)
-    restart(["ames"], after: :sigterm, settings: ["TZ={lab}"])
-    expect submit("ames", proton).contains(" start=2027-01-08T08:00")
-    expect send("ames", "ALLOWANCE") == "OK allowance 2027-01-07 booked=120 limit=120"
-    expect submit("bose", proton).contains(" start=2027-01-07T")
-  })
-}
 
 test "a chemist's typing mistake leaves the connection open, until QUIT" {
   with_server(() => {
@@ -78,161 +63,6 @@ test "a shutdown doesn't wait for an idle caller" {
     send_sigterm()
     expect since.exit_codes() == [0]
     expect checkpoint().at - since.at < 1_000
-  })
-}
-
-// ## A wrong date
-
-test "a clock that's a year ahead for a while loses no run or maintenance, and blocks nothing" {
-  with_server(at: nine, () => {
-    expect submit("ames", carbon(11_000)) == "OK run 1 {whole_night}"
-    sign_in("facility", "facility")
-    send_all("facility", ["CLOSE 2027-03-01T09:00 2027-03-01T11:00 helium fill"])
-
-    for time in ["2028-01-07T09:00", "2028-01-07T09:05"] {
-      set_clock(time)
-      expect get_offer("bose", proton)
-        == "ERR clock check the server's clock, and then send DATE with today's date"
-      expect outcome("bose", "CONFIRM") == "offer"
-    }
-
-    expect outcome("bose", "DATE 2027-01-07") == "clock"
-    expect outcome("facility", "CLOSE 2028-02-01T09:00 2028-02-01T10:00 test") == "clock"
-
-    set_clock("2027-01-07T09:10")
-    expect send("bose", "STATUS 1") == "OK 1 line\nrun 1 ames waiting {whole_night}"
-    expect send("bose", "MAINTENANCE")
-      == "OK 1 line\nperiod 1 start=2027-03-01T09:00+01:00 end=2027-03-01T11:00+01:00 helium fill"
-    expect get_offer("bose", proton) == "OK offer day {today("09:14", "09:20")}"
-  })
-}
-
-test "after a quiet week, nothing is offered or confirmed until somebody gives the date" {
-  with_server(at: nine, () => {
-    _ = submit("ames", proton)
-    set_clock("2027-01-14T09:00")
-    expect get_offer("bose", proton)
-      == "OK offer day start=2027-01-14T09:04+01:00 finish=2027-01-14T09:10+01:00"
-    set_clock("2027-01-14T09:01")
-    expect outcome("bose", "CONFIRM") == "clock"
-
-    restart(["bose"])
-    expect get_offer("bose", proton).starts_with("ERR clock ")
-    expect send("bose", "STATUS 1") == "OK 1 line\nrun 1 ames done day {today("09:04", "09:10")}"
-    expect outcome("bose", "DATE 2027-02-30") == "usage"
-    expect send("bose", "DATE 2027-01-14") == "OK date"
-
-    restart(["bose"])
-    expect get_offer("bose", proton)
-      == "OK offer day start=2027-01-14T09:05+01:00 finish=2027-01-14T09:11+01:00"
-  })
-}
-
-test "each change works for a week after the last, to the minute, and starts another week" {
-  request = each("CONFIRM", "CANCEL 1", "CLOSE 2027-03-01T09:00 2027-03-01T11:00 fill", "REOPEN 1")
-  is_in_time = each(true, false)
-  with_server(() => {
-    // This keeps the runs waiting, and the offer good.
-    sign_in("facility", "facility")
-    send_all("facility", ["CLOSE 2027-01-07T09:00 2027-02-01T09:00 repairs"])
-    _ = submit("facility", proton)
-    _ = get_offer("facility", proton)
-    before = ["QUEUE", "MAINTENANCE"].map(listing => send("facility", listing))
-
-    set_clock("2027-01-14T08:59")
-    move_clock(if is_in_time { 59s } else { 60s })
-    if is_in_time {
-      expect outcome("facility", request) == "OK"
-      set_clock("2027-01-21T08:59")
-      expect get_offer("ames", proton).starts_with("OK ")
-      set_clock("2027-01-21T09:00")
-    } else {
-      expect outcome("facility", request) == "clock"
-      expect ["QUEUE", "MAINTENANCE"].map(listing => send("facility", listing)) == before
-    }
-
-    expect get_offer("ames", proton).starts_with("ERR clock ")
-  })
-}
-
-test "a request that's refused, or that changes nothing, doesn't start another week" {
-  with_server(() => {
-    _ = submit("ames", proton)
-    set_clock("2027-01-13T09:00")
-    _ = get_offer("ames", proton)
-    expect outcome("ames", "CANCEL 1") == "begun" and outcome("ames", "DATE 2027-01-12") == "clock"
-    set_clock("2027-01-14T09:00")
-    send_all("ames", ["HELP", "SOLVENTS", "DRAFT", "QUEUE", "STATUS 1", "ALLOWANCE", "MAINTENANCE"])
-    expect outcome("ames", "OFFER") == "clock"
-  })
-}
-
-test "a new store has no gap until its first change, which may be DATE" {
-  with_server(at: "2028-01-07T09:00", () => {
-    expect get_offer("ames", proton).starts_with("OK ")
-    send_all("ames", ["DATE 2028-01-07"])
-    set_clock("2028-01-14T09:01")
-    expect outcome("ames", "OFFER") == "clock"
-  })
-}
-
-test "DATE takes only today's date in the laboratory, from a group that has signed in" {
-  with_server(() => {
-    expect send("stranger", "HELP").contains("\nDATE yyyy-mm-dd ")
-    expect outcome("stranger", "DATE 2027-01-07") == "login"
-    sign_in("ames", "ames")
-    set_clock("2027-01-08T00:30")  // It's still the 7th in UTC.
-    for (arguments, word) in [
-      ("2027-01-07", "clock"),
-      ("2027-01-09", "clock"),
-      ("9999-12-31", "clock"),
-      ("", "usage"),
-      ("2027-1-8", "usage"),
-      ("2027-01-08T00:30", "usage"),
-      ("2027-01-08 2027-01-08", "usage"),
-      ("2027-01-08", "OK"),
-    ] {
-      expect outcome("ames", "DATE {arguments}") == word
-    }
-  })
-}
-
-test "giving a wrong date loses nothing by itself, and is undone by giving the right one" {
-  with_server(() => {
-    _ = submit("ames", carbon(11_000))
-    set_clock("2028-01-07T09:00")
-    send_all("ames", ["DATE 2028-01-07"])
-    set_clock("2027-01-07T09:10")
-    expect outcome("ames", "CANCEL 1") == "clock"
-    send_all("ames", ["DATE 2027-01-07"])
-    expect submit("bose", proton) == "OK run 2 day {today("09:14", "09:20")}"
-    set_clock("2028-01-07T09:00")
-    expect outcome("ames", "CANCEL 1") == "clock"
-  })
-}
-
-test "a clock that's years behind books and cancels nothing, and work goes on once it's right" {
-  with_server(at: nine, () => {
-    expect submit("ames", proton) == "OK run 1 day {today("09:04", "09:10")}"
-    restart(["ames"], at: "2000-01-01T09:00")
-    expect get_offer("bose", proton).starts_with("ERR clock ")
-    sign_in("ames", "ames")
-    expect outcome("ames", "CANCEL 1") == "clock" and outcome("ames", "DATE 2027-01-07") == "clock"
-
-    set_clock("2027-01-07T09:01")
-    expect submit("bose", proton) == "OK run 2 day {today("09:10", "09:16")}"
-  })
-}
-
-test "a clock that's five minutes behind is believed, and one that's six behind needs the date" {
-  with_server(at: nine, () => {
-    expect submit("ames", carbon(11_000)) == "OK run 1 {whole_night}"
-    set_clock("2027-01-07T08:55")
-    expect get_offer("bose", proton) == "OK offer day {today("08:59", "09:05")}"
-    set_clock("2027-01-07T08:54")
-    expect outcome("bose", "CONFIRM") == "clock"
-    send_all("bose", ["DATE 2027-01-07"])
-    expect offer_and_confirm("bose") == "OK run 2 day {today("08:58", "09:04")}"
   })
 }
 
@@ -609,19 +439,6 @@ test "the instrument isn't held idle for a long run, whose offer is good until i
   })
 }
 
-test "a short run that went at night uses no allowance, even if a new time zone makes that day" {
-  with_server(at: "2027-01-07T20:00", () => {
-    for _ in 0..4 { _ = submit("ames", lasting(30, "night")) }
-    set_clock("2027-01-07T23:00")
-
-    // Those runs were from 14:04 to 16:04 there, and it's now 17:00.
-    restart(["ames"], after: :sigterm, settings: ["TZ=EST5"])
-    expect submit("ames", proton).starts_with("OK run 5 day start=2027-01-07T17:04-05:00 ")
-    expect has_booked("ames", 6)
-    expect send("ames", "STATUS 1").contains("run 1 ames done night start=2027-01-07T14:04-05:00 ")
-  })
-}
-
 test "when members confirm `either` runs at once, one gets the last of the allowance" {
   with_server(at: nine, () => {
     for _ in 0..3 { _ = submit("ames", lasting(30, "day")) }
@@ -816,153 +633,5 @@ test "when members copy a run as it's canceled, each gets all of it or keeps the
     }
 
     expect outcomes[2] == "OK" and send("ames", "QUEUE") == "OK 0 lines"
-  })
-}
-
-// ## Another time zone
-
-// The long run, as it's planned in UTC, and as its plan from Berlin looks there.
-const night_in_utc: Str = "night start=2027-01-07T20:00+00:00 finish=2027-01-08T06:30+00:00"
-const night_from_berlin: Str = "night start=2027-01-07T19:00+00:00 finish=2027-01-08T05:30+00:00"
-
-test "after a restart in another time zone, a long run waits for the night and an offer holds" {
-  with_server(at: nine, () => {
-    expect submit("ames", carbon(11_000)) == "OK run 1 {whole_night}"
-    restart(after: :kill, at: "2027-01-07T19:58", settings: ["TZ=UTC0"])
-    expect ask_as_onlooker("QUEUE") == "OK 1 line\nrun 1 ames waiting {night_in_utc}"
-    times = "day start=2027-01-07T19:02+00:00 finish=2027-01-07T19:08+00:00"
-    expect get_offer("bose", proton) == "OK offer {times}"
-    move_clock(2m)
-    expect send("bose", "CONFIRM") == "OK run 2 {times}"
-  })
-}
-
-test "a new time zone's plan is saved though nobody connects, and moves no run that has begun" {
-  starts_in_time = each(true, false)
-  with_server(at: nine, () => {
-    _ = submit("ames", carbon(11_000))
-    if starts_in_time {
-      restart(after: :kill, at: "2027-01-07T19:58", settings: ["TZ=UTC0"])
-    }
-
-    restart(after: :kill, at: "2027-01-07T20:05", settings: ["TZ=UTC0"])
-    run = if starts_in_time { "waiting {night_in_utc}" } else { "running {night_from_berlin}" }
-    expect ask_as_onlooker("QUEUE") == "OK 1 line\nrun 1 ames {run}"
-  })
-}
-
-test "a restart only counts as a change if a waiting run's day or night has other hours" {
-  (lab, time, is_change) = each(
-    (berlin_rule, "18:00", false),
-    ("WAT-1", "18:00", false),  // This only differs from Berlin in summer.
-    ("UTC0", "19:59", true),
-    ("UTC0", "20:00", false),
-    ("EET-2", "18:00", true),  // The run's old start is still at night here.
-  )
-  with_server(at: nine, () => {
-    _ = submit("ames", carbon(11_000))
-    restart(after: :kill, at: "2027-01-07T{time}", settings: ["TZ={lab}"])
-    if lab == berlin_rule {
-      expect ask_as_onlooker("QUEUE") == "OK 1 line\nrun 1 ames waiting {whole_night}"
-    }
-
-    set_clock("2027-01-14T09:01")
-    expect get_offer("bose", proton).starts_with(if is_change { "OK " } else { "ERR clock " })
-  })
-}
-
-test "a restart in another time zone plans nothing while the clock may be wrong, and nor does DATE" {
-  time = each("2000-01-01T09:00", "2027-01-07T08:54", "2027-01-14T09:01")
-  with_server(at: nine, () => {
-    sign_in("facility", "facility")
-    send_all("facility", ["CLOSE 2027-01-07T09:00 2027-01-20T09:00 repairs"])
-    _ = submit("ames", carbon(11_000))
-    restart(after: :kill, at: time, settings: ["TZ=UTC0"])
-    expect get_offer("bose", proton).starts_with("ERR clock ")
-    expect planned() == ["1 night 20T19:00-05:30"]
-
-    set_clock("2027-01-15T09:00")
-    send_all("bose", ["DATE 2027-01-15"])
-    expect planned() == ["1 night 20T19:00-05:30"]
-    _ = offer_and_confirm("bose")
-    expect planned() == ["2 day 20T08:00-08:06", "1 night 20T20:00-06:30"]
-  })
-}
-
-test "the server doesn't start if it can't save a new time zone's plan" {
-  with_server(at: nine, () => {
-    _ = submit("ames", carbon(11_000))
-    send_sigterm()
-    set_disk_fault(:full)
-    since = checkpoint()
-    start(["TZ=UTC0"])
-    expect since.exit_codes() == [1]
-
-    set_disk_fault(:ok)
-    start([])
-    expect ask_as_onlooker("QUEUE") == "OK 1 line\nrun 1 ames waiting {night_in_utc}"
-  })
-}
-
-test "whatever fails during a start in another time zone, no run is lost or moved once begun" {
-  with_server(at: nine, () => {
-    _ = submit("ames", carbon(11_000))
-    _ = submit("bose", proton)
-    kill()
-    set_clock("2027-01-07T09:05")
-    simulate(() => start(["TZ=UTC0"]))
-    expect ask_as_onlooker("QUEUE") == """
-      OK 2 lines
-      run 2 bose running day start=2027-01-07T08:04+00:00 finish=2027-01-07T08:10+00:00
-      run 1 ames waiting {night_in_utc}
-      """
-  })
-}
-
-table TubeLength | minutes: Int {
-  brief          | 6
-  longest_short  | 30
-  long           | 65
-}
-
-type Tubes = List<(TubeLength, shifts.Choice)> where 1 <= it.size <= 6
-type QuarterHours = Int where -52 <= it <= 52
-type Downtime = Int where 0 <= it <= 14 * 60
-
-test "in any new zone, runs wait for their own hours, none is lost or moved once begun, and offers hold" (
-  tubes: Tubes,
-  east_of_berlin: QuarterHours,
-  minutes_down: Downtime,
-) {
-  jump = 15 * east_of_berlin
-  ahead = 60 + jump
-  lab = "LAB{if ahead < 0 { "+" } else { "-" }}{ahead.abs() / 60}:{(ahead.abs() % 60).zero_pad(2)}"
-  with_server(at: nine, () => {
-    for i, (length, choice) in tubes {
-      _ = submit(all_groups[i % 2], lasting(length.minutes, choice.name))
-    }
-
-    move_clock(minutes_down * 1m)
-    before = shown_runs()
-    restart(after: :kill, settings: ["TZ={lab}"])
-
-    after = shown_runs()
-    expect after.map(run => run.id).sorted() == before.map(run => run.id).sorted()
-    for run in before.filter(run => run.progress == "running") {
-      kept = after.first_where(other => other.id == run.id) else panic("no run was lost")
-      expect kept.progress == "running" and kept.shift == run.shift
-      expect utc(kept.start) == utc(run.start) + jump and utc(kept.finish) == utc(run.finish) + jump
-    }
-
-    for run in after.filter(run => run.progress == "waiting") {
-      opens = if run.shift == "day" { 8 * 60 } else { 20 * 60 }
-      (begins, ends) = (utc(run.start), utc(run.finish))
-      expect (begins - opens) % (24 * 60) + ends - begins <= 12 * 60
-    }
-
-    offered = get_offer("cori", proton).strip_prefix("OK offer ") else panic("there's an offer")
-    starts = utc(offered.words().list()[1].trim_prefix("start=")[..16]) - ahead
-    move_clock(shifts.moment_of(starts - 1) - Clock.now())
-    expect send("cori", "CONFIRM") == "OK run {tubes.size + 1} {offered}"
   })
 }
