@@ -102,6 +102,14 @@ test "a refused ABORT is told why, and changes nothing" {
   })
 }
 
+test "another group's ABORT is refused before its run is looked for" {
+  with_server(at: nine, () => {
+    sign_in("ames", "ames")
+    expect send("ames", "ABORT 1 2027-01-07T10:00 x")
+      == "ERR facility only the facility can change maintenance"
+  })
+}
+
 test "a run keeps running if there's no room for ABORT's period" {
   with_server(() => {
     begin_the_night()

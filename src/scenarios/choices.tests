@@ -148,6 +148,15 @@ test "spare runs fill the gaps that no long run fits, before maintenance and bef
   })
 }
 
+test "a spare run fits after the longest run, on the night that gains an hour" {
+  with_server(at: "2027-10-30T09:00", () => {
+    expect submit("ames", carbon(12_592))
+      == "OK run 1 night start=2027-10-30T20:00+02:00 finish=2027-10-31T07:00+01:00"
+    expect submit("bose", lasting(6, "night"))
+      == "OK run 2 night start=2027-10-31T07:00+01:00 finish=2027-10-31T07:06+01:00"
+  })
+}
+
 test "an `either` run that doesn't fit before the evening goes at night, with those behind it" {
   with_server(at: "2027-01-07T19:50", () => {
     for (group, minutes) in [("ames", 15), ("ames", 6), ("bose", 6)] {

@@ -129,6 +129,24 @@ test "a clock that's five minutes behind is believed, and one that's six behind 
   })
 }
 
+test "the five minutes count from the change that was saved last, even if its clock was behind" {
+  with_server(at: nine, () => {
+    expect submit("ames", proton) == "OK run 1 day {today("09:04", "09:10")}"
+    set_clock("2027-01-07T08:55")
+    expect submit("bose", proton) == "OK run 2 day {today("08:59", "09:05")}"
+    expect send("bose", "STATUS 1") == "OK 1 line\nrun 1 ames waiting day {today("09:05", "09:11")}"
+
+    set_clock("2027-01-07T08:50")
+    expect get_offer("cori", proton) == "OK offer day {today("08:54", "09:00")}"
+    set_clock("2027-01-07T08:49")
+    expect outcome("cori", "OFFER") == "clock"
+
+    // The OFFER that was refused has withdrawn the earlier one.
+    set_clock("2027-01-07T08:50")
+    expect outcome("cori", "CONFIRM") == "offer"
+  })
+}
+
 // ## Giving the date
 
 test "DATE takes only today's date in the laboratory, from a group that has signed in" {

@@ -30,6 +30,19 @@ test "waiting runs make way for maintenance, and come back if it ends early" {
   })
 }
 
+test "MAINTENANCE lists periods in order of their starts, in local time and with single spaces" {
+  with_server(at: nine, () => {
+    sign_in("facility", "facility")
+    send_all("facility", ["CLOSE 2027-01-09T09:00 2027-01-09T10:00 helium   fill"])
+    send_all("facility", ["CLOSE 2027-01-08T09:00Z 2027-01-08T10:00Z shim"])
+    expect send("facility", "MAINTENANCE") == """
+      OK 2 lines
+      period 2 start=2027-01-08T10:00+01:00 end=2027-01-08T11:00+01:00 shim
+      period 1 start=2027-01-09T09:00+01:00 end=2027-01-09T10:00+01:00 helium fill
+      """
+  })
+}
+
 test "maintenance has to come from the facility, and be in the next five years" {
   with_server(() => {
     for group in ["ames", "facility"] { sign_in(group, group) }
@@ -71,6 +84,16 @@ test "no other group can add or remove a period, and the facility changes only t
     })
 
     expect send("caller", "MAINTENANCE") == "OK 2 lines\n{lines.join("\n")}"
+  })
+}
+
+test "HELP lists 23 commands, and says that REOPEN is only for the facility" {
+  with_server(at: nine, () => {
+    help = send("ames", "HELP")
+    expect help.starts_with("OK 23 lines\n")
+    expect help.lines().any(line => {
+      line.starts_with("REOPEN ") and line.ends_with(" remove a maintenance period (facility only)")
+    })
   })
 }
 
@@ -157,5 +180,19 @@ test "REOPEN removes a period that starts in the fourth minute, and cuts one tha
     send_all("facility", ["REOPEN 1", "REOPEN 2"])
     expect send("facility", "MAINTENANCE")
       == "OK 1 line\nperiod 1 start=2027-01-07T09:03+01:00 end=2027-01-07T09:04+01:00 fill"
+  })
+}
+
+test "a period that REOPEN cuts short counts toward the limit until it's over" {
+  in_march = "CLOSE 2027-03-01T09:00 2027-03-01T10:00 fill"
+  with_server(at: nine, () => {
+    sign_in("facility", "facility")
+    send_all("facility", ["CLOSE 2027-01-07T09:00 2027-01-07T10:00 fill"])
+    for _ in 0..199 { send_all("facility", [in_march]) }
+    expect send("facility", "REOPEN 1") == "OK reopened"
+    set_clock("2027-01-07T09:03")
+    expect outcome("facility", in_march) == "closures"
+    set_clock("2027-01-07T09:04")
+    expect send("facility", in_march) == "OK period 201"
   })
 }

@@ -2,7 +2,8 @@
 import tasks
 import server/scenarios { move_clock, set_disk_fault, wait }
 import ./steps {
-  get_offer, outcome, proton, restart, send, send_all, sign_in, submit, today, with_server,
+  carbon, get_offer, nine, outcome, planned, proton, restart, send, send_all, set_clock, sign_in,
+  submit, today, with_server,
 }
 
 with scenarios
@@ -75,6 +76,16 @@ test "many small submissions don't get a group past its allowance, even across a
     expect submit("bose", proton) == "OK run 22 day {today("13:03", "13:09")}"
     move_clock(8h)
     expect send("ames", "ALLOWANCE") == "OK allowance 2027-01-08 booked=6 limit=120"
+  })
+}
+
+test "the facility has the same allowance as any group, and at night it's the coming day's" {
+  with_server(at: nine, () => {
+    for _ in 0..5 { _ = submit("facility", carbon(416)) }
+    expect planned()[3..] == ["4 day 07T10:34-11:04", "5 day 08T08:00-08:30"]
+    expect send("facility", "ALLOWANCE") == "OK allowance 2027-01-07 booked=120 limit=120"
+    set_clock("2027-01-08T00:30")
+    expect send("facility", "ALLOWANCE") == "OK allowance 2027-01-08 booked=30 limit=120"
   })
 }
 

@@ -1,6 +1,9 @@
 // LOGIN, and the groups and tokens that the server is started with.
 import server/scenarios { checkpoint, write_bytes }
-import ./steps { outcome, proton, restart, send, send_all, sign_in, submit, token_of, with_server }
+import ./steps {
+  get_offer, nine, outcome, proton, restart, send, send_all, sign_in, submit, today, token_of,
+  with_server,
+}
 
 with scenarios
 
@@ -24,6 +27,19 @@ test "signing in again leaves nothing of the earlier group's rights or draft" {
     expect outcome("facility", "CANCEL 1") == "foreign"
     expect outcome("facility", "CLOSE 2027-01-08T09:00 2027-01-08T10:00 fill") == "facility"
     expect not send("facility", "QUEUE").contains("tube=")
+  })
+}
+
+test "a line that can't be parsed leaves the session and its offer, but a wrong token ends them" {
+  with_server(at: nine, () => {
+    _ = get_offer("ames", proton)
+    expect outcome("ames", "LOGIN") == "usage"
+    not_utf8 = concat(["TUBE ", [0xFF], " cdcl3\n"])
+    expect write_bytes("ames", not_utf8, 1s).bytes().starts_with("ERR unknown ")
+    expect send("ames", "CONFIRM") == "OK run 1 day {today("09:04", "09:10")}"
+
+    reply = write_bytes("ames", "LOGIN guess\n", 1s)
+    expect reply.bytes().starts_with("ERR token ") and reply.is_closed()
   })
 }
 
