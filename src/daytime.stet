@@ -30,7 +30,7 @@ pub spec fn is_in_its_hours(booking: Booking, lab: Zone) -> Bool {
 // these times. A run that was booked at night stays a night run if the time zone changes.
 pub spec fn day_minutes(booking: Booking, group: Group, from: Int, to: Int) -> Int {
   counts = booking.run.group == group
-    and booking.shift.period is :day
+    and booking.shift.kind is :day
     and booking.start < to
     and from < booking.end()
   if counts { booking.end() - booking.start } else { 0 }
@@ -63,7 +63,7 @@ pub proof fn room_is_within_allowance(table: Timetable, booking: Booking) {
   require table.has_room_for(booking)
 
   spec day = booking.shift
-  claim if day.period is :day {
+  claim if day.kind is :day {
     table.bookings.sum(other => day_minutes(other, booking.run.group, day.start, day.end))
         + booking.run.minutes
       <= timetable.daytime_allowance

@@ -3,11 +3,11 @@ part proofs/lines
 
 import bytes { Bytes }
 import ./groups { Group }
-import ./shifts { Minute, Period }
+import ./shifts { Minute, ShiftKind }
 import ./timetable { Booking, Run }
 
 // Each group has a line of each kind, and each kind has its own turns.
-pub table LineKind | period: Period {
+pub table LineKind | shift_kind: ShiftKind {
   day              | :day
   long             | :night
   spare            | :night
@@ -21,14 +21,14 @@ pub type Line = (Group, LineKind)
 // A short run that may go by day or at night stands in two lines.
 pub fn stands_in(run: Run, kind: LineKind) -> Bool {
   match kind {
-    :day | :spare => run.is_short() and run.may_go_in(kind.period)
+    :day | :spare => run.is_short() and run.may_go_in(kind.shift_kind)
     :long => not run.is_short()
   }
 }
 
 // The line in which the booking counts as a turn.
 pub fn line_of(booking: Booking) -> Line {
-  kind: LineKind = match booking.shift.period {
+  kind: LineKind = match booking.shift.kind {
     :day => :day
     :night => if booking.run.is_short() { :spare } else { :long }
   }

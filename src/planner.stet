@@ -98,7 +98,7 @@ pub fn plan(
 // A line whose run doesn't fit keeps its place at the front.
 fn next_turn(timetable: Timetable, heads: [Head], at: Minute, shift: Shift) -> Size? {
   heads.find_where(head => {
-    head.kind.period == shift.period
+    head.kind.shift_kind == shift.kind
       and timetable.has_room_for(Booking { run: head.run, start: at, shift })
   })
 }

@@ -85,7 +85,7 @@ fn local_time(minute: Minute, lab: Zone) -> Text {
 
 pub fn times(booking: Booking, lab: Zone) -> Text {
   start = local_time(booking.start, lab)
-  "{booking.shift.period.name} start={start} finish={local_time(booking.end(), lab)}"
+  "{booking.shift.kind.name} start={start} finish={local_time(booking.end(), lab)}"
 }
 
 fn booking_line(booking: Booking, now: Minute, lab: Zone) -> Text {
@@ -117,7 +117,7 @@ pub fn status(state: State, caller: Group, id: RunId, now: Minute, lab: Zone) ->
 // At night, this is about the coming day.
 pub fn allowance(table: Timetable, group: Group, now: Minute, lab: Zone) -> Text {
   shift = shifts.shift_at(now, lab)
-  day = if shift.period is :day { shift } else { shifts.shift_at(shift.end, lab) }
+  day = if shift.kind is :day { shift } else { shifts.shift_at(shift.end, lab) }
   date = shifts.date_at(day.start, lab)
   "OK allowance {date} booked={table.daytime_used(group, day)} limit={timetable.daytime_allowance}"
 }

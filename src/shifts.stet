@@ -1,4 +1,5 @@
 // Divides time into days and nights, by the laboratory's clock.
+import bytes { Bytes }
 import time
 import zone { Zone }
 
@@ -13,24 +14,27 @@ pub fn minute_of(moment: Moment) -> Minute { moment.seconds().floor_div(60) }
 
 pub fn moment_of(minute: Minute) -> Moment { Moment.from_seconds(60 * minute) }
 
-pub type Period = day | night
+pub type ShiftKind = day | night
 
 // When a chemist lets a short run go.
 pub type Choice = day | night | either
 
 // One day or one night. Like every span of time here, it includes its start and not its end.
-pub data Shift { period: Period, start: Minute, end: Minute }
+pub data Shift { kind: ShiftKind, start: Minute, end: Minute }
+
+// Saved bookings have the field's earlier name. Everywhere else, a period is one of maintenance.
+pub Shift is Bytes { kind as "period" }
 
 // A night is an hour longer or shorter when the clocks change.
 pub fn shift_at(minute: Minute, lab: Zone) -> Shift {
   today = date_at(minute, lab)
   (opens, closes) = (morning(today, lab), evening(today, lab))
   if minute < opens {
-    Shift { period: :night, start: evening(days_after(today, -1), lab), end: opens }
+    Shift { kind: :night, start: evening(days_after(today, -1), lab), end: opens }
   } else if minute < closes {
-    Shift { period: :day, start: opens, end: closes }
+    Shift { kind: :day, start: opens, end: closes }
   } else {
-    Shift { period: :night, start: closes, end: morning(days_after(today, 1), lab) }
+    Shift { kind: :night, start: closes, end: morning(days_after(today, 1), lab) }
   }
 }
 

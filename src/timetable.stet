@@ -2,7 +2,7 @@
 // the claims below.
 import bytes { Bytes }
 import ./groups { Group }
-import ./shifts { Choice, Minute, Period, Shift }
+import ./shifts { Choice, Minute, ShiftKind, Shift }
 
 // A saved timetable is tested against these as it's read, so lowering one needs a migration.
 pub const longest_day_run = 30
@@ -18,8 +18,8 @@ pub data Run { id: RunId, group: Group, minutes: RunLength, ready: Minute, choic
 pub fn Run.is_short(self) -> Bool { @minutes <= longest_day_run }
 
 // A long run goes at night, whatever its choice.
-pub fn Run.may_go_in(self, period: Period) -> Bool {
-  match period {
+pub fn Run.may_go_in(self, kind: ShiftKind) -> Bool {
+  match kind {
     :day => @is_short() and @choice is :day | :either
     :night => not @is_short() or @choice is :night | :either
   }
@@ -83,7 +83,7 @@ pub type Timetable {
   claim every booking in @bookings {
     booking.shift.start <= booking.start
       and booking.end() <= booking.shift.end
-      and if booking.shift.period is :day {
+      and if booking.shift.kind is :day {
         booking.run.minutes <= longest_day_run and booking.run.choice is not :night
       } else {
         booking.run.minutes > longest_day_run or booking.run.choice is not :day
@@ -103,14 +103,14 @@ pub fn Timetable.new() -> Timetable { Timetable {} }
 
 // The booking's minutes, if it's the group's and was made for this very day shift.
 fn daytime_share(booking: Booking, group: Group, shift: Shift) -> Int {
-  counts = shift.period is :day and booking.shift == shift and booking.run.group == group
+  counts = shift.kind is :day and booking.shift == shift and booking.run.group == group
   if counts { booking.minutes() } else { 0 }
 }
 
 // How much of a group's allowance for this day the booking takes. One that was made in another time
 // zone has other hours for the same day, so any day shift that overlaps this one counts.
 fn charge(booking: Booking, group: Group, day: Shift) -> Int {
-  counts = booking.shift.period is :day
+  counts = booking.shift.kind is :day
     and booking.shift.start < day.end
     and day.start < booking.shift.end
     and booking.run.group == group
@@ -142,13 +142,12 @@ pub spec fn Timetable.has_distinct_runs(self) -> Bool {
 pub fn Timetable.has_room_for(self, booking: Booking) -> Bool {
   Booking { run, start, shift, aborted_after } = booking
   aborted_after is none
-    and run.may_go_in(shift.period)
+    and run.may_go_in(shift.kind)
     and max(shift.start, run.ready) <= start
     and booking.end() <= shift.end
     and (@bookings.last()?.end() else start) <= start
     and not @maintenance.any(period => overlaps(booking, period))
-    and (shift.period is :night
-      or @daytime_used(run.group, shift) + run.minutes <= daytime_allowance)
+    and (shift.kind is :night or @daytime_used(run.group, shift) + run.minutes <= daytime_allowance)
 }
 
 pub fn Timetable.add(edit self, booking: Booking) {

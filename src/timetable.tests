@@ -1,8 +1,8 @@
 import ./helpers { service }
 
-const day = Shift { period: :day, start: 0, end: 720 }
-const night = Shift { period: :night, start: 720, end: 1_440 }
-const next_day = Shift { period: :day, start: 1_440, end: 2_160 }
+const day = Shift { kind: :day, start: 0, end: 720 }
+const night = Shift { kind: :night, start: 720, end: 1_440 }
+const next_day = Shift { kind: :day, start: 1_440, end: 2_160 }
 
 fn booking(
   group: Group,
@@ -62,8 +62,8 @@ test "the allowance is for one group on one day" {
 
 test "day shifts that overlap share one allowance" {
   timetable = timetable_of(List.filled_by(4, i => booking("ames", 30, 30 * i, day)))
-  overlapping = Shift { period: :day, start: 719, end: 1_439 }
-  touching = Shift { period: :day, start: 720, end: 1_440 }
+  overlapping = Shift { kind: :day, start: 719, end: 1_439 }
+  touching = Shift { kind: :day, start: 720, end: 1_440 }
   expect not timetable.has_room_for(booking("ames", 6, 800, overlapping))
   expect timetable.has_room_for(booking("bose", 6, 800, overlapping))
   expect timetable.has_room_for(booking("ames", 6, 800, touching))

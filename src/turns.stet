@@ -17,7 +17,7 @@ pub spec fn waits_in(run: Run, line: Line) -> Bool {
 
 // A run counts as a turn only in the line where it went.
 pub spec fn went_in(booking: Booking) -> Line {
-  if booking.shift.period is :day { return (booking.run.group, :day) }
+  if booking.shift.kind is :day { return (booking.run.group, :day) }
   (booking.run.group, if is_short(booking.run) { :spare } else { :long })
 }
 
@@ -40,7 +40,7 @@ pub spec fn could_go(run: Run, taken: Booking, earlier: [Booking], closed: [Main
   run.ready <= taken.start
     and end <= taken.shift.end
     and (every period in closed { end <= period.start or period.end <= taken.start })
-    and (taken.shift.period is :night or used + run.minutes <= timetable.daytime_allowance)
+    and (taken.shift.kind is :night or used + run.minutes <= timetable.daytime_allowance)
 }
 
 spec fn same_day_minutes(booking: Booking, run: Run, taken: Booking) -> Int {
@@ -67,8 +67,7 @@ pub spec fn is_skipped(
   loses_turn = goes_twice and is_next(run, line.1, waiting)
 
   // **A short run never starts at night in the place of a group's next long run.**
-  is_displaced =
-    taken.shift.period is :night and is_short(taken.run) and is_next(run, :long, waiting)
+  is_displaced = taken.shift.kind is :night and is_short(taken.run) and is_next(run, :long, waiting)
   could_go(run, taken, earlier, closed) and (loses_turn or is_displaced)
 }
 

@@ -90,11 +90,11 @@ def check_rules(queue, maintenance):
     for line in queue:
         start, finish = span(line)
         minutes = (finish - start) // timedelta(minutes=1)
-        period, choice = line.split()[4], CHOICES[int(line.split("tube=")[1]) % 3]
-        assert choice in (period, "either") if minutes <= 30 else period == "night", line
-        into_shift = ((start.hour - (8 if period == "day" else 20)) * 60 + start.minute) % (24 * 60)
+        shift, choice = line.split()[4], CHOICES[int(line.split("tube=")[1]) % 3]
+        assert choice in (shift, "either") if minutes <= 30 else shift == "night", line
+        into_shift = ((start.hour - (8 if shift == "day" else 20)) * 60 + start.minute) % (24 * 60)
         assert into_shift + minutes <= 12 * 60, line
-        if period == "day":
+        if shift == "day":
             daytime[line.split()[2], start.date()] += minutes
     assert max(daytime.values()) <= 120
 

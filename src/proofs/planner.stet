@@ -18,9 +18,9 @@ proof fn stays_on_course(
   require every run: Run { pending.count_of(run) == waiting.times_waiting(run) }
   require agrees_with(waiting.last_turns, bookings)
   require index < heads.size and next.run == heads[index].run and table.has_room_for(next)
-  require heads[index].kind.period == next.shift.period
+  require heads[index].kind.shift_kind == next.shift.kind
   require every i in 0..index {
-    heads[i].kind.period != next.shift.period
+    heads[i].kind.shift_kind != next.shift.kind
       or not table.has_room_for(Booking { ..next, run: heads[i].run })
   }
 
@@ -52,7 +52,7 @@ proof fn stays_on_course(
   }
 
   prove every i in 0..index {
-    if heads[i].kind.period == next.shift.period {
+    if heads[i].kind.shift_kind == next.shift.kind {
       not turns.could_go(heads[i].run, next, bookings, closed)
     }
   } by {

@@ -66,6 +66,6 @@ pub proof fn ends_fair(bookings: [Booking], count: Size, pending: [Run], closed:
 pub proof fn no_room_is_no_turn(table: timetable.Timetable, taken: Booking, other: Booking) {
   require table.has_room_for(taken), not table.has_room_for(other)
   require other.start == taken.start and other.shift == taken.shift and other.aborted_after is none
-  require other.run.may_go_in(taken.shift.period)
+  require other.run.may_go_in(taken.shift.kind)
   claim not could_go(other.run, taken, table.bookings, table.maintenance)
 }
