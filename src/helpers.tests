@@ -16,6 +16,6 @@ pub fn utc(text: Str) -> Minute {
   shifts.minute_of(time.parse("{text}:00Z") else panic("the time is valid"))
 }
 
-pub fn service(start: Minute, end: Minute, id: Int = 1) -> Maintenance {
-  Maintenance { id: MaintenanceId(id), start, end, reason: "service" }
+pub fn maintenance_period(start: Minute, end: Minute, id: Int = 1) -> Maintenance {
+  Maintenance { id: MaintenanceId(id), start, end, reason: "helium fill" }
 }

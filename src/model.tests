@@ -3,7 +3,7 @@
 // the laboratory's time for itself, through a change of the clocks.
 import sim
 import zone { Offset, Zone }
-import ./helpers { service, utc }
+import ./helpers { maintenance_period, utc }
 import ./schedule { Schedule }
 import ./shifts { Choice }
 import ./timetable { MaintenanceId, Run, RunId }
@@ -14,7 +14,7 @@ const first_midnight = utc("2027-03-01T00:00")
 data Job { id: Int, group: Text, minutes: Int, ready: Int, choice: Choice }
 type Line = day | long | spare
 data Started { job: Job, line: Line, at: Int, until: Int, is_aborted: Bool = false }
-data Closure { id: Int, start: Int, end: Int }
+data Maintenance { id: Int, start: Int, end: Int }
 
 // It's `ahead` minutes ahead of UTC until the minute `change`, and then it jumps.
 data WallClock { ahead: Int, change: Int, jump: Int }
@@ -37,7 +37,7 @@ type Instrument {
   waiting: List<Job> = [],
   started: List<Started> = [],
   forgotten: Size = 0,
-  closures: List<Closure> = [],
+  maintenance: List<Maintenance> = [],
 }
 
 fn Job.is_in(self, line: Line) -> Bool {
@@ -58,7 +58,9 @@ fn Instrument.could_start(self, job: Job, line: Line) -> Bool {
     return false
   }
 
-  if @closures.any(c => c.start < @now + job.minutes and @now < c.end) { return false }
+  if @maintenance.any(period => period.start < @now + job.minutes and @now < period.end) {
+    return false
+  }
 
   today =
     @started.filter(past => past.job.group == job.group and @clock.shift_number(past.at) == shift)
@@ -136,10 +138,10 @@ fn abort(edit schedule: Schedule, edit model: Instrument, id: Int) {
   if index is some(running) {
     end = now + 1 + some_wait()
     draft.abort(RunId(target), now)
-    draft.close(service(now + 1, end, id), now, model.clock.zone())
+    draft.close(maintenance_period(now + 1, end, id), now, model.clock.zone())
     schedule = draft
     model.started[running] = Started { ..model.started[running], until: now + 1, is_aborted: true }
-    model.closures.push(Closure { id, start: now + 1, end })
+    model.maintenance.push(Maintenance { id, start: now + 1, end })
   } else if model.waiting.any(job => job.id == target)
       or model.started[model.forgotten..].any(past => past.job.id == target) {
     expect draft.abort(RunId(target), now) fails :state
@@ -200,23 +202,23 @@ fn take_step(
       start = now + some_wait() - 1
       end = start + some_wait()
       if model.is_busy_during(start, end) {
-        expect draft.close(service(start, end, id), now, lab) fails :running
+        expect draft.close(maintenance_period(start, end, id), now, lab) fails :running
         return
       }
 
-      draft.close(service(start, end, id), now, lab)
-      model.closures.push(Closure { id, start, end })
+      draft.close(maintenance_period(start, end, id), now, lab)
+      model.maintenance.push(Maintenance { id, start, end })
     }
     :reopen => {
-      coming = model.closures.filter(closure => now < closure.end)
+      coming = model.maintenance.filter(period => now < period.end)
       if coming.is_empty() { return }
       target = sim.one_of(coming).id
       draft.reopen(MaintenanceId(target), now, lab)
-      for edit closure in model.closures {
-        if closure.id == target and closure.end > now + 4 { closure.end = now + 4 }
+      for edit period in model.maintenance {
+        if period.id == target and period.end > now + 4 { period.end = now + 4 }
       }
 
-      model.closures.retain(closure => closure.start < closure.end)
+      model.maintenance.retain(period => period.start < period.end)
     }
     :wait => for _ in 0..some_wait() { model.tick() }
     :holiday => for _ in 0..week + some_wait() { model.tick() }

@@ -1,5 +1,5 @@
 import ./groups { Group }
-import ./helpers { berlin, service, utc }
+import ./helpers { berlin, maintenance_period, utc }
 import ./shifts { Choice }
 import ./timetable { RunId, RunLength }
 
@@ -25,7 +25,7 @@ fn planned(
 ) -> Text {
   var timetable = Timetable.new()
   for (start, end) in maintenance {
-    expect timetable.add_maintenance(service(utc(start), utc(end)))
+    expect timetable.add_maintenance(maintenance_period(utc(start), utc(end)))
   }
 
   lab = berlin()

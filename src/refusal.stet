@@ -1,4 +1,5 @@
-// Why a request was refused. The caller gets "ERR", the case's name and its explanation.
+// Why a request was refused. The caller gets "ERR", the case's name and its explanation, so
+// renaming a case, even `closures`, changes the protocol.
 pub table Refusal | explanation: Str {
   unknown         | "there is no such command"
   usage           | "the command has the wrong arguments, which HELP lists"

@@ -1,6 +1,6 @@
 import codec
 import ./groups { Group }
-import ./helpers { service, utc }
+import ./helpers { maintenance_period, utc }
 import ./shifts { Choice }
 import ./timetable { RunLength }
 
@@ -80,9 +80,12 @@ test "an `either` run counts once toward its group's limit" {
 
 test "only maintenance that isn't over counts toward its limit" {
   var schedule = Schedule.new()
-  for id in 1..=200 { schedule.close(service(nine, nine + id, id), nine, lab) }
-  expect schedule.close(service(nine + 1, nine + 2, 201), nine, lab) fails :closures
-  schedule.close(service(nine + 1, nine + 2, 201), nine + 1, lab)
+  for id in 1..=200 {
+    schedule.close(maintenance_period(nine, nine + id, id), nine, lab)
+  }
+
+  expect schedule.close(maintenance_period(nine + 1, nine + 2, 201), nine, lab) fails :closures
+  schedule.close(maintenance_period(nine + 1, nine + 2, 201), nine + 1, lab)
 }
 
 test "a group's place in turn outlasts the memory of its runs" {

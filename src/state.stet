@@ -27,11 +27,12 @@ pub type State {
   pub readonly schedule: Schedule = Schedule.new(),
   samples: store.Table<RunId, Sample> = store.Table(),
   runs_confirmed: Int = 0,
-  closures_made: Int = 0,
+  maintenance_added: Int = 0,
   last_change: Minute? = none,
 }
 
-pub State is store.Tables
+// Saved data has the counter's earlier name.
+pub State is store.Tables { maintenance_added as "closures_made" }
 
 pub const database = saved_state.Database<State>.new()
 
@@ -69,8 +70,8 @@ spec fn distrusts_jumps(before: State, after: State, now: Minute) -> Bool {
 // of the current one. A period that's long over may be forgotten.
 spec fn gives_notice(before: State, after: State, now: Minute) -> Bool {
   every minute: Int {
-    if before.schedule.timetable.is_closed(minute) and minute - (now + 1) < 3 {
-      after.schedule.timetable.is_closed(minute) or after.schedule.is_long_over(minute + 1)
+    if before.schedule.timetable.has_maintenance_at(minute) and minute - (now + 1) < 3 {
+      after.schedule.timetable.has_maintenance_at(minute) or after.schedule.is_long_over(minute + 1)
     }
   }
 }
@@ -88,7 +89,7 @@ spec fn keeps_rules_but_aborts(before: State, after: State, now: Minute) -> Bool
 // The counters that give out numbers never go back, and each number keeps its meaning.
 spec fn keeps_numbers(before: State, after: State) -> Bool {
   before.runs_confirmed <= after.runs_confirmed
-    and before.closures_made <= after.closures_made
+    and before.maintenance_added <= after.maintenance_added
     and if before.is_valid() { after.is_valid() and keeps_samples(before, after) }
 }
 
@@ -102,7 +103,8 @@ pub spec fn State.is_valid(self) -> Bool {
       }
     })
     and (every j, period in table.maintenance {
-      Int(period.id) <= @closures_made and every i in 0..j { table.maintenance[i].id != period.id }
+      Int(period.id) <= @maintenance_added
+        and every i in 0..j { table.maintenance[i].id != period.id }
     })
 }
 
@@ -367,8 +369,8 @@ pub fn State.close(
 
   if not groups.is_facility(caller) { fail Refusal.facility }
   if not now <= start < end <= now + furthest_maintenance { fail Refusal.period }
-  @closures_made += 1
-  id = MaintenanceId(@closures_made)
+  @maintenance_added += 1
+  id = MaintenanceId(@maintenance_added)
   @schedule.close(Maintenance { id, start, end, reason }, now, lab)
   id
 }
@@ -384,11 +386,13 @@ pub fn State.reopen(edit self, caller: Group, id: MaintenanceId, now: Minute, la
   // **No minute that's less than three minutes away is freed, and no open one is closed.**
   spec before = old @schedule.timetable
   claim every minute: Int {
-    if before.is_closed(minute) and minute - (now + 1) < 3 { @schedule.timetable.is_closed(minute) }
+    if before.has_maintenance_at(minute) and minute - (now + 1) < 3 {
+      @schedule.timetable.has_maintenance_at(minute)
+    }
   }
 
   claim every minute: Int {
-    if @schedule.timetable.is_closed(minute) { before.is_closed(minute) }
+    if @schedule.timetable.has_maintenance_at(minute) { before.has_maintenance_at(minute) }
   }
 
   // **Only the facility can remove maintenance,** and it can until the period is over.

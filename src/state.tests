@@ -19,7 +19,7 @@ test "if nothing else changes, an offer is confirmed as it stands, at any time b
       if Sim.below(6) == 0 {
         start = state.schedule.timetable.bookings.last()?.end() else now
         from = max(now, start) + Sim.below(60)
-        _ = state.close("facility", from, from + 1 + Sim.below(600), "service", now, lab)
+        _ = state.close("facility", from, from + 1 + Sim.below(600), "helium fill", now, lab)
       }
 
       sample = some_sample()

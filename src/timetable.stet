@@ -58,6 +58,7 @@ pub fn Booking.progress(self, now: Minute) -> Progress {
 pub type MaintenanceId = distinct Int  // These count from 1.
 pub type Reason = Text where 1 <= it.size <= 80 and it.bytes.all(c => c is ' '..='~')
 
+// One period of maintenance, during which the instrument is closed.
 pub data Maintenance { id: MaintenanceId, start: Minute, end: Minute, reason: Reason }
   where start < end
 
@@ -181,7 +182,7 @@ pub fn Timetable.release_after(edit self, count: Size) -> List<Run> {
 
 // ## Maintenance
 
-pub spec fn Timetable.is_closed(self, minute: Int) -> Bool {
+pub spec fn Timetable.has_maintenance_at(self, minute: Int) -> Bool {
   any period in @maintenance { period.start <= minute < period.end }
 }
 

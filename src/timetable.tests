@@ -1,4 +1,4 @@
-import ./helpers { service }
+import ./helpers { maintenance_period }
 
 const day = Shift { kind: :day, start: 0, end: 720 }
 const night = Shift { kind: :night, start: 720, end: 1_440 }
@@ -71,9 +71,9 @@ test "day shifts that overlap share one allowance" {
 
 test "maintenance and a run may touch but not overlap, whichever came first" {
   var timetable = timetable_of([booking("ames", 10, 0, day)])
-  expect not timetable.add_maintenance(service(9, 20))
-  expect timetable.add_maintenance(service(10, 20))
-  expect timetable.add_maintenance(service(40, 41))
+  expect not timetable.add_maintenance(maintenance_period(9, 20))
+  expect timetable.add_maintenance(maintenance_period(10, 20))
+  expect timetable.add_maintenance(maintenance_period(40, 41))
   expect timetable.has_room_for(booking("ames", 20, 20, day))
   expect not timetable.has_room_for(booking("ames", 10, 19, day))
   expect not timetable.has_room_for(booking("ames", 30, 20, day))

@@ -34,12 +34,17 @@ pub spec fn is_next(run: Run, kind: LineKind, waiting: [Run]) -> Bool {
 }
 
 // Whether the run could have started in place of `taken`, which came after the `earlier` bookings.
-pub spec fn could_go(run: Run, taken: Booking, earlier: [Booking], closed: [Maintenance]) -> Bool {
+pub spec fn could_go(
+  run: Run,
+  taken: Booking,
+  earlier: [Booking],
+  maintenance: [Maintenance],
+) -> Bool {
   end = taken.start + run.minutes
   used = earlier.sum(booking => same_day_minutes(booking, run, taken))
   run.ready <= taken.start
     and end <= taken.shift.end
-    and (every period in closed { end <= period.start or period.end <= taken.start })
+    and (every period in maintenance { end <= period.start or period.end <= taken.start })
     and (taken.shift.kind is :night or used + run.minutes <= timetable.daytime_allowance)
 }
 
@@ -58,7 +63,7 @@ pub spec fn is_skipped(
   taken: Booking,
   earlier: [Booking],
   waiting: [Run],
-  closed: [Maintenance],
+  maintenance: [Maintenance],
 ) -> Bool {
   line = went_in(taken)
 
@@ -68,7 +73,7 @@ pub spec fn is_skipped(
 
   // **A short run never starts at night in the place of a group's next long run.**
   is_displaced = taken.shift.kind is :night and is_short(taken.run) and is_next(run, :long, waiting)
-  could_go(run, taken, earlier, closed) and (loses_turn or is_displaced)
+  could_go(run, taken, earlier, maintenance) and (loses_turn or is_displaced)
 }
 
 // Whether `taken` skips none of the waiting runs, and passes none in its own line.
@@ -76,18 +81,18 @@ pub spec fn is_due(
   taken: Booking,
   earlier: [Booking],
   waiting: [Run],
-  closed: [Maintenance],
+  maintenance: [Maintenance],
 ) -> Bool {
   every run in waiting {
-    not is_skipped(run, taken, earlier, waiting, closed)
+    not is_skipped(run, taken, earlier, waiting, maintenance)
       and if waits_in(run, went_in(taken)) { taken.run.id <= run.id }
   }
 }
 
 // **Taking turns.** After the first `count` bookings, which were already fixed, each was due.
-pub spec fn takes_turns(bookings: [Booking], count: Size, closed: [Maintenance]) -> Bool {
+pub spec fn takes_turns(bookings: [Booking], count: Size, maintenance: [Maintenance]) -> Bool {
   opaque
   every i in count..bookings.size {
-    is_due(bookings[i], bookings[..i], bookings[i..].map(booking => booking.run), closed)
+    is_due(bookings[i], bookings[..i], bookings[i..].map(booking => booking.run), maintenance)
   }
 }

@@ -11,10 +11,10 @@ proof fn stays_on_course(
   fixed: Size,
   lab: Zone,
 ) {
-  spec (bookings, closed, heads) = (table.bookings, table.maintenance, waiting.heads)
+  spec (bookings, maintenance, heads) = (table.bookings, table.maintenance, waiting.heads)
 
   require daytime.follows_the_clock(bookings, fixed, lab)
-  require turns.is_fair_so_far(bookings, fixed, pending, closed)
+  require turns.is_fair_so_far(bookings, fixed, pending, maintenance)
   require every run: Run { pending.count_of(run) == waiting.times_waiting(run) }
   require agrees_with(waiting.last_turns, bookings)
   require index < heads.size and next.run == heads[index].run and table.has_room_for(next)
@@ -28,7 +28,12 @@ proof fn stays_on_course(
 
   claim pending.has(next.run)
   claim daytime.follows_the_clock(bookings + [next], fixed, lab)
-  claim turns.is_fair_so_far(bookings + [next], fixed, turns.after_turn(pending, next.run), closed)
+  claim turns.is_fair_so_far(
+    bookings + [next],
+    fixed,
+    turns.after_turn(pending, next.run),
+    maintenance,
+  )
 
   prove every run: Run { pending.has(run) == (waiting.times_waiting(run) > 0) }
   prove turns.went_in(next) == (next.run.group, heads[index].kind)
@@ -53,7 +58,7 @@ proof fn stays_on_course(
 
   prove every i in 0..index {
     if heads[i].kind.shift_kind == next.shift.kind {
-      not turns.could_go(heads[i].run, next, bookings, closed)
+      not turns.could_go(heads[i].run, next, bookings, maintenance)
     }
   } by {
     turns.no_room_is_no_turn(table, next, Booking { ..next, run: heads[i].run })
@@ -70,8 +75,10 @@ proof fn stays_on_course(
     if heads[index].kind is :spare { heads[i].kind is :spare }
   }
 
-  prove every run in pending { not turns.is_skipped(run, next, bookings, pending, closed) }
+  prove every run in pending {
+    not turns.is_skipped(run, next, bookings, pending, maintenance)
+  }
 
-  turns.turn_is_fair(bookings, next, fixed, pending, closed)
+  turns.turn_is_fair(bookings, next, fixed, pending, maintenance)
   daytime.room_is_within_allowance(table, next)
 }

@@ -6,11 +6,16 @@ pub spec fn is_fair_so_far(
   bookings: [Booking],
   count: Size,
   pending: [Run],
-  closed: [Maintenance],
+  maintenance: [Maintenance],
 ) -> Bool {
   opaque
   every i in count..bookings.size {
-    is_due(bookings[i], bookings[..i], bookings[i..].map(booking => booking.run) + pending, closed)
+    is_due(
+      bookings[i],
+      bookings[..i],
+      bookings[i..].map(booking => booking.run) + pending,
+      maintenance,
+    )
   }
 }
 
@@ -29,11 +34,11 @@ proof fn order_is_ignored(
   earlier: [Booking],
   waiting: [Run],
   reordered: [Run],
-  closed: [Maintenance],
+  maintenance: [Maintenance],
 ) {
-  require is_due(taken, earlier, waiting, closed)
+  require is_due(taken, earlier, waiting, maintenance)
   require every run: Run { waiting.has(run) == reordered.has(run) }
-  claim is_due(taken, earlier, reordered, closed)
+  claim is_due(taken, earlier, reordered, maintenance)
 }
 
 pub proof fn turn_is_fair(
@@ -41,25 +46,36 @@ pub proof fn turn_is_fair(
   next: Booking,
   count: Size,
   pending: [Run],
-  closed: [Maintenance],
+  maintenance: [Maintenance],
 ) {
-  require is_fair_so_far(bookings, count, pending, closed)
-  require pending.has(next.run), is_due(next, bookings, pending, closed)
-  claim is_fair_so_far(bookings + [next], count, after_turn(pending, next.run), closed)
+  require is_fair_so_far(bookings, count, pending, maintenance)
+  require pending.has(next.run), is_due(next, bookings, pending, maintenance)
+  claim is_fair_so_far(bookings + [next], count, after_turn(pending, next.run), maintenance)
 
   spec (after, rest) = (bookings + [next], after_turn(pending, next.run))
   prove every i in count..after.size {
-    is_due(after[i], after[..i], after[i..].map(booking => booking.run) + rest, closed)
+    is_due(after[i], after[..i], after[i..].map(booking => booking.run) + rest, maintenance)
   } by {
     spec later = bookings[i..].map(booking => booking.run)
     prove after[i..].map(booking => booking.run) == later + [next.run]
-    order_is_ignored(after[i], bookings[..i], later + pending, later + [next.run] + rest, closed)
+    order_is_ignored(
+      after[i],
+      bookings[..i],
+      later + pending,
+      later + [next.run] + rest,
+      maintenance,
+    )
   }
 }
 
-pub proof fn ends_fair(bookings: [Booking], count: Size, pending: [Run], closed: [Maintenance]) {
-  require is_fair_so_far(bookings, count, pending, closed), pending.is_empty()
-  claim takes_turns(bookings, count, closed)
+pub proof fn ends_fair(
+  bookings: [Booking],
+  count: Size,
+  pending: [Run],
+  maintenance: [Maintenance],
+) {
+  require is_fair_so_far(bookings, count, pending, maintenance), pending.is_empty()
+  claim takes_turns(bookings, count, maintenance)
 }
 
 // A run that the timetable has no room for couldn't have gone.
