@@ -189,7 +189,7 @@ pub fn adopt_zone(lab: Zone) {
   claim before planner.plan(lab: used) { identical(used, lab) }
 
   if not database.state().schedule.has_other_hours(shifts.minute_of(Clock.now()), lab) { return }
-  change((state, now) => state.plan_again(now, lab)) catch Refusal(why) {
+  change((state, now) => state.plan_for_new_zone(now, lab)) catch Refusal(why) {
     Log.line("waiting runs keep another time zone's hours until the next change: {why.explanation}")
   }
 }

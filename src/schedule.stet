@@ -118,9 +118,19 @@ spec fn Schedule.is_well_planned(self, now: Minute, lab: Zone) -> Bool {
     and every i in @begun..bookings.size { planner.is_not_early(bookings[i], now + 1) }
 }
 
-// What every change that succeeds has to do.
-spec fn is_planned_again(before: Schedule, after: Schedule, now: Minute, lab: Zone) -> Bool {
-  marks_begun(before, after, now) and after.is_well_planned(now, lab)
+// What every change has to do. Even one that fails alters no run that has begun, and one that
+// succeeds plans all the others again.
+spec fn plans_only_waiting_runs(
+  before: Schedule,
+  after: Schedule,
+  now: Minute,
+  lab: Zone,
+  has_succeeded: Bool,
+) -> Bool {
+  keeps_begun(before, after, now)
+    and if has_succeeded {
+      marks_begun(before, after, now) and after.is_well_planned(now, lab)
+    }
 }
 
 // How many bookings the run has gained.
@@ -128,12 +138,16 @@ spec fn gained(before: Schedule, after: Schedule, run: Run) -> Int {
   after.timetable.times_booked(run) - before.timetable.times_booked(run)
 }
 
+// Whether no run is added or lost, though a waiting one may have moved.
+pub spec fn has_same_runs(before: Schedule, after: Schedule) -> Bool {
+  every run: Run { gained(before, after, run) == 0 }
+}
+
 // ## Runs
 
 // Returns the run's booking.
 pub fn Schedule.submit(edit self, run: Run, now: Minute, lab: Zone) -> Booking {
-  claim keeps_begun(old self, self, now)
-  claim if succeeds { is_planned_again(old self, self, now, lab) }
+  claim plans_only_waiting_runs(old self, self, now, lab, succeeds)
   claim if succeeds {
     every other: Run {
       gained(old self, self, other) == if other == run { 1 } else { 0 }
@@ -170,8 +184,7 @@ pub fn Schedule.submit(edit self, run: Run, now: Minute, lab: Zone) -> Booking {
 }
 
 pub fn Schedule.cancel(edit self, id: RunId, now: Minute, lab: Zone) {
-  claim keeps_begun(old self, self, now)
-  claim if succeeds { is_planned_again(old self, self, now, lab) }
+  claim plans_only_waiting_runs(old self, self, now, lab, succeeds)
   claim if succeeds {
     every run: Run {
       if run.id != id { gained(old self, self, run) == 0 }
@@ -218,7 +231,7 @@ pub fn Schedule.abort(edit self, id: RunId, now: Minute) {
   }
 
   claim if succeeds { marks_begun(old self, self, now) }
-  claim every run: Run { gained(old self, self, run) == 0 }
+  claim has_same_runs(old self, self)
   claim @timetable.maintenance == old @timetable.maintenance
 
   index = @timetable.bookings.find_where(booking => booking.run.id == id) else fail Refusal.missing
@@ -282,11 +295,8 @@ pub spec fn Schedule.refuses_maintenance(self, start: Minute, end: Minute, now: 
 
 // Waiting runs make way, but one that has begun doesn't.
 pub fn Schedule.close(edit self, period: Maintenance, now: Minute, lab: Zone) {
-  claim keeps_begun(old self, self, now)
-  claim if succeeds { is_planned_again(old self, self, now, lab) }
-  claim if succeeds {
-    every run: Run { gained(old self, self, run) == 0 }
-  }
+  claim plans_only_waiting_runs(old self, self, now, lab, succeeds)
+  claim if succeeds { has_same_runs(old self, self) }
 
   claim if succeeds {
     @timetable.maintenance == old @timetable.maintenance + [period]
@@ -304,11 +314,8 @@ pub fn Schedule.close(edit self, period: Maintenance, now: Minute, lab: Zone) {
 
 // Calls off a period, or ends it early.
 pub fn Schedule.reopen(edit self, id: MaintenanceId, now: Minute, lab: Zone) {
-  claim keeps_begun(old self, self, now)
-  claim if succeeds { is_planned_again(old self, self, now, lab) }
-  claim if succeeds {
-    every run: Run { gained(old self, self, run) == 0 }
-  }
+  claim plans_only_waiting_runs(old self, self, now, lab, succeeds)
+  claim if succeeds { has_same_runs(old self, self) }
 
   claim if succeeds {
     timetable.only_cuts_period(old @timetable, @timetable, id, now + 4)
@@ -324,7 +331,7 @@ pub fn Schedule.reopen(edit self, id: MaintenanceId, now: Minute, lab: Zone) {
   @plan(waiting, now, lab)
 }
 
-// ## Planning again
+// ## A new time zone
 
 // Whether this zone gives a waiting run's day or night other hours than it was planned in.
 pub fn Schedule.has_other_hours(self, now: Minute, lab: Zone) -> Bool {
@@ -336,15 +343,16 @@ pub fn Schedule.has_other_hours(self, now: Minute, lab: Zone) -> Bool {
   })
 }
 
-pub fn Schedule.plan_again(edit self, now: Minute, lab: Zone) {
-  claim keeps_begun(old self, self, now)
-  claim is_planned_again(old self, self, now, lab)
-  claim every run: Run { gained(old self, self, run) == 0 }
+pub fn Schedule.plan_for_new_zone(edit self, now: Minute, lab: Zone) {
+  claim plans_only_waiting_runs(old self, self, now, lab, has_succeeded: true)
+  claim has_same_runs(old self, self)
   claim @timetable.maintenance == old @timetable.maintenance
 
   waiting = @release_waiting(now)
   @plan(waiting, now, lab)
 }
+
+// ## Planning again
 
 fn Schedule.mark_begun(edit self, now: Minute) {
   claim marks_begun(old self, self, now) and identical(@timetable, old @timetable)

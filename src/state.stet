@@ -149,14 +149,15 @@ pub fn State.accept_date(edit self, date: time.Date, now: Minute, lab: Zone) {
 }
 
 // Fits the waiting runs to this time zone's days and nights.
-pub fn State.plan_again(edit self, now: Minute, lab: Zone) {
+pub fn State.plan_for_new_zone(edit self, now: Minute, lab: Zone) {
   claim keeps_rules(old self, self, now)
 
   // **No run or period is lost, and no run that has begun moves.**
-  claim has_same_runs(old self, self) and schedule.keeps_begun(old @schedule, @schedule, now)
+  claim schedule.has_same_runs(old @schedule, @schedule)
+    and schedule.keeps_begun(old @schedule, @schedule, now)
   claim @schedule.timetable.maintenance == old @schedule.timetable.maintenance
 
-  @schedule.plan_again(now, lab)
+  @schedule.plan_for_new_zone(now, lab)
 }
 
 // ## Submitting
@@ -338,12 +339,6 @@ pub fn State.cancel(edit self, caller: Group, id: RunId, now: Minute, lab: Zone)
 
 // ## Maintenance
 
-spec fn has_same_runs(before: State, after: State) -> Bool {
-  every run: Run {
-    after.schedule.timetable.times_booked(run) == before.schedule.timetable.times_booked(run)
-  }
-}
-
 pub fn State.close(
   edit self,
   caller: Group,
@@ -355,7 +350,7 @@ pub fn State.close(
 ) -> MaintenanceId {
   claim if succeeds { keeps_rules(old self, self, now) }
 
-  claim if succeeds { has_same_runs(old self, self) }
+  claim if succeeds { schedule.has_same_runs(old @schedule, @schedule) }
   claim if succeeds {
     @schedule.timetable.maintenance
       == old @schedule.timetable.maintenance + [Maintenance { id: result, start, end, reason }]
@@ -378,7 +373,7 @@ pub fn State.close(
 pub fn State.reopen(edit self, caller: Group, id: MaintenanceId, now: Minute, lab: Zone) {
   claim if succeeds { keeps_rules(old self, self, now) }
 
-  claim if succeeds { has_same_runs(old self, self) }
+  claim if succeeds { schedule.has_same_runs(old @schedule, @schedule) }
   claim if succeeds {
     timetable.only_cuts_period(old @schedule.timetable, @schedule.timetable, id, now + 4)
   }
@@ -433,7 +428,7 @@ pub fn State.abort(
     }
   }
 
-  claim if succeeds { has_same_runs(old self, self) }
+  claim if succeeds { schedule.has_same_runs(old @schedule, @schedule) }
   claim if succeeds {
     @schedule.timetable.maintenance
       == before.timetable.maintenance + [Maintenance { id: result, start: now + 1, end, reason }]
