@@ -60,21 +60,27 @@ pub spec fn Schedule.waiting(self, now: Minute) -> [Booking] {
   @timetable.bookings[@begun..].filter(booking => now < booking.start)
 }
 
+// ## What a change may do
+
 // Whether the booking is still there, or its run is waiting for another time.
-pub spec fn Schedule.keeps(self, booking: Booking) -> Bool {
+pub spec fn Schedule.is_unmoved_or_waiting(self, booking: Booking) -> Bool {
   @timetable.bookings.has(booking)
     or @timetable.bookings[@begun..].any(other => other.run == booking.run)
 }
 
 // Whether each booking that had begun by now is still exactly as it was.
-pub spec fn keeps_begun(before: Schedule, after: Schedule, now: Minute) -> Bool {
+pub spec fn alters_no_begun_run(before: Schedule, after: Schedule, now: Minute) -> Bool {
   every i, booking in before.timetable.bookings {
     if i < before.begun or booking.start <= now { after.timetable.bookings.get(i) == booking }
   }
 }
 
 // The same, except that a booking that's long over may have been forgotten.
-pub spec fn keeps_the_past(before: Schedule, after: Schedule, now: Minute) -> Bool {
+pub spec fn begun_runs_last_until_long_over(
+  before: Schedule,
+  after: Schedule,
+  now: Minute,
+) -> Bool {
   every i, booking in before.timetable.bookings {
     if i < before.begun or booking.start <= now {
       after.timetable.bookings.has(booking) or after.is_long_over(booking.end())
@@ -94,7 +100,7 @@ pub spec fn is_cut_short(before: Booking, after: Booking, now: Minute) -> Bool {
 }
 
 // Whether each booking that had begun by now is as it was, or has just been cut short.
-pub spec fn only_cuts_short(before: Schedule, after: Schedule, now: Minute) -> Bool {
+pub spec fn only_abort_alters_begun_runs(before: Schedule, after: Schedule, now: Minute) -> Bool {
   every i, booking in before.timetable.bookings {
     if i < before.begun or booking.start <= now {
       after.timetable.bookings.get(i) is some(kept)
@@ -127,7 +133,7 @@ spec fn plans_only_waiting_runs(
   lab: Zone,
   has_succeeded: Bool,
 ) -> Bool {
-  keeps_begun(before, after, now)
+  alters_no_begun_run(before, after, now)
     and if has_succeeded {
       marks_begun(before, after, now) and after.is_well_planned(now, lab)
     }
@@ -155,7 +161,7 @@ pub fn Schedule.submit(edit self, run: Run, now: Minute, lab: Zone) -> Booking {
   }
 
   claim if succeeds {
-    every booking in old @timetable.bookings { @keeps(booking) }
+    every booking in old @timetable.bookings { @is_unmoved_or_waiting(booking) }
   }
 
   claim if succeeds { result.run == run and @timetable.bookings.has(result) }
@@ -250,7 +256,9 @@ pub spec fn only_forgets_old(before: Schedule, after: Schedule) -> Bool {
   (whole, left) = (before.timetable, after.timetable)
   (every end: Int { after.is_long_over(end) == before.is_long_over(end) })
     and (every booking: Booking {
-      if before.keeps(booking) { after.keeps(booking) or after.is_long_over(booking.end()) }
+      if before.is_unmoved_or_waiting(booking) {
+        after.is_unmoved_or_waiting(booking) or after.is_long_over(booking.end())
+      }
     })
     and (every booking in whole.bookings {
       left.bookings.has(booking) or after.is_long_over(booking.end())

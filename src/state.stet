@@ -78,12 +78,14 @@ spec fn gives_notice(before: State, after: State, now: Minute) -> Bool {
 
 // A run that has begun stays as it is.
 spec fn keeps_rules(before: State, after: State, now: Minute) -> Bool {
-  schedule.keeps_the_past(before.schedule, after.schedule, now) and keeps_numbers(before, after)
+  schedule.begun_runs_last_until_long_over(before.schedule, after.schedule, now)
+    and keeps_numbers(before, after)
 }
 
 // The only exception is that a running run may be cut short.
 spec fn keeps_rules_but_aborts(before: State, after: State, now: Minute) -> Bool {
-  schedule.only_cuts_short(before.schedule, after.schedule, now) and keeps_numbers(before, after)
+  schedule.only_abort_alters_begun_runs(before.schedule, after.schedule, now)
+    and keeps_numbers(before, after)
 }
 
 // The counters that give out numbers never go back, and each number keeps its meaning.
@@ -154,7 +156,7 @@ pub fn State.plan_for_new_zone(edit self, now: Minute, lab: Zone) {
 
   // **No run or period is lost, and no run that has begun moves.**
   claim schedule.has_same_runs(old @schedule, @schedule)
-    and schedule.keeps_begun(old @schedule, @schedule, now)
+    and schedule.alters_no_begun_run(old @schedule, @schedule, now)
   claim @schedule.timetable.maintenance == old @schedule.timetable.maintenance
 
   @schedule.plan_for_new_zone(now, lab)
@@ -212,7 +214,7 @@ pub fn State.confirm(edit self, offer: Booking, sample: Sample, now: Minute, lab
   spec before = old @schedule.timetable
   claim if succeeds {
     every booking in before.bookings {
-      @schedule.keeps(booking) or @schedule.is_long_over(booking.end())
+      @schedule.is_unmoved_or_waiting(booking) or @schedule.is_long_over(booking.end())
     }
   }
 
