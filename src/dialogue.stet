@@ -45,7 +45,7 @@ pub fn Session.respond(edit self, request: Request, lab: Zone) -> Text {
     caller == old @group and request == :reopen(id)
   }
 
-  // **Only giving the date ends a gap.** Any other change that's saved has checked the clock.
+  // **Only DATE is saved while the clock is out of range.** Any other change has checked the clock.
   claim never uses saved_state.Database.change except [change, give_date]
   claim before State.accept_date(date: date, lab: used) {
     request == :date(date) and identical(used, lab)

@@ -20,7 +20,7 @@ const minutes_to_confirm = 3
 // A mistyped year mustn't put off every run for centuries.
 const furthest_maintenance = 5 * 366 * 24 * 60
 
-// A clock that's further than this from the last change may be wrong.
+// A clock that's further than this from the last change is out of range, and may be wrong.
 const furthest_behind = 5
 const furthest_ahead = 7 * 24 * 60
 
@@ -46,7 +46,7 @@ fn State.check_clock(self, now: Minute) {
 
 // Every change to the queue or the maintenance begins with this.
 pub fn State.begin_change(edit self, now: Minute) {
-  claim if (old self).has_gap(now) { fails :clock } else { succeeds }
+  claim if (old self).is_clock_out_of_range(now) { fails :clock } else { succeeds }
 
   @check_clock(now)
   @last_change = now
@@ -64,9 +64,12 @@ pub fn State.accept_date(edit self, date: time.Date, now: Minute, lab: Zone) {
   @last_change = now
 }
 
+// ## A new time zone
+
 // Fits the waiting runs to this time zone's days and nights.
 pub fn State.plan_for_new_zone(edit self, now: Minute, lab: Zone) {
-  claim keeps_rules(old self, self, now)
+  claim schedule.begun_runs_last_until_long_over(old @schedule, @schedule, now)
+  claim keeps_numbers_and_samples(old self, self)
 
   // **No run or period is lost, and no run that has begun moves.**
   claim schedule.has_same_runs(old @schedule, @schedule)
@@ -81,7 +84,7 @@ pub fn State.plan_for_new_zone(edit self, now: Minute, lab: Zone) {
 // Returns the booking that the sample would get. Nothing is reserved.
 pub fn State.offer(self, group: Group, sample: Sample, now: Minute, lab: Zone) -> Booking {
   claim if succeeds { result.run.group == group }
-  claim if @has_gap(now) { fails :clock }
+  claim if @is_clock_out_of_range(now) { fails :clock }
 
   // **Whatever the clock says, no run is offered a finish before the last change.**
   claim if succeeds and @is_valid() and @last_change is some(last) { last <= result.end() }
@@ -122,7 +125,11 @@ pub fn State.confirm(edit self, offer: Booking, sample: Sample, now: Minute, lab
     Int(result.run.id) == @runs_confirmed == old @runs_confirmed + 1
   }
 
-  claim if succeeds { keeps_rules(old self, self, now) }
+  claim if succeeds {
+    schedule.begun_runs_last_until_long_over(old @schedule, @schedule, now)
+  }
+
+  claim if succeeds { keeps_numbers_and_samples(old self, self) }
 
   // No other run or period is added, and none is lost unless it's long over.
   spec before = old @schedule.timetable
@@ -150,7 +157,7 @@ pub fn State.confirm(edit self, offer: Booking, sample: Sample, now: Minute, lab
   if booking.end() > offer.end() { fail Refusal.changed }
   @runs_confirmed += 1
   @samples.insert(run.id, sample)
-  prove if was_valid { @is_valid() and keeps_samples(old self, self) }
+  prove if was_valid { @is_valid() and runs_stay_as_confirmed(old self, self) }
   @forget_old_runs()
   booking
 }
@@ -158,7 +165,7 @@ pub fn State.confirm(edit self, offer: Booking, sample: Sample, now: Minute, lab
 fn State.forget_old_runs(edit self) {
   claim schedule.only_forgets_old(old @schedule, @schedule)
   claim @runs_confirmed == old @runs_confirmed
-  claim if (old self).is_valid() { @is_valid() and keeps_samples(old self, self) }
+  claim if (old self).is_valid() { @is_valid() and runs_stay_as_confirmed(old self, self) }
 
   forgotten = @schedule.forget_old_runs()
   for id in forgotten { @samples.remove(id) }
@@ -225,7 +232,11 @@ pub fn State.copy_run(self, caller: Group, id: RunId, label: Label, solvent: Sol
 }
 
 pub fn State.cancel(edit self, caller: Group, id: RunId, now: Minute, lab: Zone) {
-  claim if succeeds { keeps_rules(old self, self, now) }
+  claim if succeeds {
+    schedule.begun_runs_last_until_long_over(old @schedule, @schedule, now)
+  }
+
+  claim if succeeds { keeps_numbers_and_samples(old self, self) }
 
   // The run and its sample are gone, and every other run and period stays.
   claim if succeeds and (old self).is_valid() {
@@ -264,7 +275,11 @@ pub fn State.close(
   now: Minute,
   lab: Zone,
 ) -> MaintenanceId {
-  claim if succeeds { keeps_rules(old self, self, now) }
+  claim if succeeds {
+    schedule.begun_runs_last_until_long_over(old @schedule, @schedule, now)
+  }
+
+  claim if succeeds { keeps_numbers_and_samples(old self, self) }
 
   claim if succeeds { schedule.has_same_runs(old @schedule, @schedule) }
   claim if succeeds {
@@ -287,7 +302,11 @@ pub fn State.close(
 }
 
 pub fn State.reopen(edit self, caller: Group, id: MaintenanceId, now: Minute, lab: Zone) {
-  claim if succeeds { keeps_rules(old self, self, now) }
+  claim if succeeds {
+    schedule.begun_runs_last_until_long_over(old @schedule, @schedule, now)
+  }
+
+  claim if succeeds { keeps_numbers_and_samples(old self, self) }
 
   claim if succeeds { schedule.has_same_runs(old @schedule, @schedule) }
   claim if succeeds {
@@ -328,7 +347,11 @@ pub fn State.abort(
   now: Minute,
   lab: Zone,
 ) -> MaintenanceId {
-  claim if succeeds { keeps_rules_but_aborts(old self, self, now) }
+  claim if succeeds {
+    schedule.only_abort_alters_begun_runs(old @schedule, @schedule, now)
+  }
+
+  claim if succeeds { keeps_numbers_and_samples(old self, self) }
 
   // The run that's named is cut short, and no other that has begun changes.
   spec before = old @schedule

@@ -143,7 +143,7 @@ test "an aborted run stays aborted whatever the clock says, until it's forgotten
   })
 }
 
-test "a run isn't aborted after a gap until somebody gives the date" {
+test "a run isn't aborted with the clock out of range, until somebody gives the date" {
   with_server(() => {
     sign_in("facility", "facility")
     send_all("facility", ["CLOSE 2027-01-07T09:00 2027-02-01T09:00 repairs"])

@@ -93,7 +93,7 @@ test "a request that's refused, or that changes nothing, doesn't start another w
   })
 }
 
-test "a new store has no gap until its first change, which may be DATE" {
+test "no clock is out of range until a new store's first change, which may be DATE" {
   with_server(at: "2028-01-07T09:00", () => {
     expect get_offer("ames", proton).starts_with("OK ")
     send_all("ames", ["DATE 2028-01-07"])

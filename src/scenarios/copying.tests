@@ -108,7 +108,7 @@ test "a refused COPY is told why, and leaves the draft and the offer as they wer
   })
 }
 
-test "a finished run can be copied after a gap, which COPY doesn't end" {
+test "a finished run can be copied with the clock out of range, which COPY doesn't change" {
   with_server(at: nine, () => {
     expect submit("ames", ["ADD proton", "WHEN night"])
       == "OK run 1 night {today("20:00", "20:06")}"
