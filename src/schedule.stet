@@ -320,13 +320,18 @@ pub fn Schedule.close(edit self, period: Maintenance, now: Minute, lab: Zone) {
   @plan(waiting, now, lab)
 }
 
+// REOPEN frees nothing sooner, so that the facility can correct a period before a tube goes in.
+// That leaves three whole minutes after the current one, which may be all but over. This spells out
+// its number, so that a slip in `reopen` or `minutes_to_correct` would fail the proof.
+pub spec fn first_minute_to_free(now: Minute) -> Int { now + 4 }
+
 // Calls off a period, or ends it early.
 pub fn Schedule.reopen(edit self, id: MaintenanceId, now: Minute, lab: Zone) {
   claim plans_only_waiting_runs(old self, self, now, lab, succeeds)
   claim if succeeds { has_same_runs(old self, self) }
 
   claim if succeeds {
-    timetable.only_cuts_period(old @timetable, @timetable, id, now + 4)
+    timetable.only_cuts_period(old @timetable, @timetable, id, first_minute_to_free(now))
   }
 
   // Any period that isn't over can be reopened, and no other.

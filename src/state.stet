@@ -309,8 +309,9 @@ pub fn State.reopen(edit self, caller: Group, id: MaintenanceId, now: Minute, la
   claim if succeeds { keeps_numbers_and_samples(old self, self) }
 
   claim if succeeds { schedule.has_same_runs(old @schedule, @schedule) }
+  spec cutoff = schedule.first_minute_to_free(now)
   claim if succeeds {
-    timetable.only_cuts_period(old @schedule.timetable, @schedule.timetable, id, now + 4)
+    timetable.only_cuts_period(old @schedule.timetable, @schedule.timetable, id, cutoff)
   }
 
   // **No minute that's less than three minutes away is freed, and no open one is closed.**
