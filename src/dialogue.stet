@@ -12,7 +12,7 @@ import ./samples { Sample }
 import ./schedule
 import ./shifts { Minute }
 import ./state { database, State }
-import ./timetable { Booking }
+import ./timetable { Booking, Reason }
 
 // An offer is always for the draft as it stands.
 pub type Session { pub readonly group: Group, draft: Sample? = none, offer: Booking? = none }
@@ -22,92 +22,57 @@ pub type Session { pub readonly group: Group, draft: Sample? = none, offer: Book
 pub fn Session.new(group: Group) -> Session { Session { group } }
 
 pub fn Session.respond(edit self, request: Request, lab: Zone) -> Text {
-  // **Only what was asked for is done, once, as the group that signed in.**
-  claim save.calls.size <= 1
-  claim before State.cancel(caller: caller, id: id) {
-    caller == old @group and request == :cancel(id)
+  // **Rights.** Only what was asked for is done, and only as the group that signed in. That's also
+  // the group for which QUEUE, STATUS and COPY look into a tube, through `sample_for`.
+  spec group = old @group
+  claim before State.sample_for(caller: caller) { caller == group }
+  claim before State.copy_run(caller: caller, id: id, label: label, solvent: solvent) {
+    caller == group and request == :copy(id, label, solvent)
+  }
+
+  claim before State.cancel(caller: caller, id: id) { caller == group and request == :cancel(id) }
+  claim before State.reopen(caller: caller, id: id) { caller == group and request == :reopen(id) }
+  claim before State.abort(caller: caller, id: id, end: end, reason: reason) {
+    caller == group and request == :abort(id, end, reason)
   }
 
   claim before State.close(caller: caller, start: start, end: end, reason: reason, now: at) {
-    caller == old @group
-      and if request is :abort(id, _, _) {
-        start == at + 1 and request == :abort(id, end, reason)
-      } else {
-        request == :close(start, end, reason)
-      }
+    caller == group and asks_to_close(request, start, end, reason, at)
   }
 
-  claim before State.abort(caller: caller, id: id, end: end, reason: reason) {
-    caller == old @group and request == :abort(id, end, reason)
-  }
-
-  claim before State.reopen(caller: caller, id: id) {
-    caller == old @group and request == :reopen(id)
-  }
-
-  // **Only DATE is saved while the clock is out of range.** Any other change has checked the clock.
-  claim never uses saved_state.Database.change except [change, give_date]
-  claim before State.accept_date(date: date, lab: used) {
-    request == :date(date) and identical(used, lab)
-  }
-
-  // **A request for a change only gets OK if that change was made, and the store accepted it.**
-  claim if succeeds and request is :confirm { State.confirm returned _ }
-  claim if succeeds and request is :cancel(_) { State.cancel returned _ }
-  claim if succeeds and request is :close(_, _, _) { State.close returned _ }
-  claim if succeeds and request is :reopen(_) { State.reopen returned _ }
-  claim if succeeds and request is :abort(_, _, _) { State.abort returned _ }
-  claim if succeeds and request is :date(_) { State.accept_date returned _ }
-  claim if succeeds
-      and request is :confirm
-        | :cancel(_)
-        | :close(_, _, _)
-        | :reopen(_)
-        | :abort(_, _, _)
-        | :date(_) {
-    saved_state.Database.change returned _
-  }
-
-  claim before State.sample_for(caller: caller) { caller == old @group }
-
-  // Every plan is made in the laboratory's time zone.
-  claim before planner.plan(lab: used) { identical(used, lab) }
-
-  // What's confirmed is the draft, for the offer that this session was given.
-  claim before State.confirm(offer: offer, sample: sample) {
-    request is :confirm
-      and offer.run.group == old @group
-      and old @offer == offer
-      and old @draft == sample
-  }
-
-  // WHEN gives the draft that choice and withdraws any offer, and TUBE begins a draft as `day`.
-  claim if request is :when(choice) and old @draft is not none {
-    succeeds and @draft?.choice == choice and @offer is none
-  }
-
-  claim if request is :tube(_, _) { @draft?.choice == :day }
-
-  // **COPY makes the named run's copy the draft,** and withdraws any offer. If it's refused, the
-  // draft and the offer stay as they were.
-  claim before State.copy_run(caller: caller, id: id, label: label, solvent: solvent) {
-    caller == old @group and request == :copy(id, label, solvent)
-  }
-
-  claim if request is :copy(_, _, _) {
-    if succeeds {
-      last State.copy_run returned copied and @draft == copied and @offer is none
-    } else {
-      State.copy_run called and State.copy_run never returned _ and identical(self, old self)
-    }
-  }
-
-  // **Copying a run, or editing a draft, saves nothing.**
+  // **Saving.** A request saves once at most, and one for a change only gets OK if that was made
+  // and saved. Copying a run, or editing a draft, saves nothing.
+  claim save.calls.size <= 1
+  claim if succeeds { has_saved_any_change_in(request) }
   claim if request is :copy(_, _, _) | :add(_) | :set(_, _, _) | :drop(_) | :when(_) {
     saved_state.Database.change never called
   }
 
-  // A second CONFIRM can't book the run again, even if the first seemed to fail.
+  // **The clock.** Every change but DATE checks that it's in range. Dates and plans go by the
+  // laboratory's time zone.
+  claim never uses saved_state.Database.change except [change, give_date]
+  claim before planner.plan(lab: used) { identical(used, lab) }
+  claim before State.accept_date(date: date, lab: used) {
+    request == :date(date) and identical(used, lab)
+  }
+
+  // **The draft.** TUBE begins one as `day`, and COPY as the named run's copy. WHEN sets its choice
+  // and withdraws any offer.
+  claim if request is :tube(_, _) { @draft?.choice == :day }
+  claim if request is :copy(_, _, _) { copies_or_changes_nothing(old self, self, succeeds) }
+  claim if request is :when(choice) and old @draft is not none {
+    succeeds and @draft?.choice == choice and @offer is none
+  }
+
+  // **Confirming.** What's confirmed is the draft, for the offer that this session was given. That
+  // uses up the offer, so a second CONFIRM can't book it again, even if the first seemed to fail.
+  claim before State.confirm(offer: offer, sample: sample) {
+    request is :confirm
+      and offer.run.group == group
+      and old @offer == offer
+      and old @draft == sample
+  }
+
   claim if request is :confirm and old @draft is not none { @offer is none }
 
   now = shifts.minute_of(Clock.now())
@@ -145,6 +110,49 @@ pub fn Session.respond(edit self, request: Request, lab: Zone) -> Text {
       "OK period {period}"
     }
     :date(date) => give_date(date, lab)
+  }
+}
+
+// ## The terms in `respond`'s claims
+
+// Whether the request is for this maintenance period. ABORT adds its period through `State.close`
+// too, but names no start, since that's always the end of the current minute, when the run stops.
+spec fn asks_to_close(
+  request: Request,
+  start: Minute,
+  end: Minute,
+  reason: Reason,
+  now: Minute,
+) -> Bool {
+  if request is :abort(id, _, _) {
+    start == now + 1 and request == :abort(id, end, reason)
+  } else {
+    request == :close(start, end, reason)
+  }
+}
+
+// If the request is for a change, that change has been made and the store has accepted it.
+spec fn has_saved_any_change_in(request: Request) -> Bool {
+  match request {
+    :confirm => State.confirm returned _ and is_saved()
+    :cancel(_) => State.cancel returned _ and is_saved()
+    :close(_, _, _) => State.close returned _ and is_saved()
+    :reopen(_) => State.reopen returned _ and is_saved()
+    :abort(_, _, _) => State.abort returned _ and is_saved()
+    :date(_) => State.accept_date returned _ and is_saved()
+    else => true
+  }
+}
+
+spec fn is_saved() -> Bool { saved_state.Database.change returned _ }
+
+// The copy has become the draft, and any offer is withdrawn. Or else `State.copy_run` refused, and
+// the draft and the offer are as they were.
+spec fn copies_or_changes_nothing(before: Session, after: Session, has_succeeded: Bool) -> Bool {
+  if has_succeeded {
+    last State.copy_run returned copied and after.draft == copied and after.offer is none
+  } else {
+    State.copy_run called and State.copy_run never returned _ and identical(after, before)
   }
 }
 
