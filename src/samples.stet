@@ -9,6 +9,9 @@ const max_experiments = 32
 
 pub type Label = Text where 1 <= it.size <= 40 and it.bytes.all(c => c is '!'..='~')
 
+// `choice` is here because a draft has no Run yet. It's what DRAFT and STATUS show and COPY copies,
+// but the Run's copy of it decides when the run goes. `State.confirm` claims that the two agree,
+// and `runs_stay_as_confirmed` that neither changes afterward.
 pub type Sample {
   pub readonly label: Label,
   pub readonly solvent: Solvent,

@@ -13,6 +13,9 @@ pub type RunId = distinct Int  // These count from 1.
 pub type RunLength = Int where 1 <= it <= longest_run
 
 // `minutes` includes the setup. The run can't start before `ready`.
+//
+// This `choice` decides when the run goes. It's a copy of its Sample's, since the planner and the
+// claims below never see a sample, which is private.
 pub data Run { id: RunId, group: Group, minutes: RunLength, ready: Minute, choice: Choice = :day }
 
 pub fn Run.is_short(self) -> Bool { @minutes <= longest_day_run }
@@ -91,7 +94,8 @@ pub type Timetable {
       }
   }
 
-  // **No group goes past its allowance,** however many runs it splits its work into.
+  // **No group goes past its allowance,** however many runs it splits its work into. See
+  // `daytime_share` for why this doesn't count by `charge`.
   // allow(slow-guard): as above.
   claim every booking in @bookings {
     @bookings.sum(other => daytime_share(other, booking.run.group, booking.shift))
@@ -102,14 +106,21 @@ pub Timetable is Bytes
 
 pub fn Timetable.new() -> Timetable { Timetable {} }
 
-// The booking's minutes, if it's the group's and was made for this very day shift.
+// The booking's minutes, if it's the group's and was made for this very day shift. Only
+// Timetable's claim counts this way. It gives less than `charge` only after a change of time zone.
+//
+// With `charge`, that claim would be false. A booking is only checked against its own day, so a day
+// that overlaps both an earlier and a later one can end up charged with more than the allowance.
+// The claim is also tested on loading, and data from before overlapping days shared an allowance
+// may have a whole one in each.
 fn daytime_share(booking: Booking, group: Group, shift: Shift) -> Int {
   counts = shift.kind is :day and booking.shift == shift and booking.run.group == group
   if counts { booking.minutes() } else { 0 }
 }
 
-// How much of a group's allowance for this day the booking takes. One that was made in another time
-// zone has other hours for the same day, so any day shift that overlaps this one counts.
+// How much of a group's allowance for this day the booking takes. This decides whether a run fits,
+// and what ALLOWANCE shows. A booking that was made in another time zone has other hours for the
+// same day, so any day shift that overlaps this one counts.
 fn charge(booking: Booking, group: Group, day: Shift) -> Int {
   counts = booking.shift.kind is :day
     and booking.shift.start < day.end

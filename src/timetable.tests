@@ -69,6 +69,16 @@ test "day shifts that overlap share one allowance" {
   expect timetable.has_room_for(booking("ames", 6, 800, touching))
 }
 
+// This is why Timetable's claim counts by `daytime_share`.
+test "a day that overlaps two others can be charged with more than the allowance" {
+  days = [0, 400, 800].map(start => Shift { kind: :day, start, end: start + 720 })
+  timetable = timetable_of(days.flat_map(shift => {
+    [0, 30].map(offset => booking("ames", 30, shift.start + offset, shift))
+  }))
+
+  expect days.map(shift => timetable.daytime_used("ames", shift)) == [120, 180, 120]
+}
+
 test "maintenance and a run may touch but not overlap, whichever came first" {
   var timetable = timetable_of([booking("ames", 10, 0, day)])
   expect not timetable.add_maintenance(maintenance_period(9, 20))
