@@ -52,8 +52,7 @@ spec fn frees_nothing_at_short_notice(before: State, after: State, now: Minute) 
 
 // ## Numbers and samples
 
-// No number is given out twice, and each goes on naming the run and the sample that it was given
-// to.
+// No number is given out twice, and each goes on naming the same run and sample.
 spec fn keeps_numbers_and_samples(before: State, after: State) -> Bool {
   counters_never_go_back(before, after)
     and if before.is_valid() { after.is_valid() and runs_stay_as_confirmed(before, after) }

@@ -124,8 +124,8 @@ spec fn Schedule.is_well_planned(self, now: Minute, lab: Zone) -> Bool {
     and every i in @begun..bookings.size { planner.is_not_early(bookings[i], now + 1) }
 }
 
-// What every change has to do. Even one that fails alters no run that has begun, and one that
-// succeeds plans all the others again.
+// What every change that plans has to do. Even one that fails alters no run that has begun, and one
+// that succeeds plans all the others again.
 spec fn plans_only_waiting_runs(
   before: Schedule,
   after: Schedule,
