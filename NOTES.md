@@ -31,7 +31,7 @@ These are the ones that neither SPEC.md nor README.md gives.
 - COPY has TUBE's rules for the label and the solvent. Its errors come in the order `usage`, `label`, `solvent`, `missing` for a run that never existed or was canceled or forgotten, and `foreign` for another group's.
 
 ### Offers
-- An OFFER that's refused withdraws any earlier offer. A CONFIRM that's refused uses up its offer and keeps the draft, so DATE is followed by a new OFFER.
+- Unless it was mistyped, a refused OFFER or CONFIRM withdraws any offer and keeps the draft. So DATE is followed by a new OFFER.
 - A repeated submission is a second run, even with the same label.
 - A group can have 100 runs waiting, and there can be 2,000 in all. An `either` run counts once.
 
